@@ -1,0 +1,73 @@
+// Who is calling, and which rows they may reach. A statement takes each table from one of these
+// functions, whose parameter says which role it's for.
+
+import json { Json }
+import keys
+import sql { Row }
+import server/auth
+import server/http { SignedIn, Staff }
+import server/row_ids
+import server/tables
+import server/verbs
+
+// ## Callers
+
+// In order of rank, since the library knows a role by its number. Each may do all that those before
+// it may.
+pub type Role = driver | dispatcher | manager
+pub Role is Json
+pub Role is Row
+
+// A handler takes one of these, or a SignedIn if drivers may call it too.
+pub type Dispatcher = verbs.HasRole<Text, 1>
+pub type Manager = Staff<Text>
+
+expect Int(Role.dispatcher) == 1
+
+// The first migration adds this account, which is a manager's.
+const admin_id: Str = "1"
+
+data TokenOwner is Row { id: Int, role: Role }
+
+// The admin's token is a setting. Every other is stored, as its hash.
+pub fn sign_in(request: http.SignInRequest, admin_token: keys.Key) -> auth.SignIn<Text> {
+  proof = auth.verify_key("ADMIN_TOKEN", request.bearer(), admin_token) catch e {
+    return auth.key_unavailable(e)
+  }
+
+  if proof is not none {
+    return auth.by_proof_lookup(proof, _ => :found(copy admin_id, Int(Role.manager)))
+  }
+
+  auth.by_hash(request.bearer(), hash => {
+    owner = Accounts.whole().find_by_token<TokenOwner>("token_hash", hash) else return :unknown
+    :found("{owner.id}", Int(owner.role))
+  })
+}
+
+// ## Accounts
+
+pub type Accounts {}
+
+Accounts is tables.OfMember {
+  name = "account"
+  member_column = "id"
+}
+
+pub fn accounts(manager: Manager) -> sql.Writable<Accounts, sql.Everyone> {
+  Accounts.whole().for_staff(manager)
+}
+
+// ## The directory
+// Everyone reads these, since a driver's log refers to them.
+
+pub type Cities {}
+Cities is tables.Shared { name = "city" }
+
+pub Cities is row_ids.Table {
+  Key = Int
+  fn column() -> row_ids.Column { Cities.whole().ids_in("id") }
+}
+
+pub fn cities(_: SignedIn<Text>) -> sql.Rows<Cities> { Cities.rows().read_only() }
+pub fn cities_to_edit(_: Dispatcher) -> sql.Writable<Cities, sql.Everyone> { Cities.rows() }

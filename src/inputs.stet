@@ -1,0 +1,10 @@
+// What requests to several modules have in common.
+import unicode
+import server/owned
+
+pub type Name = Text
+  where it.char_count() <= 100 and not unicode.trim(it).is_empty(),
+    "must be 1 to 100 characters, and not blank"
+
+// Reads a list's `after` and `limit` from the query string.
+pub type Paging = owned.Wanted<100>

@@ -1,0 +1,69 @@
+// Groups one truck's legs into round trips. Legs are always given in the order they were driven.
+import ./units { Km }
+
+// `from` and `to` are cities' ids.
+pub data Leg { from: Int, to: Int, km: Km }
+
+// Some legs in a row, by their positions. It includes both ends.
+pub data Span { first: Size, last: Size } where first <= last
+
+pub fn Span.has(self, leg: Int) -> Bool { @first <= leg <= @last }
+
+// Returns the legs of each trip, given those that each shipment rode on.
+pub fn into_trips(home: Int, legs: [Leg], rides: [Span]) -> List<Span> {
+  // Every leg is in exactly one trip.
+  claim result.is_empty() == legs.is_empty()
+  claim result.is_empty()
+    or (result[0].first == 0 and result[result.size - 1].last == legs.size - 1)
+  claim every i in 1..result.size { result[i].first == result[i - 1].last + 1 }
+
+  // No shipment is split between two trips.
+  claim every trip in result {
+    every ride in rides {
+      if ride.last < legs.size and trip.has(ride.first) { trip.has(ride.last) }
+    }
+  }
+
+  // A trip ends at the first chance, and no sooner.
+  claim every trip in result {
+    trip.last < legs.size
+      and ends_trip(home, legs, rides, trip.last)
+      and every at in trip.first..trip.last { not ends_trip(home, legs, rides, at) }
+  }
+
+  var trips = List<Span>(), first = 0
+  for last in 0..legs.size {
+    if ends_trip(home, legs, rides, last) {
+      trips.push(Span { first, last })
+      first = last + 1
+    }
+  }
+
+  trips
+}
+
+// A trip ends when the truck is home with nothing left aboard. Setting out from home shows that
+// too, so a return that nobody logged spoils only its own trip.
+fn ends_trip(home: Int, legs: [Leg], rides: [Span], at: Size) -> Bool {
+  require at < legs.size
+
+  next = legs.get(at + 1) else return true
+  is_home = legs[at].to == home or next.from == home
+  is_home and not rides.any(ride => ride.first <= at < ride.last)
+}
+
+// A trip is finished once its legs lead from home back to home, with none missing.
+pub fn is_finished(home: Int, legs: [Leg]) -> Bool {
+  claim result
+    == (legs.size > 0
+      and legs[0].from == home
+      and legs[legs.size - 1].to == home
+      and every i in 1..legs.size { legs[i].from == legs[i - 1].to })
+
+  first = legs.first() else return false
+  for i in 1..legs.size {
+    if legs[i].from != legs[i - 1].to { return false }
+  }
+
+  first.from == home and legs[legs.size - 1].to == home
+}

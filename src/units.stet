@@ -1,0 +1,6 @@
+// The ranges of what people enter. Each is far beyond any real haul, and keeps a trip's totals well
+// inside an Int.
+
+pub type Kobo = Int where 0 <= it <= 100_000_000_000  // a billion naira
+pub type Km = Int where 1 <= it <= 10_000
+pub type Kg = Int where 1 <= it <= 200_000

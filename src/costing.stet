@@ -5,8 +5,8 @@ import ./units { Kg, Kobo }
 // A shipment, and the legs that it rode on.
 pub data Load { shipment_id: Int, customer_id: Int, kg: Kg, ride: Span }
 
-// Fuel, a toll or a wait.
-pub data Expense { leg: Size, kobo: Kobo }
+// Fuel, a toll or a wait. Only a wait at a customer's gate has a customer.
+pub data Expense { leg: Size, kobo: Kobo, customer_id: Int? = none }
 
 pub data Trip { home: Int, legs: List<Leg>, loads: List<Load>, expenses: List<Expense> }
   where loads.all(load => load.ride.last < legs.size)
@@ -15,26 +15,85 @@ pub data Trip { home: Int, legs: List<Leg>, loads: List<Load>, expenses: List<Ex
 pub data Charge {
   shipment_id: Int?,
   customer_id: Int?,
-  road_kobo: Int,   // its share of fuel, tolls, and waiting that wasn't at a gate
-  empty_kobo: Int,  // how much of road_kobo was for driving empty
+  road_kobo: Int,      // its share of fuel, tolls, and waiting that wasn't at a gate
+  empty_kobo: Int,     // how much of road_kobo was for driving empty
+  gate_kobo: Int = 0,  // waiting at this customer's gate
 }
 
-// Returns a charge for each load, in order, or else one for overhead.
+// Returns a charge for each load, in order, or else one for overhead. After those comes one for
+// each wait at the gate of a customer who had no load on the trip.
 pub fn Trip.charges(self) -> List<Charge> {
   // An unfinished trip is charged to nobody, and a finished one is charged in full.
-  claim if not grouping.is_finished(@home, @legs) { result.is_empty() }
-  claim if grouping.is_finished(@home, @legs) {
-    result.sum(charge => charge.road_kobo) == @expenses.sum(expense => expense.kobo)
+  claim result.is_empty() == not grouping.is_finished(@home, @legs)
+  claim result.is_empty() or total(result) == @expenses.sum(expense => expense.kobo)
+
+  // Each customer pays for just the waiting at their own gate.
+  claim result.is_empty() or every customer: Int {
+    gate_charges(result, customer) == gate_waits(@expenses, customer)
   }
+
+  // Each load pays its share of the rest by weight and distance, to within a kobo.
+  claim result.is_empty()
+    or (result.size >= @loads.size and every i, load in @loads {
+      result[i].shipment_id == some(load.shipment_id)
+        and result[i].customer_id == some(load.customer_id)
+        and is_fair(
+          result[i].road_kobo,
+          road_costs(@expenses),
+          haul(@legs, load),
+          @loads.sum(each => haul(@legs, each)),
+        )
+    })
+
+  // Only what no load could be charged for is left without a shipment.
+  claim every i in @loads.size..result.size { is_unshipped(result[i], @loads) }
+
+  // Nobody is paid for a trip's costs.
+  claim every charge in result { charge.road_kobo >= 0 and charge.gate_kobo >= 0 }
 
   if not grouping.is_finished(@home, @legs) { return [] }
 
-  @road_charges(@expenses.sum(expense => Int(expense.kobo)))
+  road_kobo = @expenses.sum(expense => if expense.customer_id is none { expense.kobo } else { 0 })
+  var charges = @road_charges(road_kobo)
+  spec shared = charges
+  for at, expense in @expenses {
+    invariant charges.size >= shared.size
+    invariant every i, load in @loads {
+      charges[i].road_kobo == shared[i].road_kobo
+        and charges[i].shipment_id == some(load.shipment_id)
+    }
+
+    invariant every i in @loads.size..charges.size { is_unshipped(charges[i], @loads) }
+    invariant every charge in charges { charge.road_kobo >= 0 and charge.gate_kobo >= 0 }
+    invariant charges.size >= max(@loads.size, 1)
+    invariant every i, load in @loads { charges[i].customer_id == some(load.customer_id) }
+    invariant total(charges)
+      == road_kobo
+        + @expenses[..at].sum(each => if each.customer_id is none { 0 } else { each.kobo })
+    invariant every customer: Int {
+      gate_charges(charges, customer) == gate_waits(@expenses[..at], customer)
+    }
+
+    if expense.customer_id is some(customer_id) {
+      @charge_wait(edit charges, customer_id, expense.leg, expense.kobo)
+    }
+  }
+
+  charges
 }
 
 // The whole trip's road costs are pooled, since fuel that's bought on one leg is burned on others.
 // That's also what makes the loads pay for the empty legs.
 fn Trip.road_charges(self, kobo: Int) -> List<Charge> {
+  claim result.size == max(@loads.size, 1)
+  claim if kobo >= 0 {
+    every charge in result { charge.road_kobo >= 0 }
+  }
+
+  claim every i, load in @loads {
+    is_fair(result[i].road_kobo, kobo, haul(@legs, load), @loads.sum(each => haul(@legs, each)))
+  }
+
   if @loads.is_empty() {
     return [Charge { shipment_id: none, customer_id: none, road_kobo: kobo, empty_kobo: kobo }]
   }
@@ -49,7 +108,70 @@ fn Trip.road_charges(self, kobo: Int) -> List<Charge> {
   })
 }
 
+// A wait is shared by the customer's loads that were aboard on its leg, so that it lands on the
+// lane that caused it. If none was, it's shared by all of theirs.
+fn Trip.charge_wait(self, edit charges: List<Charge>, customer_id: Int, leg: Size, kobo: Kobo) {
+  proved require charges.size >= @loads.size
+  proved require every i, load in @loads { charges[i].customer_id == some(load.customer_id) }
+  claim total(charges) == total(old charges) + kobo
+  claim charges.size >= (old charges).size
+  claim every i, charge in old charges {
+    charges[i] == Charge { ..charge, gate_kobo: charges[i].gate_kobo }
+      and charges[i].gate_kobo >= charge.gate_kobo
+  }
+
+  claim every i in @loads.size..(old charges).size { charges[i] == (old charges)[i] }
+  claim every i in (old charges).size..charges.size {
+    is_unshipped(charges[i], @loads) and charges[i].road_kobo == 0 and charges[i].gate_kobo >= 0
+  }
+
+  claim every customer: Int {
+    gate_charges(charges, customer)
+      == gate_charges(old charges, customer) + if customer == customer_id { kobo } else { 0 }
+  }
+
+  was_aboard = @loads.any(load => load.customer_id == customer_id and load.ride.has(leg))
+  weights = @loads.map(load => {
+    pays = load.customer_id == customer_id and (load.ride.has(leg) or not was_aboard)
+    if pays { @kg_km(load) } else { 0 }
+  })
+
+  shares = split(kobo, weights) else {
+    charges.push(Charge {
+      shipment_id: none,
+      customer_id,
+      road_kobo: 0,
+      empty_kobo: 0,
+      gate_kobo: kobo,
+    })
+
+    return
+  }
+
+  spec before = charges
+  prove every i, share in shares { share >= 0 and (weights[i] > 0 or share == 0) }
+  for i, share in shares {
+    invariant charges.size == before.size
+    invariant every j, charge in before {
+      charges[j] == Charge { ..charge, gate_kobo: charges[j].gate_kobo }
+        and charges[j].gate_kobo >= charge.gate_kobo
+    }
+
+    invariant every j in @loads.size..charges.size { charges[j] == before[j] }
+    invariant total(charges) == total(before) + shares[..i].sum()
+    invariant every customer: Int {
+      gate_charges(charges, customer)
+        == gate_charges(before, customer)
+          + if customer == customer_id { shares[..i].sum() } else { 0 }
+    }
+
+    charges[i].gate_kobo += share
+  }
+}
+
 fn Trip.kg_km(self, load: Load) -> Int {
+  claim result == haul(@legs, load) and result > 0
+
   load.kg * @legs[load.ride.first..load.ride.last + 1].sum(leg => Int(leg.km))
 }
 
@@ -69,13 +191,50 @@ type Naira = Decimal(2)
 // Returns shares in proportion to the weights, or none if those are all 0. Odd kobo go to the
 // shares that rounding down cost the most, and then to the earliest.
 fn split(kobo: Int, weights: [Int]) -> List<Int>? {
+  claim (result is not none) == (weights.all(weight => weight >= 0) and weights.sum() > 0)
   claim if result is some(shares) { shares.size == weights.size and shares.sum() == kobo }
+  claim if result is some(shares) and kobo >= 0 {
+    every share in shares { share >= 0 }
+  }
+
   claim if result is some(shares) {
     every i in 0..weights.size { is_fair(shares[i], kobo, weights[i], weights.sum()) }
   }
 
   shares = try Naira.units(kobo).split_by_weights(weights)
   shares.map(share => share.units)
+}
+
+// ## Terms for the claims
+
+spec fn total(charges: [Charge]) -> Int {
+  charges.sum(charge => charge.road_kobo + charge.gate_kobo)
+}
+
+spec fn gate_charges(charges: [Charge], customer: Int) -> Int {
+  charges.sum(charge => if charge.customer_id == some(customer) { charge.gate_kobo } else { 0 })
+}
+
+spec fn gate_waits(expenses: [Expense], customer: Int) -> Int {
+  expenses.sum(expense => if expense.customer_id == some(customer) { expense.kobo } else { 0 })
+}
+
+spec fn road_costs(expenses: [Expense]) -> Int {
+  expenses.sum(expense => if expense.customer_id is none { expense.kobo } else { 0 })
+}
+
+// A load's weight times the distance that it was carried.
+spec fn haul(legs: [Leg], load: Load) -> Int {
+  if load.ride.last >= legs.size { return 0 }
+  load.kg * legs[load.ride.first..load.ride.last + 1].sum(leg => leg.km)
+}
+
+// It's the overhead of a trip with no loads, or a wait for a customer who had none.
+spec fn is_unshipped(charge: Charge, loads: [Load]) -> Bool {
+  charge.shipment_id is none and match charge.customer_id {
+    none => loads.is_empty() and charge.gate_kobo == 0
+    some(customer) => charge.road_kobo == 0 and every load in loads { load.customer_id != customer }
+  }
 }
 
 // The share is less than a kobo away from `kobo * weight / whole`.

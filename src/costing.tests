@@ -54,3 +54,27 @@ test "the largest amounts don't overflow" {
   expenses = List.filled(1000, spent(100_000_000_000))
   expect road_shares(northern_trip(loads, expenses)) == [50_000_000_000_000, 50_000_000_000_000]
 }
+
+fn waited(customer_id: Int, leg: Size, kobo: Kobo) -> Expense { Expense { leg, kobo, customer_id } }
+
+fn gate_shares(trip: Trip) -> List<Int> { trip.charges().map(charge => charge.gate_kobo) }
+
+test "a wait at a gate is charged to that customer alone" {
+  trip = northern_trip([load(7, 1000, 0, 1), load(8, 1000, 0, 1)], [spent(800), waited(8, 0, 90)])
+  expect road_shares(trip) == [400, 400] and gate_shares(trip) == [0, 90]
+}
+
+test "a wait goes to the customer's loads that were aboard, or else to all of theirs" {
+  loads = [load(7, 1000, 0, 0), load(8, 1000, 1, 1), load(7, 1200, 2, 2)]
+  expect gate_shares(northern_trip(loads, [waited(7, 2, 90)])) == [0, 0, 90]
+  expect gate_shares(northern_trip(loads, [waited(7, 1, 90)])) == [30, 0, 60]
+}
+
+test "a customer pays for a wait even if their load never came" {
+  theirs = Charge { shipment_id: none, customer_id: 8, road_kobo: 0, empty_kobo: 0, gate_kobo: 90 }
+  for loads in [List<Load>(), [load(7, 1000, 0, 1)]] {
+    [others, wait] = northern_trip(loads, [waited(8, 0, 90), spent(800)]).charges()
+      else panic("there are two payers")
+    expect others.road_kobo == 800 and others.gate_kobo == 0 and wait == theirs
+  }
+}

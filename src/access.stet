@@ -69,5 +69,35 @@ pub Cities is row_ids.Table {
   fn column() -> row_ids.Column { Cities.whole().ids_in("id") }
 }
 
-pub fn cities(_: SignedIn<Text>) -> sql.Rows<Cities> { Cities.rows().read_only() }
+pub fn cities() -> sql.Rows<Cities> { Cities.rows().read_only() }
 pub fn cities_to_edit(_: Dispatcher) -> sql.Writable<Cities, sql.Everyone> { Cities.rows() }
+
+pub type Customers {}
+Customers is tables.Shared { name = "customer" }
+
+pub Customers is row_ids.Table {
+  Key = Int
+  fn column() -> row_ids.Column { Customers.whole().ids_in("id") }
+}
+
+pub fn customers() -> sql.Rows<Customers> { Customers.rows().read_only() }
+
+pub fn customers_to_edit(_: Dispatcher) -> sql.Writable<Customers, sql.Everyone> {
+  Customers.rows()
+}
+
+pub type Trucks {}
+
+// Its trips were grouped by its home, so that can't change.
+Trucks is tables.Shared {
+  name = "truck"
+  fixed = ["home_city_id"]
+}
+
+pub Trucks is row_ids.Table {
+  Key = Int
+  fn column() -> row_ids.Column { Trucks.whole().ids_in("id") }
+}
+
+pub fn trucks() -> sql.Rows<Trucks> { Trucks.rows().read_only() }
+pub fn trucks_to_edit(_: Manager) -> sql.Writable<Trucks, sql.Everyone> { Trucks.rows() }

@@ -31,5 +31,25 @@ pub Migrations is db.Schema {
           name_key text not null unique)
         """,
     ),
+    db.step(
+      "create_customer",
+      """
+        create table customer (
+          id bigserial primary key,
+          name text not null,
+          name_key text not null unique)
+        """,
+    ),
+    db.step(
+      "create_truck",
+      """
+        create table truck (
+          id bigserial primary key,
+          plate text not null,
+          plate_key text not null unique,
+          home_city_id bigint not null references city,
+          waiting_kobo_per_hour bigint not null check (waiting_kobo_per_hour >= 0))
+        """,
+    ),
   ]
 }

@@ -8,14 +8,29 @@ import server/db { Page, Tx }
 import server/http { Created, SignedIn }
 import server/row_ids { Id }
 import server/verbs { Verbs }
-import ./access { Cities, Dispatcher }
+import ./access { Cities, Customers, Dispatcher, Manager, Trucks }
 import ./inputs { Name, Paging }
+import ./units { KoboPerHour }
 
-pub fn add_routes(edit router: http.Router<Text>) { router.change("POST /cities", add_city) }
+pub fn add_routes(edit router: http.Router<Text>) {
+  router.read("GET /cities", list_cities)
+  router.change("POST /cities", add_city)
+  router.read("GET /customers", list_customers)
+  router.change("POST /customers", add_customer)
+  router.read("GET /trucks", list_trucks)
+  router.change("POST /trucks", add_truck)
+  router.change("PUT /trucks/:id/waiting-rate", set_waiting_rate)
+}
 
 data Named is Json { name: Name }
 
+// ## Cities
+
 data City is Json, Row { id: Id<Cities>, name: Text }
+
+fn list_cities(_: SignedIn<Text>, paging: Paging) -> Page<City> {
+  db.page<City>(access.cities(), "id", paging.page())
+}
 
 fn add_city(dispatcher: Dispatcher, edit tx: Tx, new: Named) -> Created<City> {
   added = tx.execute_one<City>("""
@@ -24,4 +39,66 @@ fn add_city(dispatcher: Dispatcher, edit tx: Tx, new: Named) -> Created<City> {
     on conflict (name_key) do nothing returning *
     """)
   Created(added else fail error.conflict("That city is already registered.", code: "name_taken"))
+}
+
+// Fails with 400 unless `id`, which was sent as `field`, is a city's.
+pub fn check_city(edit tx: Tx, field: Str, id: Int) {
+  _ = error.check_field(field, tx.find<City>(access.cities(), id), "isn't a registered city")
+}
+
+// ## Customers
+
+data Customer is Json, Row { id: Id<Customers>, name: Text }
+
+fn list_customers(_: SignedIn<Text>, paging: Paging) -> Page<Customer> {
+  db.page<Customer>(access.customers(), "id", paging.page())
+}
+
+fn add_customer(dispatcher: Dispatcher, edit tx: Tx, new: Named) -> Created<Customer> {
+  added = tx.execute_one<Customer>("""
+    insert into {access.customers_to_edit(dispatcher)} (name, name_key)
+    values ({unicode.trim(new.name)}, {unicode.name_key(new.name)})
+    on conflict (name_key) do nothing returning *
+    """)
+  Created(added else fail error.conflict("That name is already registered.", code: "name_taken"))
+}
+
+// ## Trucks
+
+pub data Truck is Json, Row {
+  id: Id<Trucks>,
+  plate: Text,
+  home_city_id: Int,
+  waiting_kobo_per_hour: KoboPerHour,
+}
+
+fn list_trucks(_: SignedIn<Text>, paging: Paging) -> Page<Truck> {
+  db.page<Truck>(access.trucks(), "id", paging.page())
+}
+
+data NewTruck is Json { plate: Name, home_city_id: Int, waiting_kobo_per_hour: KoboPerHour }
+
+fn add_truck(manager: Manager, edit tx: Tx, new: NewTruck) -> Created<Truck> {
+  check_city(edit tx, "home_city_id", new.home_city_id)
+  added = tx.execute_one<Truck>("""
+    insert into {access.trucks_to_edit(manager)}
+      (plate, plate_key, home_city_id, waiting_kobo_per_hour)
+    values ({unicode.trim(new.plate)}, {plate_key(new.plate)}, {new.home_city_id},
+      {new.waiting_kobo_per_hour})
+    on conflict (plate_key) do nothing returning *
+    """)
+  Created(added else fail error.conflict("That truck is already registered.", code: "plate_taken"))
+}
+
+// People write one plate as "KJA-123-XA", "KJA 123XA" and "kja123xa".
+fn plate_key(plate: Str) -> Text { unicode.name_key(plate).replace("-", "").replace(" ", "") }
+
+data WaitingRate is Json { waiting_kobo_per_hour: KoboPerHour }
+
+// Waits that are already logged keep their cost.
+fn set_waiting_rate(manager: Manager, edit tx: Tx, id: Int, new: WaitingRate) -> Truck {
+  error.found(tx.execute_one<Truck>("""
+    update {access.trucks_to_edit(manager)} set waiting_kobo_per_hour = {new.waiting_kobo_per_hour}
+    where id = {id} returning *
+    """))
 }

@@ -1,7 +1,7 @@
 import server/db { Schema }
 import server/scenarios { anonymous }
 import server/test_db
-import ./scenes { add_account, admin, named }
+import ./scenes { add_account, admin, created_id, named, truck_body }
 
 with scenarios
 with Keys, KeyChecks = scenes.server_keys()
@@ -13,17 +13,38 @@ test "only managers hand out tokens, and a new token ends the last one" {
     ada = add_account("ada", "dispatcher")
     expect anonymous().post("/cities", named("Lagos")).status() == 401
     expect ada.post("/cities", named("Lagos")).status() == 201
+    expect admin().get("/accounts").text_at("items.1.role") == "dispatcher"
     expect ada.post("/accounts/2/token", "").status() == 403
     expect admin().post("/accounts/2/token", "").status() == 201
     expect ada.post("/cities", named("Kano")).status() == 401
   })
 }
 
-test "a city is registered once, however it's spelled" {
+test "a city or a customer is registered once, however it's spelled" {
   with_server(() => {
-    expect admin().post("/cities", named(" Lagos ")).text_at("name") == "Lagos"
-    expect admin().post("/cities", named("LAGOS")).text_at("code") == "name_taken"
-    expect admin().post("/cities", named("  ")).status() == 400
-    expect add_account("musa", "driver").post("/cities", named("Kano")).status() == 403
+    musa = add_account("musa", "driver")
+    for path in ["/cities", "/customers"] {
+      expect admin().post(path, named(" Lagos ")).text_at("name") == "Lagos"
+      expect admin().post(path, named("LAGOS")).text_at("code") == "name_taken"
+      expect admin().post(path, named("  ")).status() == 400
+      expect musa.post(path, named("Kano")).status() == 403
+      expect musa.get(path).int_at("items.size") == 1
+    }
+  })
+}
+
+test "a manager registers each truck once, and sets its waiting rate" {
+  with_server(() => {
+    ada = add_account("ada", "dispatcher")
+    home = created_id(ada.post("/cities", named("Lagos")))
+    expect ada.post("/trucks", truck_body("KJA-123-XA", home)).status() == 403
+    expect admin().post("/trucks", truck_body("KJA-123-XA", 99)).text_at("field") == "home_city_id"
+    id = created_id(admin().post("/trucks", truck_body("KJA-123-XA", home)))
+    expect admin().post("/trucks", truck_body("kja 123xa", home)).text_at("code") == "plate_taken"
+
+    rate = `{"waiting_kobo_per_hour":9000}`
+    expect ada.put("/trucks/{id}/waiting-rate", rate).status() == 403
+    expect admin().put("/trucks/{id}/waiting-rate", rate).status() == 200
+    expect ada.get("/trucks").int_at("items.0.waiting_kobo_per_hour") == 9000
   })
 }

@@ -5,6 +5,7 @@ import json { Json }
 import keys
 import sql { Row }
 import server/auth
+import server/db { Tx }
 import server/http { SignedIn, Staff }
 import server/row_ids
 import server/tables
@@ -43,6 +44,10 @@ pub fn sign_in(request: http.SignInRequest, admin_token: keys.Key) -> auth.SignI
     owner = Accounts.whole().find_by_token<TokenOwner>("token_hash", hash) else return :unknown
     :found("{owner.id}", Int(owner.role))
   })
+}
+
+pub fn account_id(user: SignedIn<Text>) -> Int {
+  user.id.to_int() else panic("sign_in gives each caller their account's id")
 }
 
 // ## Accounts
@@ -101,3 +106,29 @@ pub Trucks is row_ids.Table {
 
 pub fn trucks() -> sql.Rows<Trucks> { Trucks.rows().read_only() }
 pub fn trucks_to_edit(_: Manager) -> sql.Writable<Trucks, sql.Everyone> { Trucks.rows() }
+
+// ## Drivers' logs
+
+pub type Legs {}
+
+Legs is tables.Shared {
+  name = "leg"
+  fixed = ["truck_id", "logged_by"]
+}
+
+// A driver has the legs that they logged, and dispatchers and managers have everyone's.
+pub fn legs(user: SignedIn<Text>) -> sql.Writable<Legs, sql.Everyone> {
+  if user.role >= Int(Role.dispatcher) { return Legs.rows() }
+  Legs.rows().restrict_to("logged_by = {account_id(user)}")
+}
+
+// Whether anyone has logged a leg of this truck's that overlaps these times. A truck's legs never
+// overlap each other, so only the latest that departed in time has to be read.
+pub fn is_driving(edit tx: Tx, truck_id: Int, from: Moment, until: Moment, except: Int?) -> Bool {
+  latest = tx.one<Moment>("""
+    select arrived_at from {Legs.rows()}
+    where truck_id = {truck_id} and departed_at < {until} and id is distinct from {except}
+    order by departed_at desc limit 1
+    """)
+  latest is some(arrived_at) and arrived_at > from
+}

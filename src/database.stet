@@ -51,5 +51,24 @@ pub Migrations is db.Schema {
           waiting_kobo_per_hour bigint not null check (waiting_kobo_per_hour >= 0))
         """,
     ),
+    db.step(
+      "create_leg",
+      """
+        create table leg (
+          id bigserial primary key,
+          truck_id bigint not null references truck,
+          logged_by bigint not null references account,
+          from_city_id bigint not null references city,
+          to_city_id bigint not null references city,
+          km integer not null check (km > 0),
+          departed_at timestamptz not null,
+          arrived_at timestamptz not null check (arrived_at > departed_at),
+          constraint one_leg_at_a_time exclude using gist (
+            int8range(truck_id, truck_id, '[]') with &&, tstzrange(departed_at, arrived_at) with &&));
+        create index leg_by_truck on leg (truck_id, departed_at);
+        create index leg_by_author on leg (logged_by, departed_at, id);
+        create index leg_by_time on leg (departed_at, id)
+        """,
+    ),
   ]
 }

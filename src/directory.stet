@@ -76,6 +76,10 @@ fn list_trucks(_: SignedIn<Text>, paging: Paging) -> Page<Truck> {
   db.page<Truck>(access.trucks(), "id", paging.page())
 }
 
+pub fn check_truck(edit tx: Tx, id: Int) {
+  _ = error.check_field("truck_id", tx.find<Truck>(access.trucks(), id), "isn't a registered truck")
+}
+
 data NewTruck is Json { plate: Name, home_city_id: Int, waiting_kobo_per_hour: KoboPerHour }
 
 fn add_truck(manager: Manager, edit tx: Tx, new: NewTruck) -> Created<Truck> {

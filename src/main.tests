@@ -1,12 +1,8 @@
-import server/db { Schema }
 import server/scenarios { anonymous }
-import server/test_db
-import ./scenes { add_account, admin, created_id, named, truck_body }
+import ./scenes { add_account, admin, created_id, named, truck_body, with_server }
 
 with scenarios
 with Keys, KeyChecks = scenes.server_keys()
-
-pub fn with_server(scene: fn()) { test_db.run(main, database.Migrations.steps, scene) }
 
 test "only managers hand out tokens, and a new token ends the last one" {
   with_server(() => {

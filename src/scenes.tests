@@ -2,7 +2,11 @@
 // and clock. The clock starts on 2027-03-01, just after 09:00 UTC.
 import json
 import keys { FakeKeys }
+import server/db { Schema }
 import server/scenarios { Reply, TestClient, as_user }
+import server/test_db
+import ./database
+import ./main
 
 const admin_token: Str = "the admin's token for tests"
 
@@ -10,6 +14,8 @@ const admin_token: Str = "the admin's token for tests"
 pub fn server_keys() -> FakeKeys {
   FakeKeys.with_keys([("DATABASE_URL", "".bytes), ("ADMIN_TOKEN", admin_token.bytes)])
 }
+
+pub fn with_server(scene: fn()) { test_db.run(main.main, database.Migrations.steps, scene) }
 
 fn with_token(name: Str, token: Str) -> TestClient {
   as_user(name).with_header("authorization", "Bearer {token}")
@@ -37,4 +43,57 @@ pub fn truck_body(plate: Str, home_city_id: Int) -> Text {
     .put("home_city_id", home_city_id)
     .put("waiting_kobo_per_hour", 6000)
     .finish()
+}
+
+// The ids that `with_fleet` registers, along with trucks 1 and 2, whose home is Lagos.
+pub const lagos = 1
+pub const kano = 2
+pub const abuja = 3
+pub const cement_co = 1
+pub const flour_co = 2
+
+pub fn with_fleet(scene: fn()) {
+  with_server(() => {
+    for city in ["Lagos", "Kano", "Abuja"] { _ = created_id(admin().post("/cities", named(city))) }
+    for name in ["Cement Co", "Flour Co"] {
+      _ = created_id(admin().post("/customers", named(name)))
+    }
+
+    for plate in ["T1", "T2"] {
+      _ = created_id(admin().post("/trucks", truck_body(plate, lagos)))
+    }
+
+    scene()
+  })
+}
+
+// `hour` counts from the start of February 2027, in UTC.
+pub fn leg_body(
+  from: Int,
+  to: Int,
+  hour: Int,
+  km: Int = 1000,
+  truck: Int = 1,
+  hours: Int = 2,
+) -> Text {
+  departed_at = Moment.from_seconds(1_801_440_000) + 1h * hour
+  json.object()
+    .put("truck_id", truck)
+    .put("from_city_id", from)
+    .put("to_city_id", to)
+    .put("km", km)
+    .put("departed_at", departed_at)
+    .put("arrived_at", departed_at + 1h * hours)
+    .finish()
+}
+
+pub fn drive(
+  client: TestClient,
+  from: Int,
+  to: Int,
+  hour: Int,
+  km: Int = 1000,
+  truck: Int = 1,
+) -> Int {
+  created_id(client.post("/legs", leg_body(from, to, hour, km, truck)))
 }

@@ -1,0 +1,108 @@
+// Drivers log each leg once they've driven it. Legs may arrive in any order, as from a phone that
+// had no signal, and are put in order by their times.
+import error
+import json { Json }
+import sql { Row }
+import server/db { Page, Tx }
+import server/http { Created, SignedIn }
+import server/row
+import server/verbs { Verbs }
+import ./access
+import ./directory
+import ./inputs { Paging }
+import ./units { Km }
+
+pub fn add_routes(edit router: http.Router<Text>) {
+  router.read("GET /legs", list_legs)
+  router.change("POST /legs", log_leg)
+  router.change("PUT /legs/:id", correct_leg)
+  router.change("DELETE /legs/:id", delete_leg)
+}
+
+pub data Leg is Json, Row {
+  id: Int,
+  truck_id: Int,
+  logged_by: Int,
+  from_city_id: Int,
+  to_city_id: Int,
+  km: Km,
+  departed_at: Moment,
+  arrived_at: Moment,
+}
+
+data Filter is http.Query { truck_id: Int? = none }
+
+fn list_legs(user: SignedIn<Text>, filter: Filter, paging: Paging) -> Page<Leg> {
+  var rows = access.legs(user).read_only()
+  if filter.truck_id is some(truck_id) { rows = rows.where("truck_id = {truck_id}") }
+  db.page<Leg>(rows, "departed_at desc, id desc", paging.page())
+}
+
+data Entry is Json {
+  truck_id: Int,
+  from_city_id: Int,
+  to_city_id: Int,
+  km: Km,
+  departed_at: Moment,
+  arrived_at: Moment,
+}
+
+// How far ahead of ours a phone's clock may be.
+const clock_skew: Duration = 10m
+
+fn Entry.check(self, edit tx: Tx) {
+  error.check(@departed_at < @arrived_at, "A leg has to arrive after it departs.")
+  error.check(@departed_at >= Moment.epoch(), "A leg can't depart before 1970.")
+
+  // Otherwise a planned return could finish a trip that's still on the road.
+  error.check(@arrived_at <= Clock.now() + clock_skew, "Log a leg once it has been driven.")
+  directory.check_truck(edit tx, @truck_id)
+  directory.check_city(edit tx, "from_city_id", @from_city_id)
+  directory.check_city(edit tx, "to_city_id", @to_city_id)
+}
+
+fn log_leg(user: SignedIn<Text>, edit tx: Tx, entry: Entry) -> Created<Leg> {
+  entry.check(edit tx)
+  if access.is_driving(edit tx, entry.truck_id, entry.departed_at, entry.arrived_at, except: none) {
+    fail error.conflict("The truck has another leg at that time.", code: "overlap")
+  }
+
+  leg = row.required(tx.execute_one<Leg>("""
+    insert into {access.legs(user)}
+      (truck_id, logged_by, from_city_id, to_city_id, km, departed_at, arrived_at)
+    values ({entry.truck_id}, {access.account_id(user)}, {entry.from_city_id}, {entry.to_city_id},
+      {entry.km}, {entry.departed_at}, {entry.arrived_at})
+    returning *
+    """))
+  Created(leg)
+}
+
+// A leg keeps its truck and its place in that truck's log, since shipments depend on both.
+fn correct_leg(user: SignedIn<Text>, edit tx: Tx, id: Int, entry: Entry) -> Leg {
+  was = error.found(tx.find<Leg>(access.legs(user), id))
+  entry.check(edit tx)
+  if entry.truck_id != was.truck_id {
+    fail error.conflict(
+      "To move a leg to another truck, delete it and log it again.",
+      code: "other_truck",
+    )
+  }
+
+  (from, until) = (min(was.departed_at, entry.departed_at), max(was.arrived_at, entry.arrived_at))
+  if access.is_driving(edit tx, was.truck_id, from, until, except: id) {
+    fail error.conflict("That would overlap or pass another of the truck's legs.", code: "overlap")
+  }
+
+  tx.must_change("""
+    update {access.legs(user)}
+    set from_city_id = {entry.from_city_id}, to_city_id = {entry.to_city_id}, km = {entry.km},
+      departed_at = {entry.departed_at}, arrived_at = {entry.arrived_at}
+    where id = {id}
+    """)
+  row.required(tx.find<Leg>(access.legs(user), id))
+}
+
+fn delete_leg(user: SignedIn<Text>, edit tx: Tx, id: Int) {
+  leg = error.found(tx.find<Leg>(access.legs(user), id))
+  tx.delete(access.legs(user), leg)
+}

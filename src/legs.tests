@@ -1,0 +1,65 @@
+import keys { KeyChecks }
+import server/scenarios { wait }
+import ./scenes { add_account, admin, created_id, drive, kano, lagos, leg_body, with_fleet }
+
+with scenarios
+with Keys, KeyChecks = scenes.server_keys()
+
+test "legs may be logged in any order, but may not overlap" {
+  with_fleet(() => {
+    musa = add_account("musa", "driver")
+    home = drive(musa, kano, lagos, hour: 20)
+    out = drive(musa, lagos, kano, hour: 10)
+    listed = musa.get("/legs?truck_id=1")
+    expect listed.int_at("items.0.id") == home and listed.int_at("items.1.id") == out
+
+    for hour in [9, 10, 11, 19] {
+      expect admin().post("/legs", leg_body(kano, kano, hour)).text_at("code") == "overlap"
+    }
+
+    // One leg may begin just as another ends, and another truck has its own log.
+    _ = drive(musa, kano, kano, hour: 12)
+    _ = created_id(musa.post("/legs", leg_body(lagos, kano, hour: 10, truck: 2)))
+  })
+}
+
+test "a leg has to be one that could have been driven" {
+  with_fleet(() => {
+    expect admin().post("/legs", leg_body(lagos, 99, hour: 0)).text_at("field") == "to_city_id"
+    expect admin().post("/legs", leg_body(lagos, kano, 0, truck: 99)).text_at("field") == "truck_id"
+    expect admin().post("/legs", leg_body(lagos, kano, 0, km: 0)).status() == 400
+    expect admin().post("/legs", leg_body(lagos, kano, 0, hours: 0)).status() == 400
+    expect admin().post("/legs", leg_body(lagos, kano, -1_000_000)).status() == 400
+
+    // This arrives an hour from now.
+    planned = leg_body(lagos, kano, hour: 28 * 24 + 8)
+    expect admin().post("/legs", planned).status() == 400
+    wait(1h)
+    expect admin().post("/legs", planned).status() == 201
+  })
+}
+
+test "a leg can be corrected, but keeps its place in its truck's log" {
+  with_fleet(() => {
+    id = drive(admin(), lagos, kano, hour: 10)
+    _ = drive(admin(), kano, lagos, hour: 20)
+    expect admin().put("/legs/{id}", leg_body(lagos, kano, hour: 11, km: 7)).int_at("km") == 7
+    expect admin().put("/legs/{id}", leg_body(lagos, kano, hour: 19)).text_at("code") == "overlap"
+    expect admin().put("/legs/{id}", leg_body(lagos, kano, hour: 30)).text_at("code") == "overlap"
+    expect admin().put("/legs/{id}", leg_body(lagos, kano, 11, truck: 2)).status() == 409
+  })
+}
+
+test "a driver reaches only their own legs, and a dispatcher everyone's" {
+  with_fleet(() => {
+    (musa, emeka) = (add_account("musa", "driver"), add_account("emeka", "driver"))
+    ada = add_account("ada", "dispatcher")
+    id = drive(musa, lagos, kano, hour: 10)
+    expect emeka.get("/legs").int_at("items.size") == 0
+    expect emeka.put("/legs/{id}", leg_body(lagos, kano, hour: 11)).status() == 404
+    expect emeka.delete("/legs/{id}").status() == 404
+    expect ada.put("/legs/{id}", leg_body(lagos, kano, hour: 11)).status() == 200
+    expect musa.delete("/legs/{id}").status() == 204
+    expect ada.get("/legs").int_at("items.size") == 0
+  })
+}

@@ -132,3 +132,15 @@ pub fn is_driving(edit tx: Tx, truck_id: Int, from: Moment, until: Moment, excep
     """)
   latest is some(arrived_at) and arrived_at > from
 }
+
+pub type Expenses {}
+Expenses is tables.Shared { name = "expense" }
+
+// An expense goes with its leg.
+pub fn expenses(user: SignedIn<Text>) -> sql.Writable<Expenses, sql.Everyone> {
+  Expenses.rows().restrict_to("exists (select 1 from {legs(user)} where leg.id = expense.leg_id)")
+}
+
+pub fn is_leg_in_use(edit tx: Tx, leg_id: Int) -> Bool {
+  tx.one<Int>("select id from {Expenses.rows()} where leg_id = {leg_id} limit 1") is not none
+}

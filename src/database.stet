@@ -70,5 +70,18 @@ pub Migrations is db.Schema {
         create index leg_by_time on leg (departed_at, id)
         """,
     ),
+    db.step(
+      "create_expense",
+      """
+        create table expense (
+          id bigserial primary key,
+          leg_id bigint not null references leg,
+          kind text not null check (kind in ('fuel', 'toll', 'wait')),
+          kobo bigint not null check (kobo >= 0),
+          minutes integer check ((minutes is not null) = (kind = 'wait')),
+          customer_id bigint references customer check (customer_id is null or kind = 'wait'));
+        create index expense_by_leg on expense (leg_id, id)
+        """,
+    ),
   ]
 }

@@ -63,6 +63,11 @@ fn add_customer(dispatcher: Dispatcher, edit tx: Tx, new: Named) -> Created<Cust
   Created(added else fail error.conflict("That name is already registered.", code: "name_taken"))
 }
 
+pub fn check_customer(edit tx: Tx, id: Int) {
+  customer = tx.find<Customer>(access.customers(), id)
+  _ = error.check_field("customer_id", customer, "isn't a registered customer")
+}
+
 // ## Trucks
 
 pub data Truck is Json, Row {

@@ -12,12 +12,14 @@ import ./access { Role }
 import ./accounts
 import ./database
 import ./directory
+import ./expenses
 import ./legs
 
 fn add_routes(edit router: http.Router<Text>) {
   accounts.add_routes(edit router)
   directory.add_routes(edit router)
   legs.add_routes(edit router)
+  expenses.add_routes(edit router)
   router.health("/healthz", () => true)
 }
 

@@ -97,3 +97,12 @@ pub fn drive(
 ) -> Int {
   created_id(client.post("/legs", leg_body(from, to, hour, km, truck)))
 }
+
+pub fn buy_fuel(client: TestClient, leg: Int, kobo: Int) -> Int {
+  created_id(client.post("/legs/{leg}/fuel", json.object().put("kobo", kobo).finish()))
+}
+
+pub fn queue(client: TestClient, leg: Int, minutes: Int, customer: Int? = none) -> Int {
+  body = json.object().put("minutes", minutes).put("customer_id", customer).finish()
+  created_id(client.post("/legs/{leg}/waits", body))
+}

@@ -1,0 +1,91 @@
+// Fuel, tolls and waiting. Each is logged on a leg, by anyone who can reach that leg.
+import error
+import json { Json }
+import sql { Row }
+import server/db { Page, Tx }
+import server/http { Created, SignedIn }
+import server/row
+import server/verbs { Verbs }
+import ./access
+import ./directory { Truck }
+import ./inputs { Paging }
+import ./legs { Leg }
+import ./units { Kobo, KoboPerHour, Minutes }
+
+pub fn add_routes(edit router: http.Router<Text>) {
+  router.query("GET /legs/:id/expenses", list_expenses)
+  router.change("POST /legs/:id/fuel", log_fuel)
+  router.change("POST /legs/:id/tolls", log_toll)
+  router.change("POST /legs/:id/waits", log_wait)
+  router.change("DELETE /expenses/:id", delete_expense)
+}
+
+pub type Kind = fuel | toll | wait
+pub Kind is Json
+pub Kind is Row
+
+// Only a wait has minutes, and only a wait at a customer's gate has a customer.
+pub data Expense is Json, Row {
+  id: Int,
+  leg_id: Int,
+  kind: Kind,
+  kobo: Kobo,
+  minutes: Minutes?,
+  customer_id: Int?,
+}
+
+fn list_expenses(user: SignedIn<Text>, edit tx: Tx, id: Int, paging: Paging) -> Page<Expense> {
+  leg = error.found(tx.find<Leg>(access.legs(user), id))
+  tx.page<Expense>(access.expenses(user).where("leg_id = {leg.id}"), "id", paging.page())
+}
+
+data Receipt is Json { kobo: Kobo }
+
+fn log_fuel(user: SignedIn<Text>, edit tx: Tx, id: Int, receipt: Receipt) -> Created<Expense> {
+  leg = error.found(tx.find<Leg>(access.legs(user), id))
+  add(user, edit tx, leg, :fuel, receipt.kobo)
+}
+
+fn log_toll(user: SignedIn<Text>, edit tx: Tx, id: Int, receipt: Receipt) -> Created<Expense> {
+  leg = error.found(tx.find<Leg>(access.legs(user), id))
+  add(user, edit tx, leg, :toll, receipt.kobo)
+}
+
+// A wait with no customer, as at a checkpoint or a fuel queue, is one of the trip's shared costs.
+data Wait is Json { minutes: Minutes, customer_id: Int? = none }
+
+fn log_wait(user: SignedIn<Text>, edit tx: Tx, id: Int, wait: Wait) -> Created<Expense> {
+  leg = error.found(tx.find<Leg>(access.legs(user), id))
+  if wait.customer_id is some(customer_id) { directory.check_customer(edit tx, customer_id) }
+  truck = row.required(tx.find<Truck>(access.trucks(), leg.truck_id))
+  kobo = waiting_cost(wait.minutes, truck.waiting_kobo_per_hour)
+  add(user, edit tx, leg, :wait, kobo, wait.minutes, wait.customer_id)
+}
+
+fn waiting_cost(minutes: Minutes, rate: KoboPerHour) -> Kobo {
+  // It's the nearest kobo, and a half goes up.
+  claim -30 < result * 60 - minutes * rate <= 30
+
+  (minutes * rate + 30) / 60
+}
+
+fn add(
+  user: SignedIn<Text>,
+  edit tx: Tx,
+  leg: Leg,
+  kind: Kind,
+  kobo: Kobo,
+  minutes: Minutes? = none,
+  customer_id: Int? = none,
+) -> Created<Expense> {
+  expense = row.required(tx.execute_one<Expense>("""
+    insert into {access.expenses(user)} (leg_id, kind, kobo, minutes, customer_id)
+    values ({leg.id}, {kind}, {kobo}, {minutes}, {customer_id}) returning *
+    """))
+  Created(expense)
+}
+
+fn delete_expense(user: SignedIn<Text>, edit tx: Tx, id: Int) {
+  expense = error.found(tx.find<Expense>(access.expenses(user), id))
+  tx.delete(access.expenses(user), expense)
+}

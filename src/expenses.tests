@@ -1,0 +1,68 @@
+import keys { KeyChecks }
+import server/scenarios
+import ./scenes { add_account, admin, buy_fuel, cement_co, drive, kano, lagos, queue, with_fleet }
+
+with scenarios
+with Keys, KeyChecks = scenes.server_keys()
+
+test waiting_cost {
+  60, 6000           => 6000
+  1, 29              => 0
+  1, 30              => 1
+  86_400, 50_000_000 => 72_000_000_000
+}
+
+test "a wait costs what its truck's rate was when it was logged" {
+  with_fleet(() => {
+    leg = drive(admin(), lagos, kano, hour: 0)
+    _ = queue(admin(), leg, minutes: 90, customer: cement_co)
+    expect admin().put("/trucks/1/waiting-rate", `{"waiting_kobo_per_hour":60}`).status() == 200
+    _ = queue(admin(), leg, minutes: 90)
+    listed = admin().get("/legs/{leg}/expenses")
+    expect listed.int_at("items.0.kobo") == 9000 and listed.int_at("items.1.kobo") == 90
+    expect listed.int_at("items.0.customer_id") == cement_co
+  })
+}
+
+test "an expense has to make sense" {
+  with_fleet(() => {
+    leg = drive(admin(), lagos, kano, hour: 0)
+    expect admin().post("/legs/{leg}/tolls", `{"kobo":500}`).text_at("kind") == "toll"
+    expect admin().post("/legs/{leg}/tolls", `{"kobo":-1}`).status() == 400
+    expect admin().post("/legs/{leg}/fuel", `{"kobo":5,"customer_id":1}`).status() == 400
+    expect admin().post("/legs/{leg}/waits", `{"minutes":5,"customer_id":99}`).status() == 400
+    expect admin().post("/legs/99/fuel", `{"kobo":5}`).status() == 404
+  })
+}
+
+test "a driver reaches only the expenses of their own legs" {
+  with_fleet(() => {
+    (musa, emeka) = (add_account("musa", "driver"), add_account("emeka", "driver"))
+    leg = drive(musa, lagos, kano, hour: 0)
+    fuel = buy_fuel(musa, leg, 500)
+    expect emeka.get("/legs/{leg}/expenses").status() == 404
+    expect emeka.post("/legs/{leg}/fuel", `{"kobo":5}`).status() == 404
+    expect emeka.delete("/expenses/{fuel}").status() == 404
+    expect musa.delete("/expenses/{fuel}").status() == 204
+  })
+}
+
+test "a leg can't be deleted from under its expenses" {
+  with_fleet(() => {
+    leg = drive(admin(), lagos, kano, hour: 0)
+    fuel = buy_fuel(admin(), leg, 500)
+    expect admin().delete("/legs/{leg}").text_at("code") == "leg_in_use"
+    expect admin().delete("/expenses/{fuel}").status() == 204
+    expect admin().delete("/legs/{leg}").status() == 204
+  })
+}
+
+test "a retry doesn't log a receipt twice, even if a reply is lost" {
+  with_fleet(() => {
+    leg = drive(admin(), lagos, kano, hour: 0)
+    phone = admin().with_header("idempotency-key", "k")
+    _ = simulate(only: [:lost_reply], () => phone.post("/legs/{leg}/fuel", `{"kobo":500}`))
+    _ = buy_fuel(phone, leg, 500)
+    expect admin().get("/legs/{leg}/expenses").int_at("items.size") == 1
+  })
+}

@@ -7,6 +7,7 @@ import sql { Row }
 import server/auth
 import server/db { Tx }
 import server/http { SignedIn, Staff }
+import server/row
 import server/row_ids
 import server/tables
 import server/verbs
@@ -141,6 +142,16 @@ pub fn expenses(user: SignedIn<Text>) -> sql.Writable<Expenses, sql.Everyone> {
   Expenses.rows().restrict_to("exists (select 1 from {legs(user)} where leg.id = expense.leg_id)")
 }
 
+// ## Shipments
+
+pub type Shipments {}
+Shipments is tables.Shared { name = "shipment" }
+
+pub fn shipments(_: Dispatcher) -> sql.Writable<Shipments, sql.Everyone> { Shipments.rows() }
+
 pub fn is_leg_in_use(edit tx: Tx, leg_id: Int) -> Bool {
-  tx.one<Int>("select id from {Expenses.rows()} where leg_id = {leg_id} limit 1") is not none
+  row.required(tx.one<Bool>("""
+    select exists (select 1 from {Expenses.rows()} where leg_id = {leg_id})
+      or exists (select 1 from {Shipments.rows()} where {leg_id} in (first_leg_id, last_leg_id))
+    """))
 }

@@ -83,5 +83,20 @@ pub Migrations is db.Schema {
         create index expense_by_leg on expense (leg_id, id)
         """,
     ),
+    db.step(
+      "create_shipment",
+      """
+        create table shipment (
+          id bigserial primary key,
+          customer_id bigint not null references customer,
+          first_leg_id bigint not null references leg,
+          last_leg_id bigint not null references leg,
+          weight_kg integer not null check (weight_kg > 0),
+          price_kobo bigint not null check (price_kobo >= 0));
+        create index shipment_by_customer on shipment (customer_id, id);
+        create index shipment_by_first_leg on shipment (first_leg_id);
+        create index shipment_by_last_leg on shipment (last_leg_id)
+        """,
+    ),
   ]
 }

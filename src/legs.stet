@@ -105,7 +105,10 @@ fn correct_leg(user: SignedIn<Text>, edit tx: Tx, id: Int, entry: Entry) -> Leg 
 fn delete_leg(user: SignedIn<Text>, edit tx: Tx, id: Int) {
   leg = error.found(tx.find<Leg>(access.legs(user), id))
   if access.is_leg_in_use(edit tx, id) {
-    fail error.conflict("The leg has expenses.", code: "leg_in_use")
+    fail error.conflict(
+      "The leg has expenses, or a shipment begins or ends on it.",
+      code: "leg_in_use",
+    )
   }
 
   tx.delete(access.legs(user), leg)

@@ -14,12 +14,14 @@ import ./database
 import ./directory
 import ./expenses
 import ./legs
+import ./shipments
 
 fn add_routes(edit router: http.Router<Text>) {
   accounts.add_routes(edit router)
   directory.add_routes(edit router)
   legs.add_routes(edit router)
   expenses.add_routes(edit router)
+  shipments.add_routes(edit router)
   router.health("/healthz", () => true)
 }
 

@@ -106,3 +106,24 @@ pub fn queue(client: TestClient, leg: Int, minutes: Int, customer: Int? = none) 
   body = json.object().put("minutes", minutes).put("customer_id", customer).finish()
   created_id(client.post("/legs/{leg}/waits", body))
 }
+
+pub fn shipment_body(customer: Int, first: Int, last: Int, price: Int, kg: Int = 10_000) -> Text {
+  json.object()
+    .put("customer_id", customer)
+    .put("first_leg_id", first)
+    .put("last_leg_id", last)
+    .put("weight_kg", kg)
+    .put("price_kobo", price)
+    .finish()
+}
+
+pub fn ship(
+  client: TestClient,
+  customer: Int,
+  first: Int,
+  last: Int,
+  price: Int,
+  kg: Int = 10_000,
+) -> Int {
+  created_id(client.post("/shipments", shipment_body(customer, first, last, price, kg)))
+}

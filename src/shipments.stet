@@ -1,0 +1,84 @@
+// Dispatchers attach shipments to the legs that carried them. A shipment rides on all of a truck's
+// legs from its first to its last, and its lane runs from the start of one to the end of the other.
+import error
+import json { Json }
+import sql { Row }
+import server/db { Page, Tx }
+import server/http { Created }
+import server/row
+import server/verbs { Verbs }
+import ./access { Dispatcher }
+import ./directory
+import ./inputs { Paging }
+import ./legs { Leg }
+import ./units { Kg, Kobo }
+
+pub fn add_routes(edit router: http.Router<Text>) {
+  router.read("GET /shipments", list_shipments)
+  router.change("POST /shipments", attach_shipment)
+  router.change("PUT /shipments/:id", correct_shipment)
+  router.change("DELETE /shipments/:id", delete_shipment)
+}
+
+pub data Shipment is Json, Row {
+  id: Int,
+  customer_id: Int,
+  first_leg_id: Int,
+  last_leg_id: Int,
+  weight_kg: Kg,
+  price_kobo: Kobo,
+}
+
+data Filter is http.Query { customer_id: Int? = none }
+
+fn list_shipments(dispatcher: Dispatcher, filter: Filter, paging: Paging) -> Page<Shipment> {
+  var rows = access.shipments(dispatcher).read_only()
+  if filter.customer_id is some(customer_id) { rows = rows.where("customer_id = {customer_id}") }
+  db.page<Shipment>(rows, "id desc", paging.page())
+}
+
+data Entry is Json {
+  customer_id: Int,
+  first_leg_id: Int,
+  last_leg_id: Int,
+  weight_kg: Kg,
+  price_kobo: Kobo,
+}
+
+fn Entry.check(self, dispatcher: Dispatcher, edit tx: Tx) {
+  directory.check_customer(edit tx, @customer_id)
+  first = find_leg(dispatcher, edit tx, "first_leg_id", @first_leg_id)
+  last = find_leg(dispatcher, edit tx, "last_leg_id", @last_leg_id)
+  error.check(first.truck_id == last.truck_id, "A shipment's legs have to be one truck's.")
+  error.check(first.departed_at <= last.departed_at, "The last leg was driven before the first.")
+}
+
+fn find_leg(dispatcher: Dispatcher, edit tx: Tx, field: Str, id: Int) -> Leg {
+  error.check_field(field, tx.find<Leg>(access.legs(dispatcher.caller), id), "isn't a logged leg")
+}
+
+fn attach_shipment(dispatcher: Dispatcher, edit tx: Tx, entry: Entry) -> Created<Shipment> {
+  entry.check(dispatcher, edit tx)
+  shipment = row.required(tx.execute_one<Shipment>("""
+    insert into {access.shipments(dispatcher)}
+      (customer_id, first_leg_id, last_leg_id, weight_kg, price_kobo)
+    values ({entry.customer_id}, {entry.first_leg_id}, {entry.last_leg_id}, {entry.weight_kg},
+      {entry.price_kobo})
+    returning *
+    """))
+  Created(shipment)
+}
+
+fn correct_shipment(dispatcher: Dispatcher, edit tx: Tx, id: Int, entry: Entry) -> Shipment {
+  was = error.found(tx.find<Shipment>(access.shipments(dispatcher), id))
+  entry.check(dispatcher, edit tx)
+  Entry { customer_id, first_leg_id, last_leg_id, weight_kg, price_kobo } = entry
+  shipment = Shipment { id, customer_id, first_leg_id, last_leg_id, weight_kg, price_kobo }
+  tx.save(access.shipments(dispatcher), was, shipment)
+  shipment
+}
+
+fn delete_shipment(dispatcher: Dispatcher, edit tx: Tx, id: Int) {
+  shipment = error.found(tx.find<Shipment>(access.shipments(dispatcher), id))
+  tx.delete(access.shipments(dispatcher), shipment)
+}

@@ -155,3 +155,27 @@ pub fn is_leg_in_use(edit tx: Tx, leg_id: Int) -> Bool {
       or exists (select 1 from {Shipments.rows()} where {leg_id} in (first_leg_id, last_leg_id))
     """))
 }
+
+// ## Trips
+
+pub type Trips {}
+Trips is tables.Shared { name = "trip" }
+
+pub fn trips(_: Dispatcher) -> sql.Rows<Trips> { Trips.rows().read_only() }
+
+// Everyone's rows, whoever is calling. package.stet lets only settling.stet have these.
+pub data Books {
+  legs: sql.Writable<Legs, sql.Everyone>,
+  expenses: sql.Rows<Expenses>,
+  shipments: sql.Rows<Shipments>,
+  trips: sql.Writable<Trips, sql.Everyone>,
+}
+
+pub fn books() -> Books {
+  Books {
+    legs: Legs.rows(),
+    expenses: Expenses.rows().read_only(),
+    shipments: Shipments.rows().read_only(),
+    trips: Trips.rows(),
+  }
+}

@@ -1,5 +1,6 @@
 // The tables, and the rules that the database keeps whichever route writes to them.
 import server/db
+import server/db_rules
 import server/idempotency_sql
 
 pub type Migrations {}
@@ -96,6 +97,36 @@ pub Migrations is db.Schema {
         create index shipment_by_customer on shipment (customer_id, id);
         create index shipment_by_first_leg on shipment (first_leg_id);
         create index shipment_by_last_leg on shipment (last_leg_id)
+        """,
+    ),
+    db.step(
+      "create_trip",
+      """
+        create table trip (
+          id bigint primary key,
+          truck_id bigint not null references truck,
+          started_at timestamptz not null,
+          ended_at timestamptz not null,
+          is_finished boolean not null,
+          km integer not null,
+          empty_km integer not null check (empty_km between 0 and km),
+          cost_kobo bigint not null);
+        create index trip_by_truck_start on trip (truck_id, started_at);
+        create index trip_by_truck_end on trip (truck_id, ended_at);
+        create index trip_by_start on trip (started_at, id);
+        alter table leg add trip_id bigint references trip deferrable initially deferred;
+        create index leg_by_trip on leg (trip_id)
+        """,
+    ),
+    // These two refuse a route that changes the log and forgets to settle it.
+    db_rules.always("leg_is_in_a_trip", "leg", "trip_id is not null"),
+    db_rules.always(
+      "trip_costs_its_expenses",
+      "trip",
+      """
+        cost_kobo = (
+          select coalesce(sum(expense.kobo), 0) from leg join expense on expense.leg_id = leg.id
+          where leg.trip_id = trip.id)
         """,
     ),
   ]

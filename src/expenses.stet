@@ -82,10 +82,12 @@ fn add(
     insert into {access.expenses(user)} (leg_id, kind, kobo, minutes, customer_id)
     values ({leg.id}, {kind}, {kobo}, {minutes}, {customer_id}) returning *
     """))
+  leg.settle(edit tx)
   Created(expense)
 }
 
 fn delete_expense(user: SignedIn<Text>, edit tx: Tx, id: Int) {
   expense = error.found(tx.find<Expense>(access.expenses(user), id))
   tx.delete(access.expenses(user), expense)
+  row.required(tx.find<Leg>(access.legs(user), expense.leg_id)).settle(edit tx)
 }

@@ -10,6 +10,7 @@ import server/verbs { Verbs }
 import ./access
 import ./directory
 import ./inputs { Paging }
+import ./settling
 import ./units { Km }
 
 pub fn add_routes(edit router: http.Router<Text>) {
@@ -28,6 +29,10 @@ pub data Leg is Json, Row {
   km: Km,
   departed_at: Moment,
   arrived_at: Moment,
+}
+
+pub fn Leg.settle(self, edit tx: Tx) {
+  settling.around(edit tx, @truck_id, @departed_at, @arrived_at)
 }
 
 data Filter is http.Query { truck_id: Int? = none }
@@ -74,6 +79,7 @@ fn log_leg(user: SignedIn<Text>, edit tx: Tx, entry: Entry) -> Created<Leg> {
       {entry.km}, {entry.departed_at}, {entry.arrived_at})
     returning *
     """))
+  leg.settle(edit tx)
   Created(leg)
 }
 
@@ -99,6 +105,7 @@ fn correct_leg(user: SignedIn<Text>, edit tx: Tx, id: Int, entry: Entry) -> Leg 
       departed_at = {entry.departed_at}, arrived_at = {entry.arrived_at}
     where id = {id}
     """)
+  settling.around(edit tx, was.truck_id, from, until)
   row.required(tx.find<Leg>(access.legs(user), id))
 }
 
@@ -112,4 +119,5 @@ fn delete_leg(user: SignedIn<Text>, edit tx: Tx, id: Int) {
   }
 
   tx.delete(access.legs(user), leg)
+  leg.settle(edit tx)
 }

@@ -15,6 +15,7 @@ import ./directory
 import ./expenses
 import ./legs
 import ./shipments
+import ./trips
 
 fn add_routes(edit router: http.Router<Text>) {
   accounts.add_routes(edit router)
@@ -22,6 +23,7 @@ fn add_routes(edit router: http.Router<Text>) {
   legs.add_routes(edit router)
   expenses.add_routes(edit router)
   shipments.add_routes(edit router)
+  trips.add_routes(edit router)
   router.health("/healthz", () => true)
 }
 

@@ -11,6 +11,7 @@ import ./access { Dispatcher }
 import ./directory
 import ./inputs { Paging }
 import ./legs { Leg }
+import ./settling
 import ./units { Kg, Kobo }
 
 pub fn add_routes(edit router: http.Router<Text>) {
@@ -27,6 +28,12 @@ pub data Shipment is Json, Row {
   last_leg_id: Int,
   weight_kg: Kg,
   price_kobo: Kobo,
+}
+
+fn Shipment.settle(self, dispatcher: Dispatcher, edit tx: Tx) {
+  first = row.required(tx.find<Leg>(access.legs(dispatcher.caller), @first_leg_id))
+  last = row.required(tx.find<Leg>(access.legs(dispatcher.caller), @last_leg_id))
+  settling.around(edit tx, first.truck_id, first.departed_at, last.arrived_at)
 }
 
 data Filter is http.Query { customer_id: Int? = none }
@@ -66,19 +73,23 @@ fn attach_shipment(dispatcher: Dispatcher, edit tx: Tx, entry: Entry) -> Created
       {entry.price_kobo})
     returning *
     """))
+  shipment.settle(dispatcher, edit tx)
   Created(shipment)
 }
 
+// The shipment may move to any other trip, so it's taken off its old one before it joins the new.
 fn correct_shipment(dispatcher: Dispatcher, edit tx: Tx, id: Int, entry: Entry) -> Shipment {
-  was = error.found(tx.find<Shipment>(access.shipments(dispatcher), id))
+  delete_shipment(dispatcher, edit tx, id)
   entry.check(dispatcher, edit tx)
   Entry { customer_id, first_leg_id, last_leg_id, weight_kg, price_kobo } = entry
   shipment = Shipment { id, customer_id, first_leg_id, last_leg_id, weight_kg, price_kobo }
-  tx.save(access.shipments(dispatcher), was, shipment)
+  tx.insert(access.shipments(dispatcher), shipment)
+  shipment.settle(dispatcher, edit tx)
   shipment
 }
 
 fn delete_shipment(dispatcher: Dispatcher, edit tx: Tx, id: Int) {
   shipment = error.found(tx.find<Shipment>(access.shipments(dispatcher), id))
   tx.delete(access.shipments(dispatcher), shipment)
+  shipment.settle(dispatcher, edit tx)
 }

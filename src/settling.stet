@@ -1,0 +1,178 @@
+// Keeps the trips in step with the log. Every route that changes a leg, an expense or a shipment
+// calls `around` in the same transaction, which works the nearby trips out again from scratch.
+import error
+import sql { Row }
+import server/db { Tx }
+import server/row
+import ./access { Books }
+import ./costing { Expense, Load, Trip }
+import ./grouping { Leg, Span }
+import ./units { Kg, Km, Kobo }
+
+// A trip is read whole at each change, so these bound the work of a request.
+const max_legs = 1000
+const max_shipments = 500
+const max_expenses = 2000
+
+// Call this after changing what the truck did between these times.
+pub fn around(edit tx: Tx, truck_id: Int, from: Moment, until: Moment) {
+  books = access.books()
+  window = affected_window(edit tx, books, truck_id, from, until)
+  log = read_log(edit tx, books, window)
+  tx.execute("""
+    delete from {books.trips}
+    where truck_id = {truck_id} and started_at >= {window.from} and started_at < {window.until}
+    """)
+
+  for span in grouping.into_trips(log.home, log.legs, log.loads.map(load => load.ride)) {
+    trip = log.trip(span)
+    if trip.legs.size > max_legs
+        or trip.loads.size > max_shipments
+        or trip.expenses.size > max_expenses {
+      fail too_large()
+    }
+
+    save(edit tx, books, truck_id, log.rows[span.first..span.last + 1], trip)
+  }
+}
+
+fn too_large() -> error.Error {
+  error.conflict(
+    "A round trip may have up to {max_legs} legs, {max_shipments} shipments and {max_expenses} expenses.",
+    code: "trip_too_large",
+  )
+}
+
+// A stretch of one truck's log that holds only whole trips, both before and after the change.
+data Window { truck_id: Int, from: Moment, until: Moment }
+
+// Whether a trip ends between two legs depends only on those two and on what's aboard. So a change
+// can't reach past the trip of the leg before it, or that of the leg after it.
+fn affected_window(
+  edit tx: Tx,
+  books: Books,
+  truck_id: Int,
+  from: Moment,
+  until: Moment,
+) -> Window {
+  earlier = tx.one<Moment>("""
+    select started_at from {books.trips} where truck_id = {truck_id} and started_at < {from}
+    order by started_at desc limit 1
+    """)
+  later = tx.one<Moment>("""
+    select ended_at from {books.trips} where truck_id = {truck_id} and ended_at > {until}
+    order by ended_at limit 1
+    """)
+  Window { truck_id, from: earlier else from, until: later else until }
+}
+
+// ## Reading the log
+
+data LegRow is Row {
+  id: Int,
+  from_city_id: Int,
+  to_city_id: Int,
+  km: Km,
+  departed_at: Moment,
+  arrived_at: Moment,
+}
+
+data ShipmentRow is Row {
+  id: Int,
+  customer_id: Int,
+  weight_kg: Kg,
+  first_leg_id: Int,
+  last_leg_id: Int,
+}
+
+data ExpenseRow is Row { leg_id: Int, kobo: Kobo, customer_id: Int? }
+
+// Loads and expenses name legs by their positions in `legs`, which `rows` shares.
+data Log {
+  home: Int,
+  rows: List<LegRow>,
+  legs: List<Leg>,
+  loads: List<Load>,
+  expenses: List<Expense>,
+}
+
+fn read_log(edit tx: Tx, books: Books, window: Window) -> Log {
+  home = row.required(
+    tx.one<Int>("select home_city_id from {access.trucks()} where id = {window.truck_id}")
+  )
+
+  // A window is no longer than the changed trip and its two neighbors. So one that's longer than
+  // this has a shipment that joins too many legs, and there's no need to read them all.
+  most = 3 * max_legs
+  rows = tx.all<LegRow>("""
+    select * from {books.legs}
+    where truck_id = {window.truck_id} and departed_at >= {window.from} and departed_at < {window.until}
+    order by departed_at limit {most + 1}
+    """)
+  if rows.size > most { fail too_large() }
+
+  ids = rows.map(leg => leg.id)
+  shipments = tx.all<ShipmentRow>(
+    "select * from {books.shipments} where first_leg_id = any({ids}) order by id"
+  )
+  expenses =
+    tx.all<ExpenseRow>("select * from {books.expenses} where leg_id = any({ids}) order by id")
+
+  var positions = Map<Int, Size>()
+  for at, id in ids { positions[id] = at }
+  Log {
+    home,
+    legs: rows.map(leg => Leg { from: leg.from_city_id, to: leg.to_city_id, km: leg.km }),
+    loads: shipments.map(shipment => Load {
+      shipment_id: shipment.id,
+      customer_id: shipment.customer_id,
+      kg: shipment.weight_kg,
+      ride: Span {
+        first: position(positions, shipment.first_leg_id),
+        last: position(positions, shipment.last_leg_id),
+      },
+    }),
+    expenses: expenses.map(expense => Expense {
+      leg: position(positions, expense.leg_id),
+      kobo: expense.kobo,
+      customer_id: expense.customer_id,
+    }),
+    rows,
+  }
+}
+
+fn position(positions: Map<Int, Size>, leg_id: Int) -> Size {
+  positions.get(leg_id) else panic("a window holds whole trips, and a trip holds whole shipments")
+}
+
+// Returns the part of the log that's on these legs, with positions counted from the first.
+fn Log.trip(self, span: Span) -> Trip {
+  Trip {
+    home: @home,
+    legs: copy @legs[span.first..span.last + 1],
+    loads: @loads.filter(load => span.has(load.ride.first)).map(load => Load {
+      ..load,
+      ride: Span { first: load.ride.first - span.first, last: load.ride.last - span.first },
+    }),
+    expenses: @expenses
+      .filter(expense => span.has(expense.leg))
+      .map(expense => Expense { ..expense, leg: expense.leg - span.first }),
+  }
+}
+
+// ## Saving a trip
+
+fn save(edit tx: Tx, books: Books, truck_id: Int, rows: [LegRow], trip: Trip) {
+  // A trip takes the id of its earliest logged leg, so it keeps it as more legs are logged.
+  leg_ids = rows.map(leg => leg.id)
+  id = leg_ids.min() else panic("a trip has a leg")
+  cost_kobo = trip.expenses.sum(expense => Int(expense.kobo))
+  tx.execute("""
+    insert into {books.trips} (id, truck_id, started_at, ended_at, is_finished, km, empty_km, cost_kobo)
+    values ({id}, {truck_id}, {rows[0].departed_at}, {rows[rows.size - 1].arrived_at},
+      {grouping.is_finished(trip.home, trip.legs)}, {trip.km()}, {trip.empty_km()}, {cost_kobo})
+    """)
+  tx.execute(
+    "update {books.legs} set trip_id = {id} where id = any({leg_ids}) and trip_id is distinct from {id}"
+  )
+}

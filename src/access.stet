@@ -163,12 +163,18 @@ Trips is tables.Shared { name = "trip" }
 
 pub fn trips(_: Dispatcher) -> sql.Rows<Trips> { Trips.rows().read_only() }
 
+pub type Charges {}
+Charges is tables.Shared { name = "charge" }
+
+pub fn charges(_: Dispatcher) -> sql.Rows<Charges> { Charges.rows().read_only() }
+
 // Everyone's rows, whoever is calling. package.stet lets only settling.stet have these.
 pub data Books {
   legs: sql.Writable<Legs, sql.Everyone>,
   expenses: sql.Rows<Expenses>,
   shipments: sql.Rows<Shipments>,
   trips: sql.Writable<Trips, sql.Everyone>,
+  charges: sql.Writable<Charges, sql.Everyone>,
 }
 
 pub fn books() -> Books {
@@ -177,5 +183,6 @@ pub fn books() -> Books {
     expenses: Expenses.rows().read_only(),
     shipments: Shipments.rows().read_only(),
     trips: Trips.rows(),
+    charges: Charges.rows(),
   }
 }

@@ -1,4 +1,6 @@
 // Decides who pays for each kobo of a round trip.
+import json { Json }
+import sql { Row }
 import ./grouping { Leg, Span }
 import ./units { Kg, Kobo }
 
@@ -12,7 +14,7 @@ pub data Trip { home: Int, legs: List<Leg>, loads: List<Load>, expenses: List<Ex
   where loads.all(load => load.ride.last < legs.size)
 
 // What one payer owes. A charge with no shipment and no customer is overhead.
-pub data Charge {
+pub data Charge is Json, Row {
   shipment_id: Int?,
   customer_id: Int?,
   road_kobo: Int,      // its share of fuel, tolls, and waiting that wasn't at a gate

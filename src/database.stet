@@ -129,5 +129,33 @@ pub Migrations is db.Schema {
           where leg.trip_id = trip.id)
         """,
     ),
+    db.step(
+      "create_charge",
+      """
+        create table charge (
+          id bigserial primary key,
+          trip_id bigint not null references trip on delete cascade,
+          shipment_id bigint unique references shipment deferrable initially deferred,
+          customer_id bigint references customer,
+          road_kobo bigint not null,
+          empty_kobo bigint not null check (empty_kobo between 0 and road_kobo),
+          gate_kobo bigint not null check (gate_kobo >= 0),
+          constraint gate_has_a_customer check (gate_kobo = 0 or customer_id is not null));
+        create index charge_by_trip on charge (trip_id)
+        """,
+    ),
+    db_rules.always(
+      "only_finished_trips_are_charged",
+      "trip",
+      "is_finished = exists (select 1 from charge where trip_id = trip.id)",
+    ),
+    db_rules.always(
+      "finished_trip_is_charged_in_full",
+      "trip",
+      """
+        not is_finished
+          or cost_kobo = (select sum(road_kobo + gate_kobo) from charge where trip_id = trip.id)
+        """,
+    ),
   ]
 }

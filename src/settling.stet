@@ -1,11 +1,11 @@
-// Keeps the trips in step with the log. Every route that changes a leg, an expense or a shipment
-// calls `around` in the same transaction, which works the nearby trips out again from scratch.
+// Keeps trips and their charges in step with the log. Every route that changes a leg, an expense or
+// a shipment calls `around` in the same transaction, which works the nearby trips out from scratch.
 import error
 import sql { Row }
 import server/db { Tx }
 import server/row
 import ./access { Books }
-import ./costing { Expense, Load, Trip }
+import ./costing { Charge, Expense, Load, Trip }
 import ./grouping { Leg, Span }
 import ./units { Kg, Km, Kobo }
 
@@ -19,6 +19,8 @@ pub fn around(edit tx: Tx, truck_id: Int, from: Moment, until: Moment) {
   books = access.books()
   window = affected_window(edit tx, books, truck_id, from, until)
   log = read_log(edit tx, books, window)
+
+  // Their charges go with them.
   tx.execute("""
     delete from {books.trips}
     where truck_id = {truck_id} and started_at >= {window.from} and started_at < {window.until}
@@ -162,6 +164,8 @@ fn Log.trip(self, span: Span) -> Trip {
 
 // ## Saving a trip
 
+data ChargeRow is Row { trip_id: Int, charge: Charge }
+
 fn save(edit tx: Tx, books: Books, truck_id: Int, rows: [LegRow], trip: Trip) {
   // A trip takes the id of its earliest logged leg, so it keeps it as more legs are logged.
   leg_ids = rows.map(leg => leg.id)
@@ -175,4 +179,5 @@ fn save(edit tx: Tx, books: Books, truck_id: Int, rows: [LegRow], trip: Trip) {
   tx.execute(
     "update {books.legs} set trip_id = {id} where id = any({leg_ids}) and trip_id is distinct from {id}"
   )
+  _ = tx.insert_all(books.charges, trip.charges().map(charge => ChargeRow { trip_id: id, charge }))
 }

@@ -1,13 +1,21 @@
 // Shows the round trips that settling.stet has worked out.
+import error
 import json { Json }
 import sql { Row }
-import server/db { Page }
+import server/db { Page, Tx }
 import server/http
 import server/verbs { Verbs }
 import ./access { Dispatcher }
+import ./costing { Charge }
+import ./expenses { Expense }
 import ./inputs { Paging }
+import ./legs { Leg }
+import ./shipments { Shipment }
 
-pub fn add_routes(edit router: http.Router<Text>) { router.read("GET /trips", list_trips) }
+pub fn add_routes(edit router: http.Router<Text>) {
+  router.read("GET /trips", list_trips)
+  router.query("GET /trips/:id", show_trip)
+}
 
 // An unfinished trip shows what has been logged so far.
 data Trip is Json, Row {
@@ -28,4 +36,34 @@ fn list_trips(dispatcher: Dispatcher, filter: Filter, paging: Paging) -> Page<Tr
   if filter.truck_id is some(truck_id) { rows = rows.where("truck_id = {truck_id}") }
   if filter.is_finished is some(is_finished) { rows = rows.where("is_finished = {is_finished}") }
   db.page<Trip>(rows, "started_at desc, id desc", paging.page())
+}
+
+// All that was logged on a trip, and who pays for it. An unfinished trip has no charges.
+data Statement is Json {
+  trip: Trip,
+  legs: List<Leg>,
+  expenses: List<Expense>,
+  shipments: List<Shipment>,
+  charges: List<Charge>,
+}
+
+fn show_trip(dispatcher: Dispatcher, edit tx: Tx, id: Int) -> Statement {
+  trip = error.found(tx.find<Trip>(access.trips(dispatcher), id))
+  legs = tx.all<Leg>(
+    "select * from {access.legs(dispatcher.caller)} where trip_id = {id} order by departed_at"
+  )
+  ids = legs.map(leg => leg.id)
+  Statement {
+    trip,
+    legs,
+    expenses: tx.all<Expense>(
+      "select * from {access.expenses(dispatcher.caller)} where leg_id = any({ids}) order by id"
+    ),
+    shipments: tx.all<Shipment>(
+      "select * from {access.shipments(dispatcher)} where first_leg_id = any({ids}) order by id"
+    ),
+    charges: tx.all<Charge>(
+      "select * from {access.charges(dispatcher)} where trip_id = {id} order by id"
+    ),
+  }
 }

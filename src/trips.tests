@@ -1,8 +1,9 @@
 import keys { KeyChecks }
 import server/scenarios
+import server/test_db
 import ./scenes {
-  abuja, add_account, admin, buy_fuel, cement_co, drive, kano, lagos, leg_body, ship, shipment_body,
-  with_fleet,
+  abuja, add_account, admin, buy_fuel, cement_co, drive, flour_co, kano, lagos, leg_body, queue,
+  ship, shipment_body, with_fleet,
 }
 
 with scenarios
@@ -55,5 +56,50 @@ test "a shipment that passes through home joins two trips, until it's corrected"
     expect listed() == "7?"
     expect admin().put("/shipments/{id}", shipment_body(cement_co, back, back, 900)).status() == 200
     expect listed() == "3 4?"
+  })
+}
+
+// Each charge's road and gate kobo.
+fn charged(trip_id: Int) -> List<(Int, Int)> {
+  statement = json.decode<Statement>(admin().get("/trips/{trip_id}").body)
+  statement.charges.map(charge => (charge.road_kobo, charge.gate_kobo))
+}
+
+test "a trip is charged once it's finished, and again after each late entry" {
+  with_fleet(() => {
+    out = drive(admin(), lagos, kano, hour: 0)
+    _ = buy_fuel(admin(), out, 800)
+    expect charged(out).is_empty()
+
+    back = drive(admin(), kano, lagos, hour: 10)
+    expect charged(out) == [(800, 0)]
+    cement = ship(admin(), cement_co, out, out, price: 900, kg: 30_000)
+    _ = ship(admin(), flour_co, back, back, price: 100, kg: 10_000)
+    expect charged(out) == [(600, 0), (200, 0)]
+
+    _ = queue(admin(), back, minutes: 4)
+    gate = queue(admin(), back, minutes: 7, customer: flour_co)
+    expect charged(out) == [(900, 0), (300, 700)]
+    expect admin().delete("/expenses/{gate}").status() == 204
+    expect admin().delete("/shipments/{cement}").status() == 204
+    expect charged(out) == [(1200, 0)]
+  })
+}
+
+fn is_refused(statement: sql.Statement) -> Bool {
+  with db.Pool = db.new_pool(), db.Db = test_db.of_scene() {
+    _ = db.execute(statement) catch _ { return true }
+    false
+  }
+}
+
+test "the database refuses books that don't balance" {
+  with_fleet(() => {
+    _ = buy_fuel(admin(), drive(admin(), lagos, lagos, hour: 0), 800)
+    expect not is_refused("update charge set empty_kobo = 0")
+    expect is_refused("update charge set road_kobo = 799")
+    expect is_refused("delete from charge")
+    expect is_refused("update expense set kobo = 801")
+    expect is_refused("update trip set is_finished = false")
   })
 }

@@ -186,3 +186,5 @@ pub fn books() -> Books {
     charges: Charges.rows(),
   }
 }
+
+pub fn books_for_reports(_: Manager) -> Books { books() }

@@ -14,6 +14,7 @@ import ./database
 import ./directory
 import ./expenses
 import ./legs
+import ./reports
 import ./shipments
 import ./trips
 
@@ -24,6 +25,7 @@ fn add_routes(edit router: http.Router<Text>) {
   expenses.add_routes(edit router)
   shipments.add_routes(edit router)
   trips.add_routes(edit router)
+  reports.add_routes(edit router)
   router.health("/healthz", () => true)
 }
 

@@ -1,0 +1,121 @@
+// Profit, for managers. Every figure is added up from charges, which only finished trips have.
+import error
+import format
+import json { Json }
+import sql { Row }
+import time { Date }
+import server/db { Page }
+import server/http
+import server/verbs { Verbs }
+import ./access { Manager }
+import ./inputs { Paging }
+
+pub fn add_routes(edit router: http.Router<Text>) { router.read("GET /reports/lanes", rank_lanes) }
+
+// The first and last days on which a trip may have ended, in Nigeria's time.
+data Period is http.Query { from: Date? = none, to: Date? = none }
+
+const nigeria_offset: Duration = 1h
+
+fn Period.trips(self, manager: Manager) -> sql.Rows<access.Trips> {
+  if @from is some(from) and @to is some(to) { error.check(from <= to, "`to` is before `from`.") }
+
+  var trips = access.books_for_reports(manager).trips.read_only()
+  if @from is some(day) {
+    trips = trips.where("ended_at >= {day.start_of_day() - nigeria_offset}")
+  }
+
+  if @to is some(day) {
+    trips = trips.where("ended_at < {day.start_of_day() - nigeria_offset + 24h}")
+  }
+
+  trips
+}
+
+// The empty and gate amounts are parts of the cost.
+data Figures is Json, Row {
+  shipments: Size,
+  weight_kg: Size,
+  revenue_kobo: Int,
+  cost_kobo: Int,
+  empty_kobo: Int,
+  gate_kobo: Int,
+  profit_kobo: Int,
+}
+
+// The columns of Figures, for a group of charges that are joined to their shipments.
+const figures: Sql = """
+  count(shipment.id) as shipments,
+  coalesce(sum(weight_kg), 0)::bigint as weight_kg,
+  coalesce(sum(price_kobo), 0)::bigint as revenue_kobo,
+  coalesce(sum(road_kobo + gate_kobo), 0)::bigint as cost_kobo,
+  coalesce(sum(empty_kobo), 0)::bigint as empty_kobo,
+  coalesce(sum(gate_kobo), 0)::bigint as gate_kobo,
+  coalesce(sum(coalesce(price_kobo, 0) - road_kobo - gate_kobo), 0)::bigint as profit_kobo
+  """
+
+// ## Lanes
+
+data LaneRow is Row {
+  rank: Int,
+  from_city_id: Int,
+  from_city: Text,
+  to_city_id: Int,
+  to_city: Text,
+  figures: Figures,
+}
+
+data Lane is Json {
+  rank: Int,
+  from_city_id: Int,
+  from_city: Text,
+  to_city_id: Int,
+  to_city: Text,
+  figures: format.Flat<Figures>,
+  break_even_kobo_per_shipment: Int,
+  break_even_kobo_per_tonne: Int,
+}
+
+fn rank_lanes(manager: Manager, period: Period, paging: Paging) -> Page<Lane> {
+  books = access.books_for_reports(manager)
+  rows: sql.Rows<LaneRow> = """
+    select rank() over (order by profit_kobo desc) as rank, lane.*,
+      origin.name as from_city, destination.name as to_city
+    from (
+      select first_leg.from_city_id, last_leg.to_city_id, {figures}
+      from {books.charges}
+        join {period.trips(manager)} on trip.id = charge.trip_id
+        join {books.shipments} on shipment.id = charge.shipment_id
+        join {books.legs} first_leg on first_leg.id = shipment.first_leg_id
+        join {books.legs} last_leg on last_leg.id = shipment.last_leg_id
+      group by first_leg.from_city_id, last_leg.to_city_id
+    ) lane
+      join {access.cities()} origin on origin.id = lane.from_city_id
+      join {access.cities()} destination on destination.id = lane.to_city_id
+    """
+  page = db.page<LaneRow>(rows, "rank, from_city_id, to_city_id", paging.page())
+  Page { items: page.items.map(lane => lane.with_break_even()), next: page.next }
+}
+
+fn LaneRow.with_break_even(self) -> Lane {
+  Lane {
+    rank: @rank,
+    from_city_id: @from_city_id,
+    from_city: @from_city,
+    to_city_id: @to_city_id,
+    to_city: @to_city,
+    figures: format.Flat(@figures),
+    break_even_kobo_per_shipment: break_even(@figures.cost_kobo, @figures.shipments, per: 1),
+    break_even_kobo_per_tonne: break_even(@figures.cost_kobo, @figures.weight_kg, per: 1000),
+  }
+}
+
+// Returns the lowest price for each `per` units at which selling `quantity` units covers the cost.
+fn break_even(cost_kobo: Int, quantity: Int, per: Int) -> Int {
+  require quantity > 0
+  claim result * quantity >= cost_kobo * per
+  claim (result - 1) * quantity < cost_kobo * per
+
+  cost_kobo.mul_div(per, quantity, :ceiling)
+    else panic("a trip's limits bound what a shipment costs")
+}

@@ -1,0 +1,84 @@
+import keys { KeyChecks }
+import server/scenarios
+import ./scenes {
+  abuja, add_account, admin, buy_fuel, cement_co, drive, flour_co, kano, lagos, queue, ship,
+  with_fleet,
+}
+
+with scenarios
+with Keys, KeyChecks = scenes.server_keys()
+
+test break_even {
+  900, 3, 1          => 300
+  901, 3, 1          => 301
+  0, 3, 1            => 0
+  1000, 30_000, 1000 => 34
+}
+
+// Drives out of Lagos with a load of cement, and home empty. It ends 12 hours after `hour`.
+fn deliver(to: Int, hour: Int, price: Int, fuel: Int) {
+  out = drive(admin(), lagos, to, hour)
+  _ = ship(admin(), cement_co, out, out, price)
+  _ = buy_fuel(admin(), drive(admin(), to, lagos, hour + 10), fuel)
+}
+
+fn lanes(query: Str = "") -> List<Text> {
+  listed = json.decode<List<Lane>>(admin().get("/reports/lanes{query}").json_at("items"))
+  listed.map(lane => "{lane.rank} {lane.from_city}-{lane.to_city} {lane.figures.value.profit_kobo}")
+}
+
+test "a lane that pays more can rank lower, once it's charged for coming home empty" {
+  with_fleet(() => {
+    deliver(kano, hour: 0, price: 9000, fuel: 8001)
+    (out, back) = (drive(admin(), lagos, abuja, hour: 20), drive(admin(), abuja, lagos, hour: 30))
+    _ = buy_fuel(admin(), out, 8000)
+    _ = queue(admin(), back, minutes: 5, customer: flour_co)
+    _ = ship(admin(), cement_co, out, out, price: 7000)
+    _ = ship(admin(), flour_co, back, back, price: 3000)
+    expect lanes() == ["1 Lagos-Abuja 3000", "2 Lagos-Kano 999", "3 Abuja-Lagos -1500"]
+
+    report = admin().get("/reports/lanes")
+    expect report.int_at("items.1.empty_kobo") == 4001 and report.int_at("items.2.gate_kobo") == 500
+    expect report.int_at("items.1.break_even_kobo_per_shipment") == 8001
+    expect report.int_at("items.1.break_even_kobo_per_tonne") == 801
+    expect add_account("ada", "dispatcher").get("/reports/lanes").status() == 403
+  })
+}
+
+test "an unfinished trip leaves the ranking as it was" {
+  with_fleet(() => {
+    deliver(kano, hour: 0, price: 500, fuel: 100)
+    deliver(abuja, hour: 20, price: 400, fuel: 100)
+    before = admin().get("/reports/lanes").body
+    out = drive(admin(), lagos, abuja, hour: 40)
+    _ = ship(admin(), cement_co, out, out, price: 9000)
+    _ = buy_fuel(admin(), out, 50)
+    expect admin().get("/reports/lanes").body == before
+
+    back = drive(admin(), abuja, lagos, hour: 50)
+    expect lanes() == ["1 Lagos-Abuja 9250", "2 Lagos-Kano 400"]
+    expect admin().delete("/legs/{back}").status() == 204
+    expect admin().get("/reports/lanes").body == before
+  })
+}
+
+test "lanes that tie share a rank, which paging doesn't change" {
+  with_fleet(() => {
+    deliver(abuja, hour: 0, price: 500, fuel: 100)
+    deliver(kano, hour: 20, price: 500, fuel: 100)
+    deliver(lagos, hour: 40, price: 300, fuel: 100)
+    expect lanes("?limit=1") == ["1 Lagos-Kano 400"]
+    next = admin().get("/reports/lanes?limit=1").text_at("next")
+    expect lanes("?after={next}") == ["1 Lagos-Abuja 400", "3 Lagos-Lagos 300"]
+  })
+}
+
+test "a trip counts on the day that it ended in Nigeria" {
+  with_fleet(() => {
+    deliver(kano, hour: 11, price: 500, fuel: 100)  // It ends at 23:00 UTC on 1 February.
+    expect lanes("?to=2027-02-01").is_empty() and lanes("?from=2027-02-03").is_empty()
+    expect lanes("?from=2027-02-02&to=2027-02-02").size == 1
+    expect lanes("?from=0000-01-01&to=9999-12-31").size == 1
+    expect admin().get("/reports/lanes?from=2027-02-02&to=2027-02-01").status() == 400
+  })
+}

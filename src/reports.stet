@@ -6,11 +6,16 @@ import sql { Row }
 import time { Date }
 import server/db { Page }
 import server/http
+import server/row
 import server/verbs { Verbs }
 import ./access { Manager }
 import ./inputs { Paging }
 
-pub fn add_routes(edit router: http.Router<Text>) { router.read("GET /reports/lanes", rank_lanes) }
+pub fn add_routes(edit router: http.Router<Text>) {
+  router.read("GET /reports/lanes", rank_lanes)
+  router.read("GET /reports/customers", rank_customers)
+  router.read("GET /reports/totals", show_totals)
+}
 
 // The first and last days on which a trip may have ended, in Nigeria's time.
 data Period is http.Query { from: Date? = none, to: Date? = none }
@@ -118,4 +123,52 @@ fn break_even(cost_kobo: Int, quantity: Int, per: Int) -> Int {
 
   cost_kobo.mul_div(per, quantity, :ceiling)
     else panic("a trip's limits bound what a shipment costs")
+}
+
+// ## Customers
+
+data Customer is Json, Row {
+  rank: Int,
+  customer_id: Int,
+  name: Text,
+  figures: format.Flat<Figures>,
+}
+
+// This includes waits at the gate of a customer who had no shipment on that trip.
+fn rank_customers(manager: Manager, period: Period, paging: Paging) -> Page<Customer> {
+  books = access.books_for_reports(manager)
+  rows: sql.Rows<Customer> = """
+    select rank() over (order by profit_kobo desc) as rank, payer.*, customer.name
+    from (
+      select charge.customer_id, {figures}
+      from {books.charges}
+        join {period.trips(manager)} on trip.id = charge.trip_id
+        left join {books.shipments} on shipment.id = charge.shipment_id
+      group by charge.customer_id
+    ) payer
+      join {access.customers()} on customer.id = payer.customer_id
+    """
+  db.page<Customer>(rows, "rank, customer_id", paging.page())
+}
+
+// ## Totals
+
+// The cost is that of all the lanes, plus the last two amounts, which are in none.
+data Totals is Json, Row {
+  trips: Int,
+  figures: format.Flat<Figures>,
+  overhead_kobo: Int,
+  unshipped_gate_kobo: Int,
+}
+
+fn show_totals(manager: Manager, period: Period) -> Totals {
+  books = access.books_for_reports(manager)
+  row.required(db.one<Totals>("""
+    select count(distinct trip.id) as trips, {figures},
+      coalesce(sum(road_kobo) filter (where shipment.id is null), 0)::bigint as overhead_kobo,
+      coalesce(sum(gate_kobo) filter (where shipment.id is null), 0)::bigint as unshipped_gate_kobo
+    from {books.charges}
+      join {period.trips(manager)} on trip.id = charge.trip_id
+      left join {books.shipments} on shipment.id = charge.shipment_id
+    """))
 }

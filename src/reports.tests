@@ -82,3 +82,26 @@ test "a trip counts on the day that it ended in Nigeria" {
     expect admin().get("/reports/lanes?from=2027-02-02&to=2027-02-01").status() == 400
   })
 }
+
+test "a customer who keeps a truck waiting for nothing pays, and the totals add up" {
+  with_fleet(() => {
+    expect admin().get("/reports/totals").int_at("cost_kobo") == 0
+    deliver(kano, hour: 0, price: 9000, fuel: 8000)
+    wasted = drive(admin(), lagos, abuja, hour: 20)
+    _ = queue(admin(), wasted, minutes: 5, customer: flour_co)
+    _ = buy_fuel(admin(), drive(admin(), abuja, lagos, hour: 30), 300)
+
+    expect lanes() == ["1 Lagos-Kano 1000"]
+    customers = admin().get("/reports/customers")
+    expect customers.text_at("items.0.name") == "Cement Co"
+    expect customers.int_at("items.0.profit_kobo") == 1000
+    expect customers.int_at("items.1.rank") == 2 and customers.int_at("items.1.shipments") == 0
+    expect customers.int_at("items.1.profit_kobo") == -500
+    expect admin().get("/reports/customers?to=2027-02-01").int_at("items.size") == 1
+
+    totals = admin().get("/reports/totals")
+    expect totals.int_at("trips") == 2 and totals.int_at("cost_kobo") == 8800
+    expect totals.int_at("overhead_kobo") == 300 and totals.int_at("unshipped_gate_kobo") == 500
+    expect totals.int_at("profit_kobo") == 200
+  })
+}

@@ -9,7 +9,8 @@
 2. **What does waiting cost?** The spec gives no price. Each truck has a rate per hour, which a
    manager sets.
 3. **Where does a round trip begin and end?** At the truck's home city, which is given when the
-   truck is registered. A truck can't be moved to another home.
+   truck is registered. It can't change once the truck has a leg. To move a truck to another
+   base, give its old record a different plate, and register it again.
 4. **Do wages, tyres and depreciation count?** Not now. A trip costs its fuel, tolls and waiting,
    so a break-even price covers only those.
 5. **Are the books ever closed?** Not now. A late receipt or a correction changes a finished trip,

@@ -93,12 +93,7 @@ pub fn customers_to_edit(_: Dispatcher) -> sql.Writable<Customers, sql.Everyone>
 }
 
 pub type Trucks {}
-
-// Its trips were grouped by its home, so that can't change.
-Trucks is tables.Shared {
-  name = "truck"
-  fixed = ["home_city_id"]
-}
+Trucks is tables.Shared { name = "truck" }
 
 pub Trucks is row_ids.Table {
   Key = Int

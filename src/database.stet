@@ -157,5 +157,11 @@ pub Migrations is db.Schema {
           or cost_kobo = (select sum(road_kobo + gate_kobo) from charge where trip_id = trip.id)
         """,
     ),
+    db_rules.on_update(
+      "home_is_fixed_once_driven",
+      "truck",
+      "new.home_city_id = old.home_city_id or not exists (select 1 from leg where truck_id = new.id)",
+      message: "A truck's home can't change once it has legs, since its trips were grouped by it.",
+    ),
   ]
 }

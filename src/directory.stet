@@ -15,11 +15,13 @@ import ./units { KoboPerHour }
 pub fn add_routes(edit router: http.Router<Text>) {
   router.read("GET /cities", list_cities)
   router.change("POST /cities", add_city)
+  router.change("PUT /cities/:id", rename_city)
   router.read("GET /customers", list_customers)
   router.change("POST /customers", add_customer)
+  router.change("PUT /customers/:id", rename_customer)
   router.read("GET /trucks", list_trucks)
   router.change("POST /trucks", add_truck)
-  router.change("PUT /trucks/:id/waiting-rate", set_waiting_rate)
+  router.change("PUT /trucks/:id", correct_truck)
 }
 
 data Named is Json { name: Name }
@@ -39,6 +41,15 @@ fn add_city(dispatcher: Dispatcher, edit tx: Tx, new: Named) -> Created<City> {
     on conflict (name_key) do nothing returning *
     """)
   Created(added else fail error.conflict("That city is already registered.", code: "name_taken"))
+}
+
+// If another has that name, the unique key refuses it with 409.
+fn rename_city(dispatcher: Dispatcher, edit tx: Tx, id: Int, new: Named) -> City {
+  error.found(tx.execute_one<City>("""
+    update {access.cities_to_edit(dispatcher)}
+    set name = {unicode.trim(new.name)}, name_key = {unicode.name_key(new.name)}
+    where id = {id} returning *
+    """))
 }
 
 // Fails with 400 unless `id`, which was sent as `field`, is a city's.
@@ -63,6 +74,14 @@ fn add_customer(dispatcher: Dispatcher, edit tx: Tx, new: Named) -> Created<Cust
   Created(added else fail error.conflict("That name is already registered.", code: "name_taken"))
 }
 
+fn rename_customer(dispatcher: Dispatcher, edit tx: Tx, id: Int, new: Named) -> Customer {
+  error.found(tx.execute_one<Customer>("""
+    update {access.customers_to_edit(dispatcher)}
+    set name = {unicode.trim(new.name)}, name_key = {unicode.name_key(new.name)}
+    where id = {id} returning *
+    """))
+}
+
 pub fn check_customer(edit tx: Tx, id: Int) {
   customer = tx.find<Customer>(access.customers(), id)
   _ = error.check_field("customer_id", customer, "isn't a registered customer")
@@ -85,9 +104,9 @@ pub fn check_truck(edit tx: Tx, id: Int) {
   _ = error.check_field("truck_id", tx.find<Truck>(access.trucks(), id), "isn't a registered truck")
 }
 
-data NewTruck is Json { plate: Name, home_city_id: Int, waiting_kobo_per_hour: KoboPerHour }
+data TruckEntry is Json { plate: Name, home_city_id: Int, waiting_kobo_per_hour: KoboPerHour }
 
-fn add_truck(manager: Manager, edit tx: Tx, new: NewTruck) -> Created<Truck> {
+fn add_truck(manager: Manager, edit tx: Tx, new: TruckEntry) -> Created<Truck> {
   check_city(edit tx, "home_city_id", new.home_city_id)
   added = tx.execute_one<Truck>("""
     insert into {access.trucks_to_edit(manager)}
@@ -102,12 +121,14 @@ fn add_truck(manager: Manager, edit tx: Tx, new: NewTruck) -> Created<Truck> {
 // People write one plate as "KJA-123-XA", "KJA 123XA" and "kja123xa".
 fn plate_key(plate: Str) -> Text { unicode.name_key(plate).replace("-", "").replace(" ", "") }
 
-data WaitingRate is Json { waiting_kobo_per_hour: KoboPerHour }
-
-// Waits that are already logged keep their cost.
-fn set_waiting_rate(manager: Manager, edit tx: Tx, id: Int, new: WaitingRate) -> Truck {
+// Waits that are already logged keep their cost. The database refuses a new home once there are
+// legs.
+fn correct_truck(manager: Manager, edit tx: Tx, id: Int, new: TruckEntry) -> Truck {
+  check_city(edit tx, "home_city_id", new.home_city_id)
   error.found(tx.execute_one<Truck>("""
-    update {access.trucks_to_edit(manager)} set waiting_kobo_per_hour = {new.waiting_kobo_per_hour}
+    update {access.trucks_to_edit(manager)}
+    set plate = {unicode.trim(new.plate)}, plate_key = {plate_key(new.plate)},
+      home_city_id = {new.home_city_id}, waiting_kobo_per_hour = {new.waiting_kobo_per_hour}
     where id = {id} returning *
     """))
 }

@@ -16,7 +16,7 @@ test "a wait costs what its truck's rate was when it was logged" {
   with_fleet(() => {
     leg = drive(admin(), lagos, kano, hour: 0)
     _ = queue(admin(), leg, minutes: 90, customer: cement_co)
-    expect admin().put("/trucks/1/waiting-rate", `{"waiting_kobo_per_hour":60}`).status() == 200
+    expect admin().put("/trucks/1", scenes.truck_body("T1", lagos, rate: 60)).status() == 200
     _ = queue(admin(), leg, minutes: 90)
     listed = admin().get("/legs/{leg}/expenses")
     expect listed.int_at("items.0.kobo") == 9000 and listed.int_at("items.1.kobo") == 90

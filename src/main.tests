@@ -1,5 +1,7 @@
 import server/scenarios { anonymous }
-import ./scenes { add_account, admin, created_id, named, truck_body, with_server }
+import ./scenes {
+  add_account, admin, created_id, drive, kano, lagos, named, truck_body, with_fleet, with_server,
+}
 
 with scenarios
 with Keys, KeyChecks = scenes.server_keys()
@@ -38,9 +40,28 @@ test "a manager registers each truck once, and sets its waiting rate" {
     id = created_id(admin().post("/trucks", truck_body("KJA-123-XA", home)))
     expect admin().post("/trucks", truck_body("kja 123xa", home)).text_at("code") == "plate_taken"
 
-    rate = `{"waiting_kobo_per_hour":9000}`
-    expect ada.put("/trucks/{id}/waiting-rate", rate).status() == 403
-    expect admin().put("/trucks/{id}/waiting-rate", rate).status() == 200
+    rate = truck_body("KJA-123-XA", home, rate: 9000)
+    expect ada.put("/trucks/{id}", rate).status() == 403
+    expect admin().put("/trucks/{id}", rate).status() == 200
     expect ada.get("/trucks").int_at("items.0.waiting_kobo_per_hour") == 9000
+  })
+}
+
+test "a misspelled name can be corrected, but not to one that's taken" {
+  with_fleet(() => {
+    for (path, taken) in [("/cities", "kano"), ("/customers", "FLOUR CO")] {
+      expect admin().put("{path}/1", named("Eko")).text_at("name") == "Eko"
+      expect admin().post(path, named("eko")).status() == 409
+      expect admin().put("{path}/1", named(taken)).status() == 409
+    }
+  })
+}
+
+test "a truck's home can be corrected until it has a leg" {
+  with_fleet(() => {
+    expect admin().put("/trucks/1", truck_body("T1", kano)).int_at("home_city_id") == kano
+    _ = drive(admin(), kano, lagos, hour: 0)
+    expect admin().put("/trucks/1", truck_body("T1", lagos)).status() == 409
+    expect admin().put("/trucks/1", truck_body("T2", kano)).status() == 409
   })
 }

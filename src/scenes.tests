@@ -36,12 +36,12 @@ pub fn add_account(name: Str, role: Str) -> TestClient {
 
 pub fn named(name: Str) -> Text { json.object().put("name", name).finish() }
 
-// A truck's waiting costs 100 kobo a minute.
-pub fn truck_body(plate: Str, home_city_id: Int) -> Text {
+// By default, a truck's waiting costs 100 kobo a minute.
+pub fn truck_body(plate: Str, home_city_id: Int, rate: Int = 6000) -> Text {
   json.object()
     .put("plate", plate)
     .put("home_city_id", home_city_id)
-    .put("waiting_kobo_per_hour", 6000)
+    .put("waiting_kobo_per_hour", rate)
     .finish()
 }
 

@@ -56,7 +56,8 @@ pub fn Trip.charges(self) -> List<Charge> {
   if not grouping.is_finished(@home, @legs) { return [] }
 
   road_kobo = @expenses.sum(expense => if expense.customer_id is none { expense.kobo } else { 0 })
-  var charges = @road_charges(road_kobo)
+  hauls = @loads.map(load => @kg_km(load))
+  var charges = @road_charges(hauls, road_kobo)
   spec shared = charges
   for at, expense in @expenses {
     invariant charges.size >= shared.size
@@ -77,7 +78,7 @@ pub fn Trip.charges(self) -> List<Charge> {
     }
 
     if expense.customer_id is some(customer_id) {
-      @charge_wait(edit charges, customer_id, expense.leg, expense.kobo)
+      @charge_wait(edit charges, hauls, customer_id, expense.leg, expense.kobo)
     }
   }
 
@@ -86,7 +87,8 @@ pub fn Trip.charges(self) -> List<Charge> {
 
 // The whole trip's road costs are pooled, since fuel that's bought on one leg is burned on others.
 // That's also what makes the loads pay for the empty legs.
-fn Trip.road_charges(self, kobo: Int) -> List<Charge> {
+fn Trip.road_charges(self, hauls: [Int], kobo: Int) -> List<Charge> {
+  proved require are_hauls(hauls, self)
   claim result.size == max(@loads.size, 1)
   claim if kobo >= 0 {
     every charge in result { charge.road_kobo >= 0 }
@@ -101,7 +103,7 @@ fn Trip.road_charges(self, kobo: Int) -> List<Charge> {
   }
 
   (empty_km, km) = (@empty_km(), @km())
-  shares = split(kobo, @loads.map(load => @kg_km(load))) else panic("every load has some weight")
+  shares = split(kobo, hauls) else panic("every load has some weight")
   List.filled_by(@loads.size, i => Charge {
     shipment_id: @loads[i].shipment_id,
     customer_id: @loads[i].customer_id,
@@ -112,7 +114,15 @@ fn Trip.road_charges(self, kobo: Int) -> List<Charge> {
 
 // A wait is shared by the customer's loads that were aboard on its leg, so that it lands on the
 // lane that caused it. If none was, it's shared by all of theirs.
-fn Trip.charge_wait(self, edit charges: List<Charge>, customer_id: Int, leg: Size, kobo: Kobo) {
+fn Trip.charge_wait(
+  self,
+  edit charges: List<Charge>,
+  hauls: [Int],
+  customer_id: Int,
+  leg: Size,
+  kobo: Kobo,
+) {
+  proved require are_hauls(hauls, self)
   proved require charges.size >= @loads.size
   proved require every i, load in @loads { charges[i].customer_id == some(load.customer_id) }
   claim total(charges) == total(old charges) + kobo
@@ -133,9 +143,10 @@ fn Trip.charge_wait(self, edit charges: List<Charge>, customer_id: Int, leg: Siz
   }
 
   was_aboard = @loads.any(load => load.customer_id == customer_id and load.ride.has(leg))
-  weights = @loads.map(load => {
+  weights = List.filled_by(@loads.size, i => {
+    load = @loads[i]
     pays = load.customer_id == customer_id and (load.ride.has(leg) or not was_aboard)
-    if pays { @kg_km(load) } else { 0 }
+    if pays { hauls[i] } else { 0 }
   })
 
   shares = split(kobo, weights) else {
@@ -229,6 +240,10 @@ spec fn road_costs(expenses: [Expense]) -> Int {
 spec fn haul(legs: [Leg], load: Load) -> Int {
   if load.ride.last >= legs.size { return 0 }
   load.kg * legs[load.ride.first..load.ride.last + 1].sum(leg => leg.km)
+}
+
+spec fn are_hauls(hauls: [Int], trip: Trip) -> Bool {
+  hauls == trip.loads.map(load => haul(trip.legs, load)) and every each in hauls { each > 0 }
 }
 
 // It's the overhead of a trip with no loads, or a wait for a customer who had none.

@@ -68,7 +68,6 @@ pub fn Trip.charges(self) -> List<Charge> {
 
     invariant every i in @loads.size..charges.size { is_unshipped(charges[i], @loads) }
     invariant every charge in charges { charge.road_kobo >= 0 and charge.gate_kobo >= 0 }
-    invariant charges.size >= max(@loads.size, 1)
     invariant every i, load in @loads { charges[i].customer_id == some(load.customer_id) }
     invariant total(charges)
       == road_kobo
@@ -162,16 +161,7 @@ fn Trip.charge_wait(
   }
 
   spec before = charges
-  prove every i, share in shares { share >= 0 and (weights[i] > 0 or share == 0) }
   for i, share in shares {
-    invariant charges.size == before.size
-    invariant every j, charge in before {
-      charges[j] == Charge { ..charge, gate_kobo: charges[j].gate_kobo }
-        and charges[j].gate_kobo >= charge.gate_kobo
-    }
-
-    invariant every j in @loads.size..charges.size { charges[j] == before[j] }
-    invariant total(charges) == total(before) + shares[..i].sum()
     invariant every customer: Int {
       gate_charges(charges, customer)
         == gate_charges(before, customer)

@@ -23,6 +23,39 @@
 2. Nobody pays for waiting at another customer's gate.
 3. A trip's other costs, with its empty driving, are shared by weight times distance carried.
 4. An unfinished trip never affects a lane's or a customer's figures or rank.
-5. The figures follow from what's in the log now, whatever order it was entered or corrected in.
+5. The figures follow from what's in the log now, whatever order it was entered or corrected in,
+   apart from which of two equal shares gets an odd kobo.
 6. A lane doesn't lose money at its break-even price, and would at one kobo less.
 7. A driver sees no prices or profits, and can't see or change another driver's log.
+
+## Other rules
+
+- A trip ends when the truck reaches home, or is next seen leaving it, unless a shipment stays
+  aboard. So a load that passes through home joins two round trips into one.
+- A trip with a gap, where a leg doesn't begin in the city that the last one reached, is unfinished
+  until the missing leg is logged.
+- A leg may begin and end in one city. One within the home city is a round trip by itself.
+- A trip's id is that of its earliest logged leg, so it can change when trips join or split.
+- A leg is logged after it's driven: it can't arrive over 10 minutes from now, or depart before 1970.
+- Any driver may log a leg on any truck, but a truck's legs can't overlap in time.
+- A correction can't move a leg to another truck, or past another of its truck's legs.
+- A leg can't be deleted while it has expenses, or while a shipment begins or ends on it.
+- A shipment rides on each of one truck's legs from its first to its last. Its lane is from where
+  the first begins to where the last ends.
+- A wait costs its truck's rate at the time that it's logged. A later rate doesn't change it.
+- A wait with no customer, as at a checkpoint, is shared like fuel.
+- A gate wait is shared, by weight times distance, among that customer's shipments that were aboard
+  on its leg. If none was, it's shared among all of theirs on the trip.
+- Odd kobo go to the shares that lost the most by rounding down, and then to the shipment that was
+  attached first.
+- `empty_kobo` is a shipment's share of the shared costs, times the part of its trip's distance that
+  was driven empty. It doesn't matter on which leg the fuel was bought.
+- Ranks go by total profit, and equal profits share a rank, as in 1, 1, 3.
+- Break-even prices are averages over the lane's shipments, rounded up. They include gate waits.
+- A report's dates include both ends, and go by the day that a trip ended in Nigeria (UTC+1).
+- The totals' cost is that of all the lanes, plus `overhead_kobo` and `unshipped_gate_kobo`.
+- Names that differ only in case or outer spaces are the same. Plates also ignore spaces and hyphens.
+- An entry is at most ₦1 billion, 10,000 km, 200 tonnes or 60 days, and a waiting rate ₦500,000 an
+  hour. A price may be 0, but a weight or a distance may not.
+- A trip has at most 1,000 legs, 500 shipments and 2,000 expenses. A change that would pass one of
+  those gets 409.

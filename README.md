@@ -2,3 +2,92 @@
 
 An HTTP service on Postgres that ranks a haulier's lanes and customers by profit, after charging
 them for the empty driving and waiting that their loads caused.
+
+Drivers log legs, with their fuel, tolls and waiting, and dispatchers attach shipments and prices.
+A truck's legs from its home city back to it are a round trip. Once a trip is finished, a wait at a
+customer's gate goes to that customer, and all its other costs are shared among its shipments by
+weight times distance carried. A trip that carried nothing is overhead. Entries can come late or in
+any order, and can be corrected. NOTES.md has the open questions and the finer rules.
+
+## Running it
+
+It needs Postgres 14 or later. `stet build` writes the program to tmp/main. Start it with
+DATABASE_URL naming an empty database, and a secret of 16 bytes or more for the first manager:
+
+    export ADMIN_TOKEN=$(openssl rand -hex 16)
+    tmp/main &
+
+It creates its tables, and listens on 127.0.0.1:8080 unless HOST or PORT is set. This logs one load
+from Lagos to Kano, and the empty drive home:
+
+    api() { curl -s "127.0.0.1:8080$1" -H "Authorization: Bearer $ADMIN_TOKEN" ${2:+--json "$2"}; echo; }
+    api /cities '{"name": "Lagos"}'
+    api /cities '{"name": "Kano"}'
+    api /customers '{"name": "Cement Co"}'
+    api /trucks '{"plate": "KJA-123-XA", "home_city_id": 1, "waiting_kobo_per_hour": 500000}'
+    api /legs '{"truck_id": 1, "from_city_id": 1, "to_city_id": 2, "km": 1000,
+      "departed_at": "2026-12-01T06:00:00+01:00", "arrived_at": "2026-12-02T18:00:00+01:00"}'
+    api /legs/1/fuel '{"kobo": 80000000}'
+    api /legs/1/waits '{"minutes": 600, "customer_id": 1}'
+    api /shipments '{"customer_id": 1, "first_leg_id": 1, "last_leg_id": 1,
+      "weight_kg": 30000, "price_kobo": 120000000}'
+    api /legs '{"truck_id": 1, "from_city_id": 2, "to_city_id": 1, "km": 1000,
+      "departed_at": "2026-12-03T06:00:00+01:00", "arrived_at": "2026-12-04T12:00:00+01:00"}'
+    api /reports/lanes
+
+The last call shows the lane. `empty_kobo` and `gate_kobo` are parts of `cost_kobo`.
+
+    {"items":[{"rank":1,"from_city_id":1,"from_city":"Lagos","to_city_id":2,"to_city":"Kano",
+      "shipments":1,"weight_kg":30000,"revenue_kobo":120000000,"cost_kobo":85000000,
+      "empty_kobo":40000000,"gate_kobo":5000000,"profit_kobo":35000000,
+      "break_even_kobo_per_shipment":85000000,"break_even_kobo_per_tonne":2833334}]}
+
+## Routes
+
+A dispatcher may do all that a driver may, and a manager all that a dispatcher may. Each sends their
+token as a bearer token. A driver reaches only the legs that they logged, and those legs' expenses.
+
+| Who | Route | Body or query |
+|-|-|-|
+| Driver | `GET /cities`, `/customers`, `/trucks` | |
+| | `GET /legs` | `?truck_id=` |
+| | `POST /legs`, `PUT` or `DELETE /legs/:id` | As above |
+| | `POST /legs/:id/fuel`, `/legs/:id/tolls` | `kobo` |
+| | `POST /legs/:id/waits` | `minutes`, and `customer_id` if it was at their gate |
+| | `GET /legs/:id/expenses`, `DELETE /expenses/:id` | |
+| Dispatcher | `POST /cities`, `/customers`, `PUT /cities/:id`, `/customers/:id` | `name` |
+| | `GET /shipments` | `?customer_id=` |
+| | `POST /shipments`, `PUT` or `DELETE /shipments/:id` | As above |
+| | `GET /trips` | `?truck_id=&is_finished=` |
+| | `GET /trips/:id`, with its legs, expenses, shipments and charges | |
+| Manager | `GET /reports/lanes`, `/reports/customers`, `/reports/totals` | `?from=2026-12-01&to=2026-12-31`, both optional |
+| | `POST /trucks`, `PUT /trucks/:id` | As above |
+| | `GET` or `POST /accounts` | `name`, and a `role` of `driver`, `dispatcher` or `manager` |
+| | `POST /accounts/:id/token`, which also ends that account's last token | |
+
+Amounts are whole kobo, km, kg and minutes. A list has up to 100 `items`, and a `next` to pass as
+`?after=` if there are more. Send an `idempotency-key` header with a write, and a retry within a day
+won't enter it twice. `GET /healthz` needs no token.
+
+## How sure it is
+
+**Proved,** of the functions that group legs and work out amounts, whenever they return:
+- Each leg that's grouped is in exactly one trip, and no shipment is split between two.
+- A trip is finished just when its legs lead from home to home with no gap. Only then is it charged.
+- A finished trip's charges add up to its expenses exactly, and none is negative.
+- Each customer is charged exactly the waiting at their own gate.
+- Each shipment pays its share of the other costs by weight times distance, to within a kobo.
+- There's overhead only if the trip carried nothing. The only other charge without a shipment is a
+  gate wait for a customer who had none on the trip.
+- A wait is priced to the nearest kobo. A break-even price is the lowest that covers the cost and
+  quantity that it's given.
+
+**Checked by the database at each commit:** a truck's legs never overlap, each leg is in a trip, a
+trip's cost is the sum of its expenses, a finished trip's charges add up to that, and an unfinished
+trip has none.
+
+**Only tested:** where one trip ends and the next begins, which of a customer's shipments takes a
+wait, how much of a cost was for empty driving, reading the log and saving the charges, the reports'
+sums, ranks and dates, and who may do what. The reports are compared with a plain model after each
+of many random entries and corrections. Other tests cover races, crashes, two copies of the server
+at once, and a trip at every limit.

@@ -29,6 +29,11 @@ pub fn Trip.charges(self) -> List<Charge> {
   claim result.is_empty() == not grouping.is_finished(@home, @legs)
   claim result.is_empty() or total(result) == @expenses.sum(expense => expense.kobo)
 
+  // Nobody is charged for a trip until it has carried a load or left town.
+  claim if @loads.is_empty() and @legs.all(leg => leg.from == @home and leg.to == @home) {
+    result.is_empty()
+  }
+
   // Each customer pays for just the waiting at their own gate.
   claim result.is_empty() or every customer: Int {
     gate_charges(result, customer) == gate_waits(@expenses, customer)

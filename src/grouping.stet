@@ -24,6 +24,18 @@ pub fn into_trips(home: Int, legs: [Leg], rides: [Span]) -> List<Span> {
     }
   }
 
+  // A yard move is in the same trip as the next leg.
+  claim every trip in result {
+    if trip.last < legs.size - 1 { not is_yard_move(home, legs, rides, trip.last) }
+  }
+
+  // It's never added to the trip of any other kind of leg that came before it.
+  claim every trip in result {
+    every at in trip.first..trip.last {
+      if is_yard_move(home, legs, rides, at + 1) { is_yard_move(home, legs, rides, at) }
+    }
+  }
+
   // A trip ends at the first chance, and no sooner.
   claim every trip in result {
     trip.last < legs.size
@@ -50,6 +62,17 @@ fn ends_trip(home: Int, legs: [Leg], rides: [Span], at: Size) -> Bool {
   next = legs.get(at + 1) else return true
   is_home = legs[at].to == home or next.from == home
   is_home and not rides.any(ride => ride.first <= at < ride.last)
+}
+
+// An empty drive within the home city, as from the yard to a customer's gate.
+pub fn is_yard_move(home: Int, legs: [Leg], rides: [Span], at: Size) -> Bool {
+  require at < legs.size
+  claim result
+    == (legs[at].from == home
+      and legs[at].to == home
+      and every ride in rides { at < ride.first or ride.last < at })
+
+  legs[at].from == home and legs[at].to == home and not rides.any(ride => ride.has(at))
 }
 
 // A trip is finished once its legs lead from home back to home, with none missing.

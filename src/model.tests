@@ -26,18 +26,29 @@ fn Log.route(self, shipment: Shipment) -> List<Leg> {
   copy @legs[@place(shipment.first)..@place(shipment.last) + 1]
 }
 
-fn Log.finished_trips(self) -> List<List<Leg>> {
+fn Log.is_yard_move(self, leg: Leg) -> Bool {
+  (leg.from, leg.to) == (lagos, lagos) and not @shipments.any(each => @route(each).has(leg))
+}
+
+fn Log.trips(self) -> List<List<Leg>> {
   var trips = List<List<Leg>>()
   for at, leg in @legs {
     is_loaded = @shipments.any(each => @place(each.first) < at <= @place(each.last))
     is_new = at == 0
       or @legs[at - 1].truck != leg.truck
-      or (not is_loaded and (leg.from == lagos or @legs[at - 1].to == lagos))
+      or (not is_loaded
+        and not @is_yard_move(@legs[at - 1])
+        and (leg.from == lagos or @legs[at - 1].to == lagos))
     if is_new { trips.push([]) }
     trips[trips.size - 1].push(leg)
   }
 
-  trips.filter(trip => trip.map(leg => leg.from) + [lagos] == [lagos] + trip.map(leg => leg.to))
+  trips
+}
+
+fn Log.is_finished(self, trip: [Leg]) -> Bool {
+  trip.map(leg => leg.from) + [lagos] == [lagos] + trip.map(leg => leg.to)
+    and not trip.all(leg => @is_yard_move(leg))
 }
 
 // A shipment's price and cost, or a cost that has no shipment.
@@ -126,8 +137,20 @@ fn reported(name: Str) -> List<Ranked> {
   json.decode<List<Ranked>>(admin().get("/reports/{name}").json_at("items"))
 }
 
+// A row of the list of trips.
+data Listed is Json { id: Int, km: Int, is_finished: Bool }
+
 fn Log.compare(self) {
-  trips = @finished_trips()
+  listed = json.decode<List<Listed>>(admin().get("/trips").json_at("items"))
+  expected = @trips().map(trip => Listed {
+    id: trip.map(leg => leg.id).min() else panic("a trip has a leg"),
+    km: trip.sum(leg => leg.km),
+    is_finished: @is_finished(trip),
+  })
+
+  expect listed.sorted_by(trip => trip.id) == expected.sorted_by(trip => trip.id)
+
+  trips = @trips().filter(trip => @is_finished(trip))
   lines = trips.flat_map(trip => @lines(trip))
   expect reported("lanes") == ranking(lines, line => line.lane.map(lane => Ranked {
     from_city_id: lane.0,

@@ -27,14 +27,18 @@
    apart from which of two equal shares gets an odd kobo.
 6. A lane doesn't lose money at its break-even price, and would at one kobo less.
 7. A driver sees no prices or profits, and can't see or change another driver's log.
+8. A yard move's costs are charged exactly once, with the trip that follows it. A yard move is a leg
+   that begins and ends in the truck's home city with no shipment aboard.
+9. Logging a yard move after a finished trip's last leg never changes that trip's figures.
 
 ## Other rules
 
-- A trip ends when the truck reaches home, or is next seen leaving it, unless a shipment stays
-  aboard. So a load that passes through home joins two round trips into one.
+- A trip ends when the truck reaches home, or is next seen leaving it, unless that leg is a yard move
+  or a shipment stays aboard. So a load that passes through home joins two round trips into one.
 - A trip with a gap, where a leg doesn't begin in the city that the last one reached, is unfinished
   until the missing leg is logged.
-- A leg may begin and end in one city. One within the home city is a round trip by itself.
+- A leg may begin and end in one city. Within the home city, one with a shipment aboard can end a
+  trip, or be one by itself.
 - A trip's id is that of its earliest logged leg, so it can change when trips join or split.
 - A leg is logged after it's driven: it can't arrive over 10 minutes from now, or depart before 1970.
 - Any driver may log a leg on any truck, but a truck's legs can't overlap in time.

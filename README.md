@@ -9,6 +9,11 @@ customer's gate goes to that customer, and all its other costs are shared among 
 weight times distance carried. A trip that carried nothing is overhead. Entries can come late or in
 any order, and can be corrected. NOTES.md has the open questions and the finer rules.
 
+A leg within the home city with no shipment aboard is a *yard move*, such as the drive from the yard
+to a customer's gate. It never ends a trip: it's empty driving in the same trip as the truck's next
+leg, and yard moves that nothing follows yet are an unfinished trip. The log can't tell why a truck
+crossed town, so **an empty drive back to the yard after unloading is charged to the next trip.**
+
 ## Running it
 
 It needs Postgres 14 or later. `stet build` writes the program to tmp/main. Start it with

@@ -26,7 +26,7 @@ pub data Charge is Json, Row {
 // each wait at the gate of a customer who had no load on the trip.
 pub fn Trip.charges(self) -> List<Charge> {
   // An unfinished trip is charged to nobody, and a finished one is charged in full.
-  claim result.is_empty() == not grouping.is_finished(@home, @legs)
+  claim result.is_empty() == not @is_finished()
   claim result.is_empty() or total(result) == @expenses.sum(expense => expense.kobo)
 
   // Nobody is charged for a trip until it has carried a load or left town.
@@ -58,7 +58,7 @@ pub fn Trip.charges(self) -> List<Charge> {
   // Nobody is paid for a trip's costs.
   claim every charge in result { charge.road_kobo >= 0 and charge.gate_kobo >= 0 }
 
-  if not grouping.is_finished(@home, @legs) { return [] }
+  if not @is_finished() { return [] }
 
   road_kobo = @expenses.sum(expense => if expense.customer_id is none { expense.kobo } else { 0 })
   hauls = @loads.map(load => @kg_km(load))
@@ -181,6 +181,10 @@ fn Trip.kg_km(self, load: Load) -> Int {
   claim result == haul(@legs, load) and result > 0
 
   load.kg * @legs[load.ride.first..load.ride.last + 1].sum(leg => Int(leg.km))
+}
+
+pub fn Trip.is_finished(self) -> Bool {
+  grouping.is_finished(@home, @legs, @loads.map(load => load.ride))
 }
 
 pub fn Trip.km(self) -> Int { @legs.sum(leg => Int(leg.km)) }

@@ -55,17 +55,20 @@ pub fn into_trips(home: Int, legs: [Leg], rides: [Span]) -> List<Span> {
 }
 
 // A trip ends when the truck is home with nothing left aboard. Setting out from home shows that
-// too, so a return that nobody logged spoils only its own trip.
+// too, so a return that nobody logged spoils only its own trip. A yard move belongs with what the
+// truck does next.
 fn ends_trip(home: Int, legs: [Leg], rides: [Span], at: Size) -> Bool {
   require at < legs.size
 
   next = legs.get(at + 1) else return true
+  if is_yard_move(home, legs, rides, at) { return false }
+
   is_home = legs[at].to == home or next.from == home
   is_home and not rides.any(ride => ride.first <= at < ride.last)
 }
 
 // An empty drive within the home city, as from the yard to a customer's gate.
-pub fn is_yard_move(home: Int, legs: [Leg], rides: [Span], at: Size) -> Bool {
+fn is_yard_move(home: Int, legs: [Leg], rides: [Span], at: Size) -> Bool {
   require at < legs.size
   claim result
     == (legs[at].from == home
@@ -75,12 +78,14 @@ pub fn is_yard_move(home: Int, legs: [Leg], rides: [Span], at: Size) -> Bool {
   legs[at].from == home and legs[at].to == home and not rides.any(ride => ride.has(at))
 }
 
-// A trip is finished once its legs lead from home back to home, with none missing.
-pub fn is_finished(home: Int, legs: [Leg]) -> Bool {
+// A trip is finished once its legs lead from home back to home, with none missing, and the last
+// isn't a yard move.
+pub fn is_finished(home: Int, legs: [Leg], rides: [Span]) -> Bool {
   claim result
     == (legs.size > 0
       and legs[0].from == home
       and legs[legs.size - 1].to == home
+      and not is_yard_move(home, legs, rides, legs.size - 1)
       and every i in 1..legs.size { legs[i].from == legs[i - 1].to })
 
   first = legs.first() else return false
@@ -88,5 +93,6 @@ pub fn is_finished(home: Int, legs: [Leg]) -> Bool {
     if legs[i].from != legs[i - 1].to { return false }
   }
 
-  first.from == home and legs[legs.size - 1].to == home
+  last = legs.size - 1
+  first.from == home and legs[last].to == home and not is_yard_move(home, legs, rides, last)
 }

@@ -9,7 +9,10 @@ fn legs_of(route: Str) -> List<Leg> {
 fn grouped(route: Str, rides: [Span] = []) -> Text {
   (hops, legs) = (route.words().list(), legs_of(route))
   shown = into_trips(lagos, legs, rides).map(trip => {
-    mark = if is_finished(lagos, legs[trip.first..trip.last + 1]) { "" } else { "?" }
+    aboard = rides
+      .filter(ride => trip.has(ride.first))
+      .map(ride => Span { first: ride.first - trip.first, last: ride.last - trip.first })
+    mark = if is_finished(lagos, legs[trip.first..trip.last + 1], aboard) { "" } else { "?" }
     hops[trip.first..trip.last + 1].join(" ") + mark
   })
 
@@ -20,11 +23,16 @@ test grouped {
   ""               => ""
   "LK"             => "LK?"
   "LK KL"          => "LK KL"
-  "LL LK KA AL LI" => "LL | LK KA AL | LI?"
+  "LL LK KA AL LI" => "LL LK KA AL | LI?"
   "KL LK KL"       => "KL? | LK KL"
   "LK LI IL"       => "LK? | LI IL"
   "LK AL LI IL"    => "LK AL? | LI IL"
   "LK KL KL"       => "LK KL | KL?"
+  "LL LL"          => "LL LL?"
+  "LK KL LL"       => "LK KL | LL?"
+  "LK KK KL"       => "LK KK KL"
+  "LK LL LI IL"    => "LK? | LL LI IL"
+  "LL KL"          => "LL KL?"
 }
 
 test "a load that passes through home keeps its trip going" {
@@ -32,4 +40,10 @@ test "a load that passes through home keeps its trip going" {
   expect grouped("LI IL LB", through) == "LI IL LB?"
   expect grouped("LI IL LB BL LK", through) == "LI IL LB BL | LK?"
   expect grouped("LI IL LB BL", [Span { first: 1, last: 1 }]) == "LI IL | LB BL"
+}
+
+test "a leg within the home city isn't a yard move if a load is aboard" {
+  expect grouped("LL LL LL LK", [Span { first: 1, last: 1 }]) == "LL LL | LL LK?"
+  expect grouped("LK KL LL LL", [Span { first: 1, last: 2 }]) == "LK KL LL | LL?"
+  expect grouped("LK KL LL LI IL", [Span { first: 1, last: 3 }]) == "LK KL LL LI IL"
 }

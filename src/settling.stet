@@ -174,7 +174,7 @@ fn save(edit tx: Tx, books: Books, truck_id: Int, rows: [LegRow], trip: Trip) {
   tx.execute("""
     insert into {books.trips} (id, truck_id, started_at, ended_at, is_finished, km, empty_km, cost_kobo)
     values ({id}, {truck_id}, {rows[0].departed_at}, {rows[rows.size - 1].arrived_at},
-      {grouping.is_finished(trip.home, trip.legs)}, {trip.km()}, {trip.empty_km()}, {cost_kobo})
+      {trip.is_finished()}, {trip.km()}, {trip.empty_km()}, {cost_kobo})
     """)
   tx.execute(
     "update {books.legs} set trip_id = {id} where id = any({leg_ids}) and trip_id is distinct from {id}"

@@ -95,7 +95,8 @@ fn is_refused(statement: sql.Statement) -> Bool {
 
 test "the database refuses books that don't balance" {
   with_fleet(() => {
-    _ = buy_fuel(admin(), drive(admin(), lagos, lagos, hour: 0), 800)
+    _ = buy_fuel(admin(), drive(admin(), lagos, kano, hour: 0), 800)
+    _ = drive(admin(), kano, lagos, hour: 10)
     expect not is_refused("update charge set empty_kobo = 0")
     expect is_refused("update charge set road_kobo = 799")
     expect is_refused("delete from charge")

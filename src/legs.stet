@@ -10,7 +10,7 @@ import server/verbs { Verbs }
 import ./access
 import ./directory
 import ./inputs { Paging }
-import ./settling
+import ./settling { Stretch }
 import ./units { Km }
 
 pub fn add_routes(edit router: http.Router<Text>) {
@@ -32,7 +32,7 @@ pub data Leg is Json, Row {
 }
 
 pub fn Leg.settle(self, edit tx: Tx) {
-  settling.around(edit tx, @truck_id, @departed_at, @arrived_at)
+  settling.around(edit tx, Stretch { truck_id: @truck_id, from: @departed_at, until: @arrived_at })
 }
 
 data Filter is http.Query { truck_id: Int? = none }
@@ -105,7 +105,7 @@ fn correct_leg(user: SignedIn<Text>, edit tx: Tx, id: Int, entry: Entry) -> Leg 
       departed_at = {entry.departed_at}, arrived_at = {entry.arrived_at}
     where id = {id}
     """)
-  settling.around(edit tx, was.truck_id, from, until)
+  settling.around(edit tx, Stretch { truck_id: was.truck_id, from, until })
   row.required(tx.find<Leg>(access.legs(user), id))
 }
 

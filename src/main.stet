@@ -39,7 +39,7 @@ pub fn main() {
     fail config.invalid("ADMIN_TOKEN", "it's under 16 bytes, so it could be guessed")
   }
 
-  // The largest trip takes under 100 ms to settle, and a change may settle its two neighbors too.
+  // The largest trip takes under 100 ms to settle, and a change may settle up to six trips.
   http_config = http.Config { max_body: 65_536, cpu: 1s, staff_role: Int(Role.manager) }
 
   // Check the settings first, since a migration can't be undone.

@@ -14,16 +14,36 @@ const max_legs = 1000
 const max_shipments = 500
 const max_expenses = 2000
 
-// Call this after changing what the truck did between these times.
-pub fn around(edit tx: Tx, truck_id: Int, from: Moment, until: Moment) {
+// A part of one truck's log.
+pub data Stretch { truck_id: Int, from: Moment, until: Moment }
+
+// Call this after changing what the truck did in this stretch.
+pub fn around(edit tx: Tx, changed: Stretch) {
   books = access.books()
-  window = affected_window(edit tx, books, truck_id, from, until)
+  regroup(edit tx, books, affected_window(edit tx, books, changed))
+}
+
+// Call this after moving a shipment. Settling the log without it first wouldn't do, since its legs
+// might then pass for yard moves, and make a trip too large.
+pub fn around_move(edit tx: Tx, was: Stretch, now: Stretch) {
+  books = access.books()
+  (left, joined) = (affected_window(edit tx, books, was), affected_window(edit tx, books, now))
+  if left.truck_id == joined.truck_id and left.from < joined.until and joined.from < left.until {
+    (from, until) = (min(left.from, joined.from), max(left.until, joined.until))
+    regroup(edit tx, books, Stretch { ..left, from, until })
+  } else {
+    regroup(edit tx, books, left)
+    regroup(edit tx, books, joined)
+  }
+}
+
+fn regroup(edit tx: Tx, books: Books, window: Stretch) {
   log = read_log(edit tx, books, window)
 
   // Their charges go with them.
   tx.execute("""
     delete from {books.trips}
-    where truck_id = {truck_id} and started_at >= {window.from} and started_at < {window.until}
+    where truck_id = {window.truck_id} and started_at >= {window.from} and started_at < {window.until}
     """)
 
   for span in grouping.into_trips(log.home, log.legs, log.loads.map(load => load.ride)) {
@@ -34,7 +54,7 @@ pub fn around(edit tx: Tx, truck_id: Int, from: Moment, until: Moment) {
       fail too_large()
     }
 
-    save(edit tx, books, truck_id, log.rows[span.first..span.last + 1], trip)
+    save(edit tx, books, window.truck_id, log.rows[span.first..span.last + 1], trip)
   }
 }
 
@@ -45,18 +65,11 @@ fn too_large() -> error.Error {
   )
 }
 
-// A stretch of one truck's log that holds only whole trips, both before and after the change.
-data Window { truck_id: Int, from: Moment, until: Moment }
-
+// Returns a window, which is a stretch that holds only whole trips, before and after the change.
 // Whether a trip ends between two legs depends only on those two and on what's aboard. So a change
 // can't reach past the trip of the leg before it, or that of the leg after it.
-fn affected_window(
-  edit tx: Tx,
-  books: Books,
-  truck_id: Int,
-  from: Moment,
-  until: Moment,
-) -> Window {
+fn affected_window(edit tx: Tx, books: Books, changed: Stretch) -> Stretch {
+  Stretch { truck_id, from, until } = changed
   earlier = tx.one<Moment>("""
     select started_at from {books.trips} where truck_id = {truck_id} and started_at < {from}
     order by started_at desc limit 1
@@ -65,7 +78,7 @@ fn affected_window(
     select ended_at from {books.trips} where truck_id = {truck_id} and ended_at > {until}
     order by ended_at limit 1
     """)
-  Window { truck_id, from: earlier else from, until: later else until }
+  Stretch { truck_id, from: earlier else from, until: later else until }
 }
 
 // ## Reading the log
@@ -98,14 +111,14 @@ data Log {
   expenses: List<Expense>,
 }
 
-fn read_log(edit tx: Tx, books: Books, window: Window) -> Log {
+fn read_log(edit tx: Tx, books: Books, window: Stretch) -> Log {
   home = row.required(
     tx.one<Int>("select home_city_id from {access.trucks()} where id = {window.truck_id}")
   )
 
-  // A window is no longer than the changed trip and its two neighbors. So one that's longer than
+  // A window is no longer than two changed trips and their neighbors. So one that's longer than
   // this has a shipment that joins too many legs, and there's no need to read them all.
-  most = 3 * max_legs
+  most = 6 * max_legs
   rows = tx.all<LegRow>("""
     select * from {books.legs}
     where truck_id = {window.truck_id} and departed_at >= {window.from} and departed_at < {window.until}

@@ -11,7 +11,7 @@ import ./access { Dispatcher }
 import ./directory
 import ./inputs { Paging }
 import ./legs { Leg }
-import ./settling
+import ./settling { Stretch }
 import ./units { Kg, Kobo }
 
 pub fn add_routes(edit router: http.Router<Text>) {
@@ -30,10 +30,10 @@ pub data Shipment is Json, Row {
   price_kobo: Kobo,
 }
 
-fn Shipment.settle(self, dispatcher: Dispatcher, edit tx: Tx) {
+fn Shipment.ride(self, dispatcher: Dispatcher, edit tx: Tx) -> Stretch {
   first = row.required(tx.find<Leg>(access.legs(dispatcher.caller), @first_leg_id))
   last = row.required(tx.find<Leg>(access.legs(dispatcher.caller), @last_leg_id))
-  settling.around(edit tx, first.truck_id, first.departed_at, last.arrived_at)
+  Stretch { truck_id: first.truck_id, from: first.departed_at, until: last.arrived_at }
 }
 
 data Filter is http.Query { customer_id: Int? = none }
@@ -73,23 +73,23 @@ fn attach_shipment(dispatcher: Dispatcher, edit tx: Tx, entry: Entry) -> Created
       {entry.price_kobo})
     returning *
     """))
-  shipment.settle(dispatcher, edit tx)
+  settling.around(edit tx, shipment.ride(dispatcher, edit tx))
   Created(shipment)
 }
 
-// The shipment may move to any other trip, so it's taken off its old one before it joins the new.
+// The shipment may move to any other trip.
 fn correct_shipment(dispatcher: Dispatcher, edit tx: Tx, id: Int, entry: Entry) -> Shipment {
-  delete_shipment(dispatcher, edit tx, id)
+  was = error.found(tx.find<Shipment>(access.shipments(dispatcher), id))
   entry.check(dispatcher, edit tx)
   Entry { customer_id, first_leg_id, last_leg_id, weight_kg, price_kobo } = entry
   shipment = Shipment { id, customer_id, first_leg_id, last_leg_id, weight_kg, price_kobo }
-  tx.insert(access.shipments(dispatcher), shipment)
-  shipment.settle(dispatcher, edit tx)
+  tx.save(access.shipments(dispatcher), was, shipment)
+  settling.around_move(edit tx, was.ride(dispatcher, edit tx), shipment.ride(dispatcher, edit tx))
   shipment
 }
 
 fn delete_shipment(dispatcher: Dispatcher, edit tx: Tx, id: Int) {
   shipment = error.found(tx.find<Shipment>(access.shipments(dispatcher), id))
   tx.delete(access.shipments(dispatcher), shipment)
-  shipment.settle(dispatcher, edit tx)
+  settling.around(edit tx, shipment.ride(dispatcher, edit tx))
 }

@@ -12,6 +12,10 @@ with running() as client:
     lagos, kano = (client.add("/cities", name=name) for name in ["Lagos", "Kano"])
     customer = client.add("/customers", name="Cement Co")
     truck = client.add("/trucks", plate="T", home_city_id=lagos, waiting_kobo_per_hour=50_000_000)
+    across_town = client.add("/legs", **leg(truck, lagos, lagos, -4, km=1))
+    parcel = dict(customer_id=customer, first_leg_id=across_town, last_leg_id=across_town,
+                  weight_kg=1, price_kobo=0)
+    parcel_id = client.add("/shipments", **parcel)
     legs = [client.add("/legs", **leg(truck, kano if n else lagos, kano, 2 * n, km=10_000))
             for n in range(LEGS - 1)]
     shipment = dict(customer_id=customer, first_leg_id=legs[0], last_leg_id=legs[-1],
@@ -24,12 +28,21 @@ with running() as client:
 
     for path, body in [
         ("/legs", leg(truck, kano, kano, 1, km=1)),
+        ("/legs", leg(truck, lagos, lagos, -2, km=1)),
         ("/shipments", shipment),
         (f"/legs/{legs[0]}/fuel", dict(kobo=1)),
     ]:
         assert client.call("POST", path, body, expect=409)["code"] == "trip_too_large"
 
+    # Without its parcel, the leg before the trip would be a yard move, and one leg too many.
+    assert client.call("DELETE", f"/shipments/{parcel_id}", expect=409)["code"] == "trip_too_large"
+    client.call("PUT", f"/shipments/{parcel_id}", dict(parcel, price_kobo=1))
+
+    # A yard move after the trip is no part of it.
+    client.add("/legs", **leg(truck, lagos, lagos, 2 * LEGS + 2, km=1))
+
     statement = client.call("GET", f"/trips/{legs[0]}")
     assert len(statement["legs"]) == LEGS and len(statement["charges"]) == SHIPMENTS
-    [lane] = client.call("GET", "/reports/lanes")["items"]
+    [town, lane] = client.call("GET", "/reports/lanes")["items"]
+    assert town["profit_kobo"] == 1, town
     assert lane["profit_kobo"] == SHIPMENTS * PRICE - EXPENSES * WAIT_COST, lane

@@ -47,6 +47,10 @@ The last call shows the lane. `empty_kobo` and `gate_kobo` are parts of `cost_ko
       "empty_kobo":40000000,"gate_kobo":5000000,"profit_kobo":35000000,
       "break_even_kobo_per_shipment":85000000,"break_even_kobo_per_tonne":2833334}]}
 
+**To upgrade from a version without yard moves,** stop every old copy first. The new version regroups
+the saved logs before it listens, and carries on from where it was if it's interrupted. The old one
+won't start on that database again.
+
 ## Routes
 
 A dispatcher may do all that a driver may, and a manager all that a dispatcher may. Each sends their

@@ -163,6 +163,9 @@ Charges is tables.Shared { name = "charge" }
 
 pub fn charges(_: Dispatcher) -> sql.Rows<Charges> { Charges.rows().read_only() }
 
+pub type StaleStretches {}
+StaleStretches is tables.Shared { name = "stale_stretch" }
+
 // Everyone's rows, whoever is calling. package.stet lets only settling.stet have these.
 pub data Books {
   legs: sql.Writable<Legs, sql.Everyone>,
@@ -170,6 +173,7 @@ pub data Books {
   shipments: sql.Rows<Shipments>,
   trips: sql.Writable<Trips, sql.Everyone>,
   charges: sql.Writable<Charges, sql.Everyone>,
+  stale_stretches: sql.Writable<StaleStretches, sql.Everyone>,
 }
 
 pub fn books() -> Books {
@@ -179,6 +183,7 @@ pub fn books() -> Books {
     shipments: Shipments.rows().read_only(),
     trips: Trips.rows(),
     charges: Charges.rows(),
+    stale_stretches: StaleStretches.rows(),
   }
 }
 

@@ -163,5 +163,24 @@ pub Migrations is db.Schema {
       "new.home_city_id = old.home_city_id or not exists (select 1 from leg where truck_id = new.id)",
       message: "A truck's home can't change once it has legs, since its trips were grouped by it.",
     ),
+    // Yard moves were saved as trips of their own. This lists the parts of the logs that may have
+    // one, 200 legs at a time, for settling.catch_up. An older build would split them off again.
+    db.step(
+      "create_stale_stretch",
+      """
+        create table stale_stretch (
+          id bigserial primary key,
+          truck_id bigint not null references truck,
+          started_at timestamptz not null,
+          ended_at timestamptz not null);
+        insert into stale_stretch (truck_id, started_at, ended_at)
+        select truck_id, min(departed_at), max(arrived_at)
+        from (
+          select *, row_number() over (partition by truck_id order by departed_at) / 200 as batch
+          from leg) leg
+        group by truck_id, batch having bool_or(from_city_id = to_city_id)
+        order by truck_id, batch
+        """,
+    ).block_rollback(),
   ]
 }

@@ -15,6 +15,7 @@ import ./directory
 import ./expenses
 import ./legs
 import ./reports
+import ./settling
 import ./shipments
 import ./trips
 
@@ -49,6 +50,7 @@ pub fn main() {
   // handler has checked is still true when it commits.
   var opened = db.open_from_settings(db.all_serializable())
   opened.migrate<database.Migrations>()
+  with Db = opened { settling.catch_up() }
 
   // Up to four cores serve requests. They share what's created above, and the database's
   // connections. Each has its own copy of anything that's created inside this call.

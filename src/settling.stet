@@ -17,6 +17,11 @@ const max_expenses = 2000
 // A part of one truck's log.
 pub data Stretch { truck_id: Int, from: Moment, until: Moment }
 
+Stretch is Row {
+  from as "started_at"
+  until as "ended_at"
+}
+
 // Call this after changing what the truck did in this stretch.
 pub fn around(edit tx: Tx, changed: Stretch) {
   books = access.books()
@@ -35,6 +40,22 @@ pub fn around_move(edit tx: Tx, was: Stretch, now: Stretch) {
     regroup(edit tx, books, left)
     regroup(edit tx, books, joined)
   }
+}
+
+// Settles the stretches that a migration has listed because the rules changed. Each leaves the list
+// in the transaction that settles it, so this can be stopped, or run by several copies at once.
+pub fn catch_up() {
+  while db.transaction(tx => settle_next_stale(edit tx)) {}
+}
+
+// Returns false if there's none left.
+fn settle_next_stale(edit tx: Tx) -> Bool {
+  stale = access.books().stale_stretches
+  next = tx.execute_one<Stretch>(
+    "delete from {stale} where id = (select min(id) from {stale}) returning *"
+  )
+  around(edit tx, next else return false)
+  true
 }
 
 fn regroup(edit tx: Tx, books: Books, window: Stretch) {

@@ -18,7 +18,7 @@ fn with_truck(scene: fn()) {
 }
 
 // Each trip's km and empty km, oldest first, with a question mark if it's unfinished.
-fn trips() -> Text {
+pub fn trips() -> Text {
   listed = json.parse(admin().get("/trips").body)
   shown = listed.at("items").items().map(trip => {
     mark = if trip.at("is_finished").bool() { "" } else { "?" }
@@ -56,7 +56,7 @@ fn haul_to_kano() {
 
 fn return_empty() { _ = drive(admin(), kano, lagos, hour: 20) }
 
-fn expect_haul_is_charged() {
+pub fn expect_haul_is_charged() {
   expect lane(0, lagos, kano) == [104_000_000, 40_493_827, 24_000_000, 16_000_000]
   lanes = admin().get("/reports/lanes")
   expect lanes.int_at("items.size") == 1

@@ -1,0 +1,131 @@
+// Starts the server on rows from the version in which each yard move was a finished trip.
+import keys { KeyChecks }
+import sql
+import tasks
+import server/db { Schema }
+import server/scenarios { start, wait_for }
+import server/test_db
+import ./database
+import ./main
+import ./settling
+import ./scenes { admin }
+import ./yard_moves { expect_haul_is_charged, trips }
+
+with scenarios
+with Keys, KeyChecks = scenes.server_keys()
+
+const old_steps = 16
+
+const old_fleet: Sql = """
+  insert into city (name, name_key) values ('Lagos', 'lagos'), ('Kano', 'kano');
+  insert into customer (name, name_key) values ('Cement Co', 'cement co');
+  insert into truck (plate, plate_key, home_city_id, waiting_kobo_per_hour)
+  values ('T1', 't1', 1, 500000), ('T2', 't2', 1, 500000)
+  """
+
+// Gives a truck some rounds of yard moves, each followed by an empty drive to Kano and back. The
+// legs are 1 km each and start an hour apart, and each has that many tolls of 1 kobo.
+const add_old_log: Sql = """
+  create function add_old_log(truck int, rounds int, yard_moves int, tolls int) returns void as $$
+    insert into leg (truck_id, logged_by, from_city_id, to_city_id, km, departed_at, arrived_at)
+    select truck, 1, 1 + (place = yard_moves + 1)::int, 1 + (place = yard_moves)::int, 1,
+      to_timestamp(3600 * hour), to_timestamp(3600 * hour + 60)
+    from generate_series(0, rounds * (yard_moves + 2) - 1) hour, mod(hour, yard_moves + 2) place;
+    insert into expense (leg_id, kind, kobo)
+    select id, 'toll', 1 from leg, generate_series(1, tolls) where truck_id = truck;
+    update leg set trip_id = id - (from_city_id = 2)::int where truck_id = truck;
+    insert into trip (id, truck_id, started_at, ended_at, is_finished, km, empty_km, cost_kobo)
+    select trip_id, truck, min(departed_at), max(arrived_at), true, sum(km), sum(km), sum(tolls)
+    from leg where truck_id = truck group by trip_id;
+    insert into charge (trip_id, road_kobo, empty_kobo, gate_kobo)
+    select id, cost_kobo, cost_kobo, 0 from trip where truck_id = truck
+  $$ language sql
+  """
+
+// The scene has to start the server.
+fn with_old_log(log: Sql, scene: fn()) {
+  steps = database.Migrations.steps[..old_steps]
+  test_db.run(
+    main.main,
+    steps,
+    autostart: false,
+    inserts: [old_fleet, add_old_log, log],
+    scene: scene,
+  )
+}
+
+fn wait_until_serving() {
+  wait_for(1m, () => admin().get("/healthz").end is :status(200))
+}
+
+// A yard move, a haul to Kano and back, and another yard move.
+const old_haul: Sql = """
+  do $$ begin
+  insert into leg (truck_id, logged_by, from_city_id, to_city_id, km, departed_at, arrived_at, trip_id)
+  values (1, 1, 1, 1, 25, '2027-02-01 00:00Z', '2027-02-01 02:00Z', 1),
+    (1, 1, 1, 2, 1000, '2027-02-01 10:00Z', '2027-02-01 12:00Z', 2),
+    (1, 1, 2, 1, 1000, '2027-02-01 20:00Z', '2027-02-01 22:00Z', 2),
+    (1, 1, 1, 1, 10, '2027-02-02 06:00Z', '2027-02-02 08:00Z', 4);
+  insert into expense (leg_id, kind, kobo, minutes, customer_id)
+  values (1, 'fuel', 80000000, null, null), (1, 'wait', 24000000, 2880, 1),
+    (4, 'toll', 50000, null, null);
+  insert into shipment (customer_id, first_leg_id, last_leg_id, weight_kg, price_kobo)
+  values (1, 2, 2, 30000, 120000000);
+  insert into trip (id, truck_id, started_at, ended_at, is_finished, km, empty_km, cost_kobo)
+  values (1, 1, '2027-02-01 00:00Z', '2027-02-01 02:00Z', true, 25, 25, 104000000),
+    (2, 1, '2027-02-01 10:00Z', '2027-02-01 22:00Z', true, 2000, 1000, 0),
+    (4, 1, '2027-02-02 06:00Z', '2027-02-02 08:00Z', true, 10, 10, 50000);
+  insert into charge (trip_id, shipment_id, customer_id, road_kobo, empty_kobo, gate_kobo)
+  values (1, null, null, 80000000, 80000000, 0), (1, null, 1, 0, 0, 24000000),
+    (2, 1, 1, 0, 0, 0), (4, null, null, 50000, 50000, 0);
+  end $$
+  """
+
+test "an old log gives the new figures, with nothing entered again" {
+  with_old_log(old_haul, () => {
+    start([])
+    wait_until_serving()
+    expect trips() == "2025/1025 10/10?"
+    expect_haul_is_charged()
+  })
+}
+
+test "whatever fails during the upgrade, the next start finishes it" {
+  with_old_log(old_haul, () => {
+    simulate(() => start([]))
+    wait_until_serving()
+    expect trips() == "2025/1025 10/10?"
+    expect_haul_is_charged()
+  })
+}
+
+// Between them, these logs cross from one batch of legs to the next at each point in a trip.
+const long_logs: Sql = "select add_old_log(1, 210, 1, 1), add_old_log(2, 90, 5, 1)"
+
+fn expect_long_logs_are_regrouped() {
+  sizes = test_db.rows("""
+    select concat_ws(' ', count(*), 'of', km, 'km cost', sum(road_kobo))
+    from trip left join charge on charge.trip_id = trip.id group by km order by km
+    """)
+  expect sizes == [[some("210 of 3 km cost 630")], [some("90 of 7 km cost 630")]]
+}
+
+test "a long log is regrouped from end to end" {
+  with_old_log(long_logs, () => {
+    start([])
+    wait_until_serving()
+    expect_long_logs_are_regrouped()
+  })
+}
+
+test "several copies may upgrade at once" {
+  with_old_log(long_logs, () => {
+    var opened = test_db.of_scene()
+    opened.migrate<database.Migrations>()
+    _ = tasks.map_index(3, _ => with db.Pool = db.new_pool(), db.Db = test_db.of_scene() {
+      settling.catch_up()
+    })
+
+    expect_long_logs_are_regrouped()
+  })
+}

@@ -61,5 +61,6 @@
 - Names that differ only in case or outer spaces are the same. Plates also ignore spaces and hyphens.
 - An entry is at most ₦1 billion, 10,000 km, 200 tonnes or 60 days, and a waiting rate ₦500,000 an
   hour. A price may be 0, but a weight or a distance may not.
-- A trip has at most 1,000 legs, 500 shipments and 2,000 expenses. A change that would pass one of
-  those gets 409.
+- A trip has at most 1,000 legs, 500 shipments and 2,000 expenses. Its yard moves count. A change
+  that would pass one of those gets 409, even deleting a shipment, if that makes a yard move.
+- If the upgrade to yard moves took an old trip past a limit, that trip's size is its truck's limit.

@@ -182,5 +182,30 @@ pub Migrations is db.Schema {
         order by truck_id, batch
         """,
     ).block_rollback(),
+    // The most legs and expenses that any of a truck's trips had once its yard moves were added.
+    // At this point, a yard move is a finished trip of one empty leg.
+    db.step(
+      "add_largest_old_trip",
+      """
+        alter table truck add old_trip_legs integer not null default 0,
+          add old_trip_expenses integer not null default 0;
+        with old_trip as (
+          select trip.truck_id, started_at, count(distinct leg.id) as legs, count(expense.id) as expenses,
+            is_finished and empty_km = trip.km and count(distinct leg.id) = 1 as is_yard_move
+          from trip join leg on leg.trip_id = trip.id left join expense on expense.leg_id = leg.id
+          group by trip.id
+        ), numbered as (
+          select *, count(*) filter (where not is_yard_move)
+            over (partition by truck_id order by started_at desc) as new_trip
+          from old_trip
+        ), joined as (
+          select truck_id, sum(legs) as legs, sum(expenses) as expenses
+          from numbered group by truck_id, new_trip
+        )
+        update truck set old_trip_legs = legs, old_trip_expenses = expenses
+        from (select truck_id, max(legs) as legs, max(expenses) as expenses from joined group by truck_id) most
+        where most.truck_id = truck.id
+        """,
+    ),
   ]
 }

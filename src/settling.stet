@@ -14,6 +14,13 @@ const max_legs = 1000
 const max_shipments = 500
 const max_expenses = 2000
 
+// Trips that were logged before there were yard moves may have grown past the limits when theirs
+// were added. Their truck's limits stretch to fit, so that its log can still be changed.
+data Truck is Row { id: Int, home_city_id: Int, old_trip_legs: Int, old_trip_expenses: Int }
+
+fn Truck.max_legs(self) -> Int { max(max_legs, @old_trip_legs) }
+fn Truck.max_expenses(self) -> Int { max(max_expenses, @old_trip_expenses) }
+
 // A part of one truck's log.
 pub data Stretch { truck_id: Int, from: Moment, until: Moment }
 
@@ -59,7 +66,8 @@ fn settle_next_stale(edit tx: Tx) -> Bool {
 }
 
 fn regroup(edit tx: Tx, books: Books, window: Stretch) {
-  log = read_log(edit tx, books, window)
+  truck = row.required(tx.find<Truck>(access.trucks(), window.truck_id))
+  log = read_log(edit tx, books, truck, window)
 
   // Their charges go with them.
   tx.execute("""
@@ -69,9 +77,9 @@ fn regroup(edit tx: Tx, books: Books, window: Stretch) {
 
   for span in grouping.into_trips(log.home, log.legs, log.loads.map(load => load.ride)) {
     trip = log.trip(span)
-    if trip.legs.size > max_legs
+    if trip.legs.size > truck.max_legs()
         or trip.loads.size > max_shipments
-        or trip.expenses.size > max_expenses {
+        or trip.expenses.size > truck.max_expenses() {
       fail too_large()
     }
 
@@ -132,14 +140,10 @@ data Log {
   expenses: List<Expense>,
 }
 
-fn read_log(edit tx: Tx, books: Books, window: Stretch) -> Log {
-  home = row.required(
-    tx.one<Int>("select home_city_id from {access.trucks()} where id = {window.truck_id}")
-  )
-
+fn read_log(edit tx: Tx, books: Books, truck: Truck, window: Stretch) -> Log {
   // A window is no longer than two changed trips and their neighbors. So one that's longer than
   // this has a shipment that joins too many legs, and there's no need to read them all.
-  most = 6 * max_legs
+  most = 6 * truck.max_legs()
   rows = tx.all<LegRow>("""
     select * from {books.legs}
     where truck_id = {window.truck_id} and departed_at >= {window.from} and departed_at < {window.until}
@@ -157,7 +161,7 @@ fn read_log(edit tx: Tx, books: Books, window: Stretch) -> Log {
   var positions = Map<Int, Size>()
   for at, id in ids { positions[id] = at }
   Log {
-    home,
+    home: truck.home_city_id,
     legs: rows.map(leg => Leg { from: leg.from_city_id, to: leg.to_city_id, km: leg.km }),
     loads: shipments.map(shipment => Load {
       shipment_id: shipment.id,

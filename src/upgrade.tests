@@ -8,7 +8,7 @@ import server/test_db
 import ./database
 import ./main
 import ./settling
-import ./scenes { admin }
+import ./scenes { admin, drive, kano, lagos, leg_body }
 import ./yard_moves { expect_haul_is_charged, trips }
 
 with scenarios
@@ -29,7 +29,8 @@ const add_old_log: Sql = """
   create function add_old_log(truck int, rounds int, yard_moves int, tolls int) returns void as $$
     insert into leg (truck_id, logged_by, from_city_id, to_city_id, km, departed_at, arrived_at)
     select truck, 1, 1 + (place = yard_moves + 1)::int, 1 + (place = yard_moves)::int, 1,
-      to_timestamp(3600 * hour), to_timestamp(3600 * hour + 60)
+      '2026-01-01 00:00Z'::timestamptz + hour * interval '1h',
+      '2026-01-01 00:30Z'::timestamptz + hour * interval '1h'
     from generate_series(0, rounds * (yard_moves + 2) - 1) hour, mod(hour, yard_moves + 2) place;
     insert into expense (leg_id, kind, kobo)
     select id, 'toll', 1 from leg, generate_series(1, tolls) where truck_id = truck;
@@ -127,5 +128,27 @@ test "several copies may upgrade at once" {
     })
 
     expect_long_logs_are_regrouped()
+  })
+}
+
+fn post_toll(leg: Int) -> Int { admin().post("/legs/{leg}/tolls", `{"kobo":1}`).status() }
+
+test "an old trip that its yard moves take past the limits can be corrected, but can't grow" {
+  // This is one trip of 1,001 legs and 2,002 tolls.
+  with_old_log("select add_old_log(1, 1, 999, 2)", () => {
+    start([])
+    wait_until_serving()
+    expect trips() == "1001/1001"
+    expect admin().get("/reports/totals").int_at("overhead_kobo") == 2002
+
+    expect post_toll(leg: 1) == 409
+    expect admin().delete("/expenses/1").status() == 204
+    expect post_toll(leg: 1) == 201
+
+    sooner = leg_body(lagos, lagos, hour: -20_000)
+    expect admin().post("/legs", sooner).text_at("code") == "trip_too_large"
+
+    _ = drive(admin(), lagos, kano, hour: 0, km: 7)
+    expect trips() == "1001/1001 7/7?"
   })
 }

@@ -2,25 +2,15 @@
 
 ## Open questions about the spec
 
-1. **Who pays for a wait at the gate of a customer who had no shipment on that trip,** as when a
-   load is called off after the truck has queued for it? The spec gives every kobo to shipments or
-   to overhead, and it also gives a gate wait to that customer alone. Both can't hold here. The
-   customer pays: the wait lowers their profit, and is in no lane and not in overhead.
-2. **What does waiting cost?** The spec gives no price. Each truck has a rate per hour, which a
-   manager sets.
-3. **Where does a round trip begin and end?** At the truck's home city, which is given when the
-   truck is registered. It can't change once the truck has a leg. To move a truck to another
-   base, give its old record a different plate, and register it again.
-4. **Do wages, tyres and depreciation count?** Not now. A trip costs its fuel, tolls and waiting,
-   so a break-even price covers only those.
-5. **Are the books ever closed?** Not now. A late receipt or a correction changes a finished trip,
-   and so the reports for its dates, however old it is.
+1. **Do yard moves count toward a trip's limits?** They do for now, like its other legs. So a truck
+   with 1,000 yard moves in a row can log no more until one is deleted or given a shipment.
 
 ## Rules that must always hold
 
 1. Every kobo of a finished round trip's cost is charged exactly once: to its shipments, or to
-   overhead if it carried none (but see question 1).
-2. Nobody pays for waiting at another customer's gate.
+   overhead if it carried none, apart from the waits in rule 2.
+2. Nobody pays for waiting at another customer's gate. A customer who had no shipment on the trip
+   still pays for theirs: the wait lowers their profit, and is in no lane and not in overhead.
 3. A trip's other costs, with its empty driving, are shared by weight times distance carried.
 4. An unfinished trip never affects a lane's or a customer's figures or rank.
 5. The figures follow from what's in the log now, whatever order it was entered or corrected in,
@@ -33,6 +23,9 @@
 
 ## Other rules
 
+- A round trip begins and ends at the truck's home city, which is given when the truck is
+  registered. It can't change once the truck has a leg. To move a truck to another base, give its
+  old record a different plate, and register it again.
 - A trip ends when the truck reaches home, or is next seen leaving it, unless that leg is a yard move
   or a shipment stays aboard. So a load that passes through home joins two round trips into one.
 - A trip with a gap, where a leg doesn't begin in the city that the last one reached, is unfinished
@@ -46,7 +39,10 @@
 - A leg can't be deleted while it has expenses, or while a shipment begins or ends on it.
 - A shipment rides on each of one truck's legs from its first to its last. Its lane is from where
   the first begins to where the last ends.
-- A wait costs its truck's rate at the time that it's logged. A later rate doesn't change it.
+- A trip costs its fuel, tolls and waiting. Wages, tyres and depreciation don't count, so a
+  break-even price doesn't cover them.
+- Each truck has a waiting rate per hour, which a manager sets. A wait costs that rate at the time
+  that it's logged. A later rate doesn't change it.
 - A wait with no customer, as at a checkpoint, is shared like fuel.
 - A gate wait is shared, by weight times distance, among that customer's shipments that were aboard
   on its leg. If none was, it's shared among all of theirs on the trip.
@@ -56,6 +52,8 @@
   was driven empty. It doesn't matter on which leg the fuel was bought.
 - Ranks go by total profit, and equal profits share a rank, as in 1, 1, 3.
 - Break-even prices are averages over the lane's shipments, rounded up. They include gate waits.
+- The books are never closed. A late receipt or a correction changes a finished trip, and so the
+  reports for its dates, however old it is.
 - A report's dates include both ends, and go by the day that a trip ended in Nigeria (UTC+1).
 - The totals' cost is that of all the lanes, plus `overhead_kobo` and `unshipped_gate_kobo`.
 - Names that differ only in case or outer spaces are the same. Plates also ignore spaces and hyphens.

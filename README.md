@@ -82,7 +82,10 @@ won't enter it twice. `GET /healthz` needs no token.
 
 **Proved,** of the functions that group legs and work out amounts, whenever they return:
 - Each leg that's grouped is in exactly one trip, and no shipment is split between two.
-- A trip is finished just when its legs lead from home to home with no gap. Only then is it charged.
+- A yard move is in the same trip as the next leg, if there is one, and no leg but another yard move
+  comes before it in its trip.
+- A trip is finished just when its legs lead from home to home with no gap, and the last isn't a
+  yard move. Only then is it charged.
 - A finished trip's charges add up to its expenses exactly, and none is negative.
 - Each customer is charged exactly the waiting at their own gate.
 - Each shipment pays its share of the other costs by weight times distance, to within a kobo.
@@ -95,8 +98,8 @@ won't enter it twice. `GET /healthz` needs no token.
 trip's cost is the sum of its expenses, a finished trip's charges add up to that, and an unfinished
 trip has none.
 
-**Only tested:** where one trip ends and the next begins, which of a customer's shipments takes a
-wait, how much of a cost was for empty driving, reading the log and saving the charges, the reports'
-sums, ranks and dates, and who may do what. The reports are compared with a plain model after each
-of many random entries and corrections. Other tests cover races, crashes, two copies of the server
-at once, and a trip at every limit.
+**Only tested:** the rest of where one trip ends and the next begins, which of a customer's shipments
+takes a wait, how much of a cost was for empty driving, reading the log and saving the charges,
+regrouping old logs, the reports' sums, ranks and dates, and who may do what. The trips and reports
+are compared with a plain model after each of many random entries and corrections. Other tests cover
+races, crashes, two copies of the server at once, and a trip at every limit.

@@ -1,5 +1,6 @@
 // Keeps trips and their charges in step with the log. Every route that changes a leg, an expense or
-// a shipment calls `around` in the same transaction, which works the nearby trips out from scratch.
+// a shipment calls `around` or `around_move` in the same transaction, which works the nearby trips
+// out from scratch.
 import error
 import sql { Row }
 import server/db { Tx }

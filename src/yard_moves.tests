@@ -4,7 +4,7 @@ import keys { KeyChecks }
 import server/scenarios
 import ./scenes {
   admin, buy_fuel, cement_co, created_id, drive, flour_co, kano, lagos, named, queue, ship,
-  truck_body, with_fleet,
+  shipment_body, truck_body, with_fleet,
 }
 
 with scenarios
@@ -142,5 +142,23 @@ test "a load that rides on across the home city ends its trip there" {
     _ = ship(admin(), flour_co, back, across, price: 90_000_000, kg: 20_000)
     expect trips() == "2020/1000"
     expect lane(0, kano, lagos) == [80_500_000, 39_603_960, 500_000, 9_500_000]
+  })
+}
+
+test "moving a shipment off a leg across town makes that a yard move, however far it goes" {
+  with_truck(() => {
+    first = drive(admin(), lagos, lagos, hour: 0, km: 1)
+    id = ship(admin(), flour_co, first, first, price: 900)
+    for hour in [10, 30, 50] {
+      _ = drive(admin(), lagos, kano, hour, km: 10)
+      _ = drive(admin(), kano, lagos, hour + 10, km: 10)
+    }
+
+    last = drive(admin(), lagos, lagos, hour: 70, km: 2)
+    expect admin().put("/shipments/{id}", shipment_body(flour_co, last, last, 900)).status() == 200
+    expect trips() == "21/21 20/20 20/20 2/0"
+    expect admin().put("/shipments/{id}", shipment_body(flour_co, first, first, 900)).status()
+      == 200
+    expect trips() == "1/0 20/20 20/20 20/20 2/2?"
   })
 }

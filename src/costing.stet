@@ -184,6 +184,15 @@ fn Trip.kg_km(self, load: Load) -> Int {
 }
 
 pub fn Trip.is_finished(self) -> Bool {
+  // It led from home to home with no gap, and ended by coming back to town or delivering a load.
+  claim result
+    == (@legs.size > 0
+      and @legs[0].from == @home
+      and @legs[@legs.size - 1].to == @home
+      and (@legs[@legs.size - 1].from != @home
+        or @loads.any(load => load.ride.last == @legs.size - 1))
+      and every i in 1..@legs.size { @legs[i].from == @legs[i - 1].to })
+
   grouping.is_finished(@home, @legs, @loads.map(load => load.ride))
 }
 

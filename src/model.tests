@@ -4,7 +4,7 @@ import json { Json }
 import keys { KeyChecks }
 import random { Rng }
 import server/scenarios
-import ./scenes { admin, created_id, lagos, leg_body, shipment_body, with_fleet }
+import ./scenes { admin, at_hour, created_id, lagos, leg_body, shipment_body, with_fleet }
 
 with scenarios
 with Keys, KeyChecks = scenes.server_keys()
@@ -51,120 +51,242 @@ fn Log.is_finished(self, trip: [Leg]) -> Bool {
     and not trip.all(leg => @is_yard_move(leg))
 }
 
-// A shipment's price and cost, or a cost that has no shipment.
-data Line { lane: (Int, Int)?, customer: Int?, price: Int = 0, cost: Int }
+fn Log.carried(self, trip: [Leg]) -> List<Shipment> {
+  @shipments.filter(each => trip.any(leg => leg.id == each.first))
+}
 
-fn Log.lines(self, trip: [Leg]) -> List<Line> {
-  carried = @shipments.filter(each => trip.any(leg => leg.id == each.first))
-  spent = @expenses.filter(each => trip.any(leg => leg.id == each.leg))
-  hauls = carried.map(each => each.kg * @route(each).sum(leg => leg.km))
-  road = spent.filter(each => each.gate is none).sum(each => each.kobo)
-  var lines = carried.map(each => Line {
-    lane: (@legs[@place(each.first)].from, @legs[@place(each.last)].to),
-    customer: each.customer,
-    price: each.price,
-    cost: 0,
-  })
+fn Log.spent(self, trip: [Leg]) -> List<Expense> {
+  @expenses.filter(each => trip.any(leg => leg.id == each.leg))
+}
 
-  if carried.is_empty() {
-    lines.push(Line { lane: none, customer: none, cost: road })
-  } else {
-    share(edit lines, road, hauls)
+fn Log.empty_km(self, trip: [Leg]) -> Int {
+  trip.filter(leg => not @shipments.any(each => @route(each).has(leg))).sum(leg => leg.km)
+}
+
+// A row of the list of trips.
+data Listed is Json {
+  id: Int,
+  truck_id: Int,
+  started_at: Moment,
+  ended_at: Moment,
+  is_finished: Bool,
+  km: Int,
+  empty_km: Int,
+  cost_kobo: Int,
+}
+
+fn Log.listed(self, trip: [Leg]) -> Listed {
+  Listed {
+    id: trip.map(leg => leg.id).min() else panic("a trip has a leg"),
+    truck_id: trip[0].truck,
+    started_at: at_hour(trip[0].hour),
+    ended_at: at_hour(trip[trip.size - 1].hour + 2),
+    is_finished: @is_finished(trip),
+    km: trip.sum(leg => leg.km),
+    empty_km: @empty_km(trip),
+    cost_kobo: @spent(trip).sum(each => each.kobo),
   }
+}
 
-  for wait in spent {
-    customer = wait.gate else continue
-    theirs = carried.filter(each => each.customer == customer)
-    aboard = theirs.filter(each => @route(each).any(leg => leg.id == wait.leg))
-    payers = if aboard.is_empty() { theirs } else { aboard }
-    if payers.is_empty() {
-      lines.push(Line { lane: none, customer, cost: wait.kobo })
-    } else {
-      share(edit lines, wait.kobo, List.filled_by(carried.size, i => if payers.has(carried[i]) {
-        hauls[i]
-      } else {
-        0
-      }))
+data Charge is Json {
+  shipment_id: Int? = none,
+  customer_id: Int? = none,
+  road_kobo: Int = 0,
+  empty_kobo: Int = 0,
+  gate_kobo: Int = 0,
+}
+
+fn Log.charges(self, trip: [Leg]) -> List<Charge> {
+  if not @is_finished(trip) { return [] }
+
+  carried = @carried(trip)
+  hauls = carried.map(each => each.kg * @route(each).sum(leg => leg.km))
+  road = @spent(trip).filter(each => each.gate is none).sum(each => each.kobo)
+  var charges = List<Charge>()
+  if carried.is_empty() {
+    charges.push(Charge { road_kobo: road, empty_kobo: road })
+  } else {
+    km = trip.sum(leg => leg.km)
+    for i, road_kobo in shares(road, hauls) {
+      empty_kobo = (2 * road_kobo * @empty_km(trip) + km) / (2 * km)
+      (shipment_id, customer_id) = (carried[i].id, carried[i].customer)
+      charges.push(Charge { shipment_id, customer_id, road_kobo, empty_kobo })
     }
   }
 
-  lines
+  for wait in @spent(trip) {
+    customer_id = wait.gate else continue
+    theirs = carried.filter(each => each.customer == customer_id)
+    aboard = theirs.filter(each => @route(each).any(leg => leg.id == wait.leg))
+    payers = if aboard.is_empty() { theirs } else { aboard }
+    if payers.is_empty() {
+      charges.push(Charge { customer_id, gate_kobo: wait.kobo })
+    } else {
+      weights = List.filled_by(carried.size, i => if payers.has(carried[i]) { hauls[i] } else { 0 })
+      for i, share in shares(wait.kobo, weights) { charges[i].gate_kobo += share }
+    }
+  }
+
+  charges
 }
 
 // Gives each its whole kobo, and then one more to whoever is owed the most, until none is left.
-fn share(edit lines: List<Line>, kobo: Int, weights: [Int]) {
+fn shares(kobo: Int, weights: [Int]) -> List<Int> {
   whole = weights.sum()
+  var given = weights.map(weight => kobo * weight / whole)
   var owed = weights.map(weight => kobo * weight % whole)
-  for i, weight in weights { lines[i].cost += kobo * weight / whole }
   for _ in 0..owed.sum() / whole {
     most = owed.find(owed.max() else 0) else panic("it's one of them")
-    lines[most].cost += 1
+    given[most] += 1
     owed[most] = 0
   }
+
+  given
 }
 
-// A row of either ranking.
-data Ranked is Json {
+// ## The model's reports
+
+// A row of either ranking, or the totals. Each leaves out the fields that are the others'.
+data Row is Json {
   rank: Int = 0,
   from_city_id: Int = 0,
+  from_city: Text = "",
   to_city_id: Int = 0,
+  to_city: Text = "",
   customer_id: Int = 0,
+  name: Text = "",
+  trips: Int = 0,
   shipments: Int = 0,
+  weight_kg: Int = 0,
+  revenue_kobo: Int = 0,
   cost_kobo: Int = 0,
+  empty_kobo: Int = 0,
+  gate_kobo: Int = 0,
   profit_kobo: Int = 0,
+  break_even_kobo_per_shipment: Int = 0,
+  break_even_kobo_per_tonne: Int = 0,
+  overhead_kobo: Int = 0,
+  unshipped_gate_kobo: Int = 0,
 }
 
-fn ranking(lines: [Line], row_of: fn(Line) -> Ranked?) -> List<Ranked> {
-  var rows = Map<Ranked, Ranked>()
-  for line in lines {
-    key = row_of(line) else continue
-    edit row = rows.get_or_insert(key, key)
-    if line.lane is not none { row.shipments += 1 }
-    row.cost_kobo += line.cost
-    row.profit_kobo += line.price - line.cost
+const city_names: List<Text> = ["Lagos", "Kano", "Abuja"]
+const customer_names: List<Text> = ["Cement Co", "Flour Co"]
+
+fn Log.shipment(self, charge: Charge) -> Shipment? {
+  id = try charge.shipment_id
+  @shipments.first_where(each => each.id == id) else panic("attached")
+}
+
+fn Log.add_to(self, edit row: Row, charge: Charge) {
+  if @shipment(charge) is some(shipment) {
+    row.shipments += 1
+    row.weight_kg += shipment.kg
+    row.revenue_kobo += shipment.price
+  }
+
+  row.cost_kobo += charge.road_kobo + charge.gate_kobo
+  row.empty_kobo += charge.empty_kobo
+  row.gate_kobo += charge.gate_kobo
+  row.profit_kobo = row.revenue_kobo - row.cost_kobo
+}
+
+fn Log.ranking(self, charges: [Charge], row_of: fn(Charge) -> Row?) -> List<Row> {
+  var rows = Map<Row, Row>()
+  for charge in charges {
+    key = row_of(charge) else continue
+    @add_to(edit rows.get_or_insert(key, key), charge)
   }
 
   all_rows = rows.values()
   all_rows
-    .map(row => Ranked {
+    .map(row => Row {
       ..row,
       rank: 1 + all_rows.count(other => other.profit_kobo > row.profit_kobo),
     })
     .sorted_by(row => (row.rank, row.from_city_id, row.to_city_id, row.customer_id))
 }
 
-fn reported(name: Str) -> List<Ranked> {
-  json.decode<List<Ranked>>(admin().get("/reports/{name}").json_at("items"))
-}
-
-// A row of the list of trips.
-data Listed is Json { id: Int, km: Int, is_finished: Bool }
-
-fn Log.compare(self) {
-  listed = json.decode<List<Listed>>(admin().get("/trips").json_at("items"))
-  expected = @trips().map(trip => Listed {
-    id: trip.map(leg => leg.id).min() else panic("a trip has a leg"),
-    km: trip.sum(leg => leg.km),
-    is_finished: @is_finished(trip),
+fn Log.lanes(self, charges: [Charge]) -> List<Row> {
+  rows = @ranking(charges, charge => {
+    route = @route(try @shipment(charge))
+    (from, to) = (route[0].from, route[route.size - 1].to)
+    Row {
+      from_city_id: from,
+      from_city: city_names[from - 1],
+      to_city_id: to,
+      to_city: city_names[to - 1],
+    }
   })
 
-  expect listed.sorted_by(trip => trip.id) == expected.sorted_by(trip => trip.id)
+  rows.map(row => Row {
+    ..row,
+    break_even_kobo_per_shipment: row.cost_kobo.ceil_div(row.shipments),
+    break_even_kobo_per_tonne: (1000 * row.cost_kobo).ceil_div(row.weight_kg),
+  })
+}
 
-  trips = @trips().filter(trip => @is_finished(trip))
-  lines = trips.flat_map(trip => @lines(trip))
-  expect reported("lanes") == ranking(lines, line => line.lane.map(lane => Ranked {
-    from_city_id: lane.0,
-    to_city_id: lane.1,
+fn Log.customers(self, charges: [Charge]) -> List<Row> {
+  @ranking(charges, charge => charge.customer_id.map(id => Row {
+    customer_id: id,
+    name: customer_names[id - 1],
   }))
+}
 
-  expect reported("customers")
-    == ranking(lines, line => line.customer.map(id => Ranked { customer_id: id }))
+fn Log.totals(self, trips: Int, charges: [Charge]) -> Row {
+  var row = Row { trips }
+  for charge in charges {
+    @add_to(edit row, charge)
+    if charge.customer_id is none {
+      row.overhead_kobo += charge.road_kobo
+    } else if charge.shipment_id is none {
+      row.unshipped_gate_kobo += charge.gate_kobo
+    }
+  }
 
-  totals = admin().get("/reports/totals")
-  expect totals.int_at("trips") == trips.size
-  expect totals.int_at("cost_kobo") == lines.sum(line => line.cost)
-  expect totals.int_at("overhead_kobo")
-    == lines.filter(line => line.customer is none).sum(line => line.cost)
+  row
+}
+
+// ## Comparing
+// Decoding is strict, so a figure that's added to a reply has to be added to the model too.
+
+fn items<T: Json + Owned>(path: Str, field: Str = "items") -> List<T> {
+  json.decode_strict<List<T>>(admin().get(path).json_at(field))
+}
+
+// `from` and `to` are days of February 2027.
+fn Log.compare_reports(self, from: Int? = none, to: Int? = none) {
+  var query = "?limit=100"
+  if from is some(day) { query += "&from=2027-02-{day.zero_pad(2)}" }
+  if to is some(day) { query += "&to=2027-02-{day.zero_pad(2)}" }
+  trips = @trips().filter(trip => {
+    day_in_nigeria = 1 + (trip[trip.size - 1].hour + 2 + 1) / 24
+    @is_finished(trip) and (from else 1) <= day_in_nigeria <= (to else 28)
+  })
+
+  charges = trips.flat_map(trip => @charges(trip))
+  expect items<Row>("/reports/lanes{query}") == @lanes(charges)
+  expect items<Row>("/reports/customers{query}") == @customers(charges)
+  expect json.decode_strict<Row>(admin().get("/reports/totals{query}").body)
+    == @totals(trips.size, charges)
+}
+
+// Compares every trip's row, one trip's charges, and the reports for all time and for some days.
+fn Log.compare(self, edit rng: Rng) {
+  trips = @trips()
+  expect items<Listed>("/trips").sorted_by(trip => trip.id)
+    == trips.map(trip => @listed(trip)).sorted_by(trip => trip.id)
+  if rng.choice(trips) is some(trip) {
+    expect items<Charge>("/trips/{@listed(trip).id}", "charges") == @charges(trip)
+  }
+
+  @compare_reports()
+  day = 1 + rng.below(3)
+  match rng.below(6) {
+    0 => @compare_reports(from: day)
+    1 => @compare_reports(to: day)
+    2 => @compare_reports(from: day, to: day + rng.below(2))
+    else => {}
+  }
 }
 
 // ## Random entries
@@ -249,7 +371,7 @@ test "the reports agree with a plain model after every entry" (seed: u64) {
     var rng = random.new(seed), log = Log {}
     for _ in 0..60 {
       log.take_step(edit rng)
-      log.compare()
+      log.compare(edit rng)
     }
   })
 }

@@ -68,6 +68,8 @@ pub fn with_fleet(scene: fn()) {
 }
 
 // `hour` counts from the start of February 2027, in UTC.
+pub fn at_hour(hour: Int) -> Moment { Moment.from_seconds(1_801_440_000) + 1h * hour }
+
 pub fn leg_body(
   from: Int,
   to: Int,
@@ -76,7 +78,7 @@ pub fn leg_body(
   truck: Int = 1,
   hours: Int = 2,
 ) -> Text {
-  departed_at = Moment.from_seconds(1_801_440_000) + 1h * hour
+  departed_at = at_hour(hour)
   json.object()
     .put("truck_id", truck)
     .put("from_city_id", from)

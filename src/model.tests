@@ -9,7 +9,8 @@ import ./scenes { admin, at_hour, created_id, lagos, leg_body, shipment_body, wi
 with scenarios
 with Keys, KeyChecks = scenes.server_keys()
 
-data Leg { id: Int, truck: Int, hour: Int, from: Int, to: Int, km: Int }
+// A leg is driven from `hour` to `end_hour`.
+data Leg { id: Int, truck: Int, hour: Int, end_hour: Int, from: Int, to: Int, km: Int }
 data Shipment { id: Int, customer: Int, first: Int, last: Int, kg: Int, price: Int }
 data Expense { id: Int, leg: Int, kobo: Int, gate: Int? }
 
@@ -80,7 +81,7 @@ fn Log.listed(self, trip: [Leg]) -> Listed {
     id: trip.map(leg => leg.id).min() else panic("a trip has a leg"),
     truck_id: trip[0].truck,
     started_at: at_hour(trip[0].hour),
-    ended_at: at_hour(trip[trip.size - 1].hour + 2),
+    ended_at: at_hour(trip[trip.size - 1].end_hour),
     is_finished: @is_finished(trip),
     km: trip.sum(leg => leg.km),
     empty_km: @empty_km(trip),
@@ -259,7 +260,7 @@ fn Log.compare_reports(self, from: Int? = none, to: Int? = none) {
   if from is some(day) { query += "&from=2027-02-{day.zero_pad(2)}" }
   if to is some(day) { query += "&to=2027-02-{day.zero_pad(2)}" }
   trips = @trips().filter(trip => {
-    day_in_nigeria = 1 + (trip[trip.size - 1].hour + 2 + 1) / 24
+    day_in_nigeria = 1 + (trip[trip.size - 1].end_hour + 1) / 24
     @is_finished(trip) and (from else 1) <= day_in_nigeria <= (to else 28)
   })
 
@@ -280,7 +281,7 @@ fn Log.compare(self, edit rng: Rng) {
   }
 
   @compare_reports()
-  day = 1 + rng.below(3)
+  day = 1 + rng.below(days)
   match rng.below(6) {
     0 => @compare_reports(from: day)
     1 => @compare_reports(to: day)
@@ -291,30 +292,74 @@ fn Log.compare(self, edit rng: Rng) {
 
 // ## Random entries
 
-// Legs mostly join up with their neighbors, so that many trips finish. One at a time that's taken
-// corrects the leg that's there.
-fn Log.enter_leg(edit self, edit rng: Rng) {
-  (truck, hour) = (1 + rng.below(4) / 3, 10 * rng.below(7))
-  before = @legs.last_where(leg => leg.truck == truck and leg.hour < hour)?.to else lagos
-  after = @legs.first_where(leg => leg.truck == truck and leg.hour > hour)?.from else lagos
-  from = if rng.below(4) > 0 { before } else { 1 + rng.below(3) }
+const days = 4
+
+// Legs depart and arrive at four hours of each day, so many begin just as another ends. Three of
+// those hours are around midnight in Nigeria, which is 23:00 UTC.
+fn hour_of(tick: Int) -> Int { 24 * (tick / 4) + [0, 10, 22, 23][tick % 4] }
+
+fn Leg.body(self) -> Text { leg_body(@from, @to, @hour, @km, @truck, @end_hour - @hour) }
+
+fn Log.is_driving(self, leg: Leg, hour: Int, end_hour: Int) -> Bool {
+  @legs.any(other => {
+    other.id != leg.id
+      and other.truck == leg.truck
+      and other.hour < end_hour
+      and hour < other.end_hour
+  })
+}
+
+// Legs mostly join up with their neighbors, so that many trips finish.
+fn Log.draw_leg(self, edit rng: Rng, id: Int, truck: Int, tick: Int) -> Leg {
+  (hour, end_hour) = (hour_of(tick), hour_of(tick + 1 + rng.below(4) / 3))
+  others = @legs.filter(leg => leg.truck == truck and leg.id != id)
+  before = others.last_where(leg => leg.hour < hour)?.to else lagos
+  after = others.first_where(leg => leg.hour > hour)?.from else lagos
+  from = if rng.below(6) > 0 { before } else { 1 + rng.below(3) }
   to = if rng.below(2) > 0 { after } else { 1 + rng.below(3) }
-  km = 1 + rng.below(999)
-  body = leg_body(from, to, hour, km, truck)
-  if @legs.find_where(leg => leg.truck == truck and leg.hour == hour) is some(at) {
-    expect admin().put("/legs/{@legs[at].id}", body).status() == 200
-    @legs[at] = Leg { ..@legs[at], from, to, km }
-  } else {
-    @legs.push(Leg { id: created_id(admin().post("/legs", body)), truck, hour, from, to, km })
-    @legs.sort_by(leg => (leg.truck, leg.hour))
+  Leg { id, truck, hour, end_hour, from, to, km: amount(edit rng, 999) }
+}
+
+// It's often a round number, so that shares and profits tie.
+fn amount(edit rng: Rng, most: Int) -> Int {
+  if rng.below(2) == 0 { 100 } else { 1 + rng.below(most) }
+}
+
+fn Log.enter_leg(edit self, edit rng: Rng) {
+  (truck, tick) = (1 + rng.below(4) / 3, rng.below(4 * days))
+  leg = @draw_leg(edit rng, id: 0, truck: truck, tick: tick)
+  reply = admin().post("/legs", leg.body())
+  if @is_driving(leg, leg.hour, leg.end_hour) {
+    expect reply.text_at("code") == "overlap"
+    return
   }
+
+  @legs.push(Leg { ..leg, id: created_id(reply) })
+  @legs.sort_by(each => (each.truck, each.hour))
+}
+
+// The leg often moves in time, which is refused if it would meet or pass another.
+fn Log.correct_leg(edit self, edit rng: Rng, at: Int) {
+  was = @legs[at]
+  var tick = 0
+  while hour_of(tick) < was.hour { tick += 1 }
+  if rng.below(3) > 0 { tick = max(tick - 2 + rng.below(5), 0) }
+  leg = @draw_leg(edit rng, was.id, was.truck, tick)
+  reply = admin().put("/legs/{was.id}", leg.body())
+  if @is_driving(leg, min(was.hour, leg.hour), max(was.end_hour, leg.end_hour)) {
+    expect reply.text_at("code") == "overlap"
+    return
+  }
+
+  expect reply.status() == 200
+  @legs[at] = leg
 }
 
 fn Log.enter_shipment(edit self, edit rng: Rng) {
   first = @legs[rng.below(@legs.size)]
   onward = @legs.filter(leg => leg.truck == first.truck and leg.hour >= first.hour)
   last = onward[rng.below(min(onward.size, 3))]
-  (customer, kg, price) = (1 + rng.below(2), 1 + rng.below(30_000), rng.below(9000))
+  (customer, kg, price) = (1 + rng.below(2), amount(edit rng, 30_000), amount(edit rng, 9000) - 1)
   body = shipment_body(customer, first.id, last.id, price, kg)
   shipment = Shipment { id: 0, customer, first: first.id, last: last.id, kg, price }
   if not @shipments.is_empty() and rng.below(3) == 0 {
@@ -347,7 +392,7 @@ fn Log.delete_leg(edit self, at: Int) {
 fn Log.take_step(edit self, edit rng: Rng) {
   if @legs.is_empty() { return @enter_leg(edit rng) }
 
-  match rng.below(12) {
+  match rng.below(15) {
     0..=1 => @enter_shipment(edit rng)
     2..=4 => @enter_expense(edit rng)
     5 => @delete_leg(rng.below(@legs.size))
@@ -361,6 +406,7 @@ fn Log.take_step(edit self, edit rng: Rng) {
       expect admin().delete("/expenses/{@expenses.remove(rng.below(@expenses.size)).id}").status()
         == 204
     }
+    8..=10 => @correct_leg(edit rng, rng.below(@legs.size))
     else => @enter_leg(edit rng)
   }
 }
@@ -369,6 +415,9 @@ test "the reports agree with a plain model after every entry" (seed: u64) {
   set_time_limit(5m)
   with_fleet(() => {
     var rng = random.new(seed), log = Log {}
+
+    // Some logs start long, so that a change is settled with trips on both sides of its window.
+    for _ in 0..rng.below(25) { log.enter_leg(edit rng) }
     for _ in 0..60 {
       log.take_step(edit rng)
       log.compare(edit rng)

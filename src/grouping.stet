@@ -39,8 +39,20 @@ pub fn into_trips(home: Int, legs: [Leg], rides: [Span]) -> List<Span> {
   // A trip ends at the first chance, and no sooner.
   claim every trip in result {
     trip.last < legs.size
-      and ends_trip(home, legs, rides, trip.last)
-      and every at in trip.first..trip.last { not ends_trip(home, legs, rides, at) }
+      and (trip.last == legs.size - 1 or is_break(home, legs, rides, trip.last))
+      and every at in trip.first..trip.last { not is_break(home, legs, rides, at) }
+  }
+
+  // Once a truck is back in town with nothing aboard, no later leg is added to that trip.
+  claim every trip in result {
+    every at in trip.first..trip.last {
+      if legs[at].from != home and legs[at].to == home { stays_aboard(rides, at) }
+    }
+  }
+
+  // A trip isn't cut short while the truck is out of town.
+  claim every i in 1..result.size {
+    legs[result[i - 1].last].to == home or legs[result[i].first].from == home
   }
 
   var trips = List<Span>(), first = 0
@@ -59,6 +71,7 @@ pub fn into_trips(home: Int, legs: [Leg], rides: [Span]) -> List<Span> {
 // truck does next.
 fn ends_trip(home: Int, legs: [Leg], rides: [Span], at: Size) -> Bool {
   require at < legs.size
+  claim result == (at == legs.size - 1 or is_break(home, legs, rides, at))
 
   next = legs.get(at + 1) else return true
   if is_yard_move(home, legs, rides, at) { return false }
@@ -95,4 +108,25 @@ pub fn is_finished(home: Int, legs: [Leg], rides: [Span]) -> Bool {
 
   last = legs.size - 1
   first.from == home and legs[last].to == home and not is_yard_move(home, legs, rides, last)
+}
+
+// ## Terms for the claims
+// These are worded from NOTES.md, and mustn't call the code that they check.
+
+// A trip ends when the truck reaches home, or is next seen leaving it, unless that leg is a yard
+// move or a shipment stays aboard. This is false of the last leg, which nothing follows.
+pub spec fn is_break(home: Int, legs: [Leg], rides: [Span], at: Int) -> Bool {
+  0 <= at < legs.size - 1
+    and (legs[at].to == home or legs[at + 1].from == home)
+    and (legs[at].from != home or legs[at].to != home or is_loaded(rides, at))
+    and not stays_aboard(rides, at)
+}
+
+pub spec fn is_loaded(rides: [Span], at: Int) -> Bool {
+  any ride in rides { ride.first <= at <= ride.last }
+}
+
+// Some shipment rides on both this leg and the next.
+pub spec fn stays_aboard(rides: [Span], at: Int) -> Bool {
+  any ride in rides { ride.first <= at and at + 1 <= ride.last }
 }

@@ -52,6 +52,17 @@ pub fn Trip.charges(self) -> List<Charge> {
         )
     })
 
+  // The empty part of each share is the part of the trip's distance that was driven empty.
+  claim every charge in result {
+    has_empty_part(charge, distance_empty(self), distance(@legs))
+  }
+
+  // It's never more than the share, and nobody pays for empty driving if there was none.
+  claim every charge in result { 0 <= charge.empty_kobo <= charge.road_kobo }
+  claim if distance_empty(self) == 0 {
+    every charge in result { charge.empty_kobo == 0 }
+  }
+
   // Only what no load could be charged for is left without a shipment.
   claim every i in @loads.size..result.size { is_unshipped(result[i], @loads) }
 
@@ -73,6 +84,11 @@ pub fn Trip.charges(self) -> List<Charge> {
 
     invariant every i in @loads.size..charges.size { is_unshipped(charges[i], @loads) }
     invariant every charge in charges { charge.road_kobo >= 0 and charge.gate_kobo >= 0 }
+    invariant every charge in charges {
+      has_empty_part(charge, distance_empty(self), distance(@legs))
+    }
+
+    invariant every charge in charges { 0 <= charge.empty_kobo <= charge.road_kobo }
     invariant every i, load in @loads { charges[i].customer_id == some(load.customer_id) }
     invariant total(charges)
       == road_kobo
@@ -93,9 +109,16 @@ pub fn Trip.charges(self) -> List<Charge> {
 // That's also what makes the loads pay for the empty legs.
 fn Trip.road_charges(self, hauls: [Int], kobo: Int) -> List<Charge> {
   proved require are_hauls(hauls, self)
+  proved require @legs.size > 0
   claim result.size == max(@loads.size, 1)
   claim if kobo >= 0 {
-    every charge in result { charge.road_kobo >= 0 }
+    every charge in result { 0 <= charge.empty_kobo <= charge.road_kobo }
+  }
+
+  claim if kobo >= 0 {
+    every charge in result {
+      has_empty_part(charge, distance_empty(self), distance(@legs))
+    }
   }
 
   claim every i, load in @loads {
@@ -138,7 +161,10 @@ fn Trip.charge_wait(
 
   claim every i in @loads.size..(old charges).size { charges[i] == (old charges)[i] }
   claim every i in (old charges).size..charges.size {
-    is_unshipped(charges[i], @loads) and charges[i].road_kobo == 0 and charges[i].gate_kobo >= 0
+    is_unshipped(charges[i], @loads)
+      and charges[i].road_kobo == 0
+      and charges[i].empty_kobo == 0
+      and charges[i].gate_kobo >= 0
   }
 
   claim every customer: Int {
@@ -196,11 +222,19 @@ pub fn Trip.is_finished(self) -> Bool {
   grouping.is_finished(@home, @legs, @loads.map(load => load.ride))
 }
 
-pub fn Trip.km(self) -> Int { @legs.sum(leg => Int(leg.km)) }
+pub fn Trip.km(self) -> Int {
+  claim result == distance(@legs)
+
+  @legs.sum(leg => Int(leg.km))
+}
 
 pub fn Trip.empty_km(self) -> Int {
+  claim result == distance_empty(self)
+
   var km = 0
   for at, leg in @legs {
+    invariant km == range_list(0, at).sum(i => km_if_empty(self, i))
+
     if not @loads.any(load => load.ride.has(at)) { km += leg.km }
   }
 
@@ -242,6 +276,30 @@ spec fn gate_waits(expenses: [Expense], customer: Int) -> Int {
 
 spec fn road_costs(expenses: [Expense]) -> Int {
   expenses.sum(expense => if expense.customer_id is none { expense.kobo } else { 0 })
+}
+
+spec fn distance(legs: [Leg]) -> Int {
+  claim result >= legs.size
+
+  legs.sum(leg => leg.km)
+}
+
+spec fn distance_empty(trip: Trip) -> Int {
+  claim 0 <= result <= distance(trip.legs)
+  claim if trip.loads.is_empty() { result == distance(trip.legs) }
+
+  range_list(0, trip.legs.size).sum(at => km_if_empty(trip, at))
+}
+
+spec fn km_if_empty(trip: Trip, at: Int) -> Int {
+  leg = trip.legs.get(at) else return 0
+  is_empty = every load in trip.loads { at < load.ride.first or load.ride.last < at }
+  if is_empty { leg.km } else { 0 }
+}
+
+// `empty_kobo` is `road_kobo * empty_km / km` to the nearest kobo, and a half goes up.
+spec fn has_empty_part(charge: Charge, empty_km: Int, km: Int) -> Bool {
+  -km < 2 * (charge.empty_kobo * km - charge.road_kobo * empty_km) <= km
 }
 
 // A load's weight times the distance that it was carried.

@@ -39,6 +39,17 @@ pub fn Trip.charges(self) -> List<Charge> {
     gate_charges(result, customer) == gate_waits(@expenses, customer)
   }
 
+  // Each load pays its share of each wait that falls to it, rounded up or down.
+  claim result.is_empty()
+    or (result.size >= @loads.size
+      and every i, load in @loads { pays_its_waits(result[i].gate_kobo, self, load, @expenses) })
+
+  // A lane isn't blamed for a wait that another of the customer's loads was there for.
+  claim result.is_empty()
+    or (result.size >= @loads.size and every i, load in @loads {
+      if every wait in @expenses { is_blameless(self, load, wait) } { result[i].gate_kobo == 0 }
+    })
+
   // Each load pays its share of the rest by weight and distance, to within a kobo.
   claim result.is_empty()
     or (result.size >= @loads.size and every i, load in @loads {
@@ -90,6 +101,10 @@ pub fn Trip.charges(self) -> List<Charge> {
 
     invariant every charge in charges { 0 <= charge.empty_kobo <= charge.road_kobo }
     invariant every i, load in @loads { charges[i].customer_id == some(load.customer_id) }
+    invariant every i, load in @loads {
+      pays_its_waits(charges[i].gate_kobo, self, load, @expenses[..at])
+    }
+
     invariant total(charges)
       == road_kobo
         + @expenses[..at].sum(each => if each.customer_id is none { 0 } else { each.kobo })
@@ -172,6 +187,12 @@ fn Trip.charge_wait(
       == gate_charges(old charges, customer) + if customer == customer_id { kobo } else { 0 }
   }
 
+  claim every i, load in @loads {
+    share_down(self, load, Expense { leg, kobo, customer_id })
+      <= charges[i].gate_kobo - (old charges)[i].gate_kobo
+      <= share_up(self, load, Expense { leg, kobo, customer_id })
+  }
+
   was_aboard = @loads.any(load => load.customer_id == customer_id and load.ride.has(leg))
   weights = List.filled_by(@loads.size, i => {
     load = @loads[i]
@@ -179,6 +200,9 @@ fn Trip.charge_wait(
     if pays { hauls[i] } else { 0 }
   })
 
+  spec wait = Expense { leg, kobo, customer_id }
+  prove weights == @loads.map(load => wait_weight(self, load, wait))
+  prove weights.sum() == @loads.sum(load => wait_weight(self, load, wait))
   shares = split(kobo, weights) else {
     charges.push(Charge {
       shipment_id: none,
@@ -189,6 +213,12 @@ fn Trip.charge_wait(
     })
 
     return
+  }
+
+  prove every i, load in @loads {
+    share_down(self, load, wait) <= shares[i] <= share_up(self, load, wait)
+  } by {
+    fair_is_rounded(shares[i], kobo, weights[i], weights.sum())
   }
 
   spec before = charges
@@ -312,6 +342,41 @@ spec fn are_hauls(hauls: [Int], trip: Trip) -> Bool {
   hauls == trip.loads.map(load => haul(trip.legs, load)) and every each in hauls { each > 0 }
 }
 
+// A wait falls to that customer's loads that were aboard on its leg, or to all of theirs if none
+// was.
+spec fn wait_weight(trip: Trip, load: Load, wait: Expense) -> Int {
+  is_unattended = every other in trip.loads { not was_waiting(other, wait) }
+  is_payer =
+    was_waiting(load, wait) or (wait.customer_id == some(load.customer_id) and is_unattended)
+  if is_payer { haul(trip.legs, load) } else { 0 }
+}
+
+// The load was aboard for a wait at its own customer's gate.
+spec fn was_waiting(load: Load, wait: Expense) -> Bool {
+  wait.customer_id == some(load.customer_id) and load.ride.first <= wait.leg <= load.ride.last
+}
+
+spec fn is_blameless(trip: Trip, load: Load, wait: Expense) -> Bool {
+  wait.customer_id != some(load.customer_id)
+    or (not was_waiting(load, wait) and any other in trip.loads { was_waiting(other, wait) })
+}
+
+spec fn share_down(trip: Trip, load: Load, wait: Expense) -> Int {
+  whole = trip.loads.sum(each => wait_weight(trip, each, wait))
+  if whole > 0 { (wait.kobo * wait_weight(trip, load, wait)).floor_div(whole) } else { 0 }
+}
+
+spec fn share_up(trip: Trip, load: Load, wait: Expense) -> Int {
+  whole = trip.loads.sum(each => wait_weight(trip, each, wait))
+  if whole > 0 { (wait.kobo * wait_weight(trip, load, wait)).ceil_div(whole) } else { 0 }
+}
+
+spec fn pays_its_waits(kobo: Int, trip: Trip, load: Load, expenses: [Expense]) -> Bool {
+  expenses.sum(wait => share_down(trip, load, wait))
+    <= kobo
+    <= expenses.sum(wait => share_up(trip, load, wait))
+}
+
 // It's the overhead of a trip with no loads, or a wait for a customer who had none.
 spec fn is_unshipped(charge: Charge, loads: [Load]) -> Bool {
   charge.shipment_id is none and match charge.customer_id {
@@ -323,4 +388,9 @@ spec fn is_unshipped(charge: Charge, loads: [Load]) -> Bool {
 // The share is less than a kobo away from `kobo * weight / whole`.
 spec fn is_fair(share: Int, kobo: Int, weight: Int, whole: Int) -> Bool {
   (share - 1) * whole < kobo * weight < (share + 1) * whole
+}
+
+proof fn fair_is_rounded(share: Int, kobo: Int, weight: Int, whole: Int) {
+  require whole > 0, is_fair(share, kobo, weight, whole)
+  claim (kobo * weight).floor_div(whole) <= share <= (kobo * weight).ceil_div(whole)
 }

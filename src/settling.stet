@@ -7,6 +7,7 @@ import server/db { Tx }
 import server/row
 import ./access { Books }
 import ./costing { Charge, Expense, Load, Trip }
+import ./cutting { Log }
 import ./grouping { Leg, Span }
 import ./units { Kg, Km, Kobo }
 
@@ -68,7 +69,7 @@ fn settle_next_stale(edit tx: Tx) -> Bool {
 
 fn regroup(edit tx: Tx, books: Books, window: Stretch) {
   truck = row.required(tx.find<Truck>(access.trucks(), window.truck_id))
-  log = read_log(edit tx, books, truck, window)
+  (log, rows) = read_log(edit tx, books, truck, window)
 
   // Their charges go with them.
   tx.execute("""
@@ -76,15 +77,16 @@ fn regroup(edit tx: Tx, books: Books, window: Stretch) {
     where truck_id = {window.truck_id} and started_at >= {window.from} and started_at < {window.until}
     """)
 
-  for span in grouping.into_trips(log.home, log.legs, log.loads.map(load => load.ride)) {
-    trip = log.trip(span)
+  var first = 0
+  for trip in cutting.into_trips(log) {
     if trip.legs.size > truck.max_legs()
         or trip.loads.size > max_shipments
         or trip.expenses.size > truck.max_expenses() {
       fail too_large()
     }
 
-    save(edit tx, books, window.truck_id, log.rows[span.first..span.last + 1], trip)
+    save(edit tx, books, window.truck_id, rows[first..first + trip.legs.size], trip)
+    first += trip.legs.size
   }
 }
 
@@ -132,16 +134,8 @@ data ShipmentRow is Row {
 
 data ExpenseRow is Row { leg_id: Int, kobo: Kobo, customer_id: Int? }
 
-// Loads and expenses name legs by their positions in `legs`, which `rows` shares.
-data Log {
-  home: Int,
-  rows: List<LegRow>,
-  legs: List<Leg>,
-  loads: List<Load>,
-  expenses: List<Expense>,
-}
-
-fn read_log(edit tx: Tx, books: Books, truck: Truck, window: Stretch) -> Log {
+// Returns the log, and the row of each of its legs.
+fn read_log(edit tx: Tx, books: Books, truck: Truck, window: Stretch) -> (Log, List<LegRow>) {
   // A window is no longer than two changed trips and their neighbors. So one that's longer than
   // this has a shipment that joins too many legs, and there's no need to read them all.
   most = 6 * truck.max_legs()
@@ -161,7 +155,7 @@ fn read_log(edit tx: Tx, books: Books, truck: Truck, window: Stretch) -> Log {
 
   var positions = Map<Int, Size>()
   for at, id in ids { positions[id] = at }
-  Log {
+  log = Log {
     home: truck.home_city_id,
     legs: rows.map(leg => Leg { from: leg.from_city_id, to: leg.to_city_id, km: leg.km }),
     loads: shipments.map(shipment => Load {
@@ -178,27 +172,13 @@ fn read_log(edit tx: Tx, books: Books, truck: Truck, window: Stretch) -> Log {
       kobo: expense.kobo,
       customer_id: expense.customer_id,
     }),
-    rows,
   }
+
+  (log, rows)
 }
 
 fn position(positions: Map<Int, Size>, leg_id: Int) -> Size {
   positions.get(leg_id) else panic("a window holds whole trips, and a trip holds whole shipments")
-}
-
-// Returns the part of the log that's on these legs, with positions counted from the first.
-fn Log.trip(self, span: Span) -> Trip {
-  Trip {
-    home: @home,
-    legs: copy @legs[span.first..span.last + 1],
-    loads: @loads.filter(load => span.has(load.ride.first)).map(load => Load {
-      ..load,
-      ride: Span { first: load.ride.first - span.first, last: load.ride.last - span.first },
-    }),
-    expenses: @expenses
-      .filter(expense => span.has(expense.leg))
-      .map(expense => Expense { ..expense, leg: expense.leg - span.first }),
-  }
 }
 
 // ## Saving a trip

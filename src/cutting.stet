@@ -1,0 +1,96 @@
+// Cuts a truck's log into trips, each with its own loads and expenses.
+part proofs/cutting
+
+import ./costing { Expense, Load, Trip }
+import ./grouping { Span }
+
+// Some of a truck's legs in a row, and what's on them. It has the same parts as a trip.
+pub type Log = Trip
+
+pub fn into_trips(log: Log) -> List<Trip> {
+  // Each trip runs from one break to the next, and has all that was logged on its legs.
+  claim result == trips(log)
+
+  spans = grouping.into_trips(log.home, log.legs, log.loads.map(load => load.ride))
+  proof spans_are_trips(log, spans, 0)
+  prove trips(log) == spans.map(span => section(log, span.first, span.last + 1))
+  cut = spans.map(span => cut_out(log, span))
+  prove every i, span in spans { cut[i] == section(log, span.first, span.last + 1) }
+  prove every i, trip in cut { trip == trips(log)[i] }
+  cut
+}
+
+// Returns the part of the log that's on these legs, with positions counted from the first.
+fn cut_out(log: Log, span: Span) -> Trip {
+  proved require span.last < log.legs.size
+  proved require not stays_aboard(log, span.first - 1) and not stays_aboard(log, span.last)
+  claim result == section(log, span.first, span.last + 1)
+
+  Trip {
+    home: log.home,
+    legs: copy log.legs[span.first..span.last + 1],
+    loads: log.loads.filter(load => span.has(load.ride.first)).map(load => Load {
+      ..load,
+      ride: Span { first: load.ride.first - span.first, last: load.ride.last - span.first },
+    }),
+    expenses: log.expenses
+      .filter(expense => span.has(expense.leg))
+      .map(expense => Expense { ..expense, leg: expense.leg - span.first }),
+  }
+}
+
+// ## Terms for the claims
+
+pub spec fn is_break(log: Log, at: Int) -> Bool {
+  grouping.is_break(log.home, log.legs, log.loads.map(load => load.ride), at)
+}
+
+pub spec fn stays_aboard(log: Log, at: Int) -> Bool {
+  any load in log.loads { load.ride.first <= at < load.ride.last }
+}
+
+// The legs in `from..until`, and what's on them. A load that also rode on others is cut to fit.
+pub spec fn section(log: Log, from: Int, until: Int) -> Log {
+  if not (0 <= from < until <= log.legs.size) {
+    return Trip { home: log.home, legs: [], loads: [], expenses: [] }
+  }
+
+  Trip {
+    home: log.home,
+    legs: log.legs[from..until],
+    loads: loads_on(log.loads, from, until),
+    expenses: expenses_on(log.expenses, from, until),
+  }
+}
+
+spec fn loads_on(loads: [Load], from: Int, until: Int) -> [Load] {
+  loads.filter(load => load.ride.first < until and from <= load.ride.last).map(load => Load {
+    ..load,
+    ride: Span {
+      first: position(load.ride.first, from, until),
+      last: position(load.ride.last, from, until),
+    },
+  })
+}
+
+spec fn expenses_on(expenses: [Expense], from: Int, until: Int) -> [Expense] {
+  expenses
+    .filter(expense => from <= expense.leg < until)
+    .map(expense => Expense { ..expense, leg: position(expense.leg, from, until) })
+}
+
+// The position within `from..until` that's nearest to this leg.
+spec fn position(leg: Size, from: Int, until: Int) -> Size {
+  if 0 <= from < until { max(min(leg, until - 1), from) - from } else { 0 }
+}
+
+pub spec fn trips(log: Log) -> [Trip] { trips_from(log, 0, 0, log.legs.size) }
+
+// The trips in `first..until`, given that there's no break in `first..at`.
+spec fn trips_from(log: Log, first: Int, at: Int, until: Int) -> [Trip] {
+  decreases until - at
+
+  if at >= until { return [] }
+  if at < until - 1 and not is_break(log, at) { return trips_from(log, first, at + 1, until) }
+  [section(log, first, at + 1)] + trips_from(log, at + 1, at + 1, until)
+}

@@ -39,6 +39,43 @@ fn cut_out(log: Log, span: Span) -> Trip {
   }
 }
 
+// ## Why settling a window is enough
+
+// Say that a change turned the log `was` into `now`, and left its first `head` legs and its last
+// `tail` legs as they were. The window leaves out `before` legs at the start and `after` at the
+// end. Then replacing the window's trips with those of its new log gives the trips of the whole new
+// log.
+pub proof fn window_is_enough(
+  was: Log,
+  now: Log,
+  head: Size,
+  tail: Size,
+  before: Size,
+  after: Size,
+) {
+  require head + tail <= min(was.legs.size, now.legs.size)
+  require first_legs(was, head) == first_legs(now, head)
+  require last_legs(was, tail) == last_legs(now, tail)
+
+  // On each side, the window reaches the end of the log, or a break between two unchanged legs.
+  require before == 0 or (before < head and is_break(was, before - 1))
+  require after == 0 or (after < tail and is_break(was, was.legs.size - after - 1))
+
+  spec earlier = trips(first_legs(was, before))
+  spec later = trips(last_legs(was, after))
+  claim trips(was) == earlier + trips(section(was, before, was.legs.size - after)) + later
+  claim trips(now) == earlier + trips(section(now, before, now.legs.size - after)) + later
+
+  // No load crosses the window's edge, so reading the window cuts none short.
+  claim before == 0 or not stays_aboard(now, before - 1)
+  claim after == 0 or not stays_aboard(now, now.legs.size - after - 1)
+
+  same_head(was, now, head, before)
+  same_tail(was, now, tail, after)
+  splits_in_three(was, before, was.legs.size - after)
+  splits_in_three(now, before, now.legs.size - after)
+}
+
 // ## Terms for the claims
 
 pub spec fn is_break(log: Log, at: Int) -> Bool {
@@ -61,6 +98,12 @@ pub spec fn section(log: Log, from: Int, until: Int) -> Log {
     loads: loads_on(log.loads, from, until),
     expenses: expenses_on(log.expenses, from, until),
   }
+}
+
+pub spec fn first_legs(log: Log, count: Int) -> Log { section(log, 0, count) }
+
+pub spec fn last_legs(log: Log, count: Int) -> Log {
+  section(log, log.legs.size - count, log.legs.size)
 }
 
 spec fn loads_on(loads: [Load], from: Int, until: Int) -> [Load] {

@@ -99,7 +99,8 @@ fn too_large() -> error.Error {
 
 // Returns a window, which is a stretch that holds only whole trips, before and after the change.
 // Whether a trip ends between two legs depends only on those two and on what's aboard. So a change
-// can't reach past the trip of the leg before it, or that of the leg after it.
+// can't reach past the trip of the leg before it, or that of the leg after it. That's proved by
+// cutting.window_is_enough, which needs `<` and `>` here: each edge has an unchanged leg inside it.
 fn affected_window(edit tx: Tx, books: Books, changed: Stretch) -> Stretch {
   Stretch { truck_id, from, until } = changed
   earlier = tx.one<Moment>("""

@@ -76,6 +76,36 @@ pub proof fn window_is_enough(
   splits_in_three(now, before, now.legs.size - after)
 }
 
+// Say that the legs in `start..end` were a finished trip, and that a yard move is then logged at
+// any later position. That trip and all before it stay just as they were.
+pub proof fn yard_move_changes_no_earlier_trip(
+  was: Log,
+  now: Log,
+  start: Size,
+  end: Size,
+  at: Size,
+) {
+  require start < end <= at <= was.legs.size, at < now.legs.size
+  require section(was, start, end).is_finished()
+  require end == was.legs.size or is_break(was, end - 1)
+  require first_legs(was, at) == first_legs(now, at)
+  require now.legs[at].from == now.home and now.legs[at].to == now.home
+  require every load in now.loads { not load.ride.has(at) }
+
+  spec settled = trips(first_legs(was, end))
+  claim settled.is_prefix_of(trips(was)) and settled.is_prefix_of(trips(now))
+
+  same_head(was, now, at, end)
+  if end == at {
+    sections_nest(was, 0, at, start, end)
+    sections_nest(now, 0, at, start, end)
+    finished_trip_ends_before_yard_move(now, start, end)
+  }
+
+  splits_in_three(was, end, was.legs.size)
+  splits_in_three(now, end, now.legs.size)
+}
+
 // ## Terms for the claims
 
 pub spec fn is_break(log: Log, at: Int) -> Bool {

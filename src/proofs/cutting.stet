@@ -155,3 +155,9 @@ proof fn same_tail(was: Log, now: Log, tail: Int, after: Int) {
     break_is_kept(now, now_size - tail, now_size, tail - after - 1)
   }
 }
+
+proof fn finished_trip_ends_before_yard_move(log: Log, start: Size, end: Size) {
+  require start < end < log.legs.size, section(log, start, end).is_finished()
+  require every load in log.loads { not load.ride.has(end) }
+  claim is_break(log, end - 1)
+}

@@ -11,6 +11,11 @@ pub fn into_trips(log: Log) -> List<Trip> {
   // Each trip runs from one break to the next, and has all that was logged on its legs.
   claim result == trips(log)
 
+  // No kobo is lost between two trips, or counted in both.
+  claim result.sum(trip => trip.expenses.sum(expense => expense.kobo))
+    == spent(log.expenses, 0, log.legs.size)
+
+  proof trips_cost_all(log, 0, 0, log.legs.size)
   spans = grouping.into_trips(log.home, log.legs, log.loads.map(load => load.ride))
   proof spans_are_trips(log, spans, 0)
   prove trips(log) == spans.map(span => section(log, span.first, span.last + 1))
@@ -155,6 +160,11 @@ spec fn expenses_on(expenses: [Expense], from: Int, until: Int) -> [Expense] {
 // The position within `from..until` that's nearest to this leg.
 spec fn position(leg: Size, from: Int, until: Int) -> Size {
   if 0 <= from < until { max(min(leg, until - 1), from) - from } else { 0 }
+}
+
+// What was spent on the legs in `from..until`.
+spec fn spent(expenses: [Expense], from: Int, until: Int) -> Int {
+  expenses.sum(expense => if from <= expense.leg < until { expense.kobo } else { 0 })
 }
 
 pub spec fn trips(log: Log) -> [Trip] { trips_from(log, 0, 0, log.legs.size) }

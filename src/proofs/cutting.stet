@@ -33,6 +33,24 @@ proof fn runs_to_break(log: Log, first: Int, at: Int, last: Int, until: Int) {
   if at < last { runs_to_break(log, first, at + 1, last, until) }
 }
 
+proof fn section_costs(expenses: [Expense], from: Int, until: Int) {
+  claim expenses_on(expenses, from, until).sum(expense => expense.kobo)
+    == spent(expenses, from, until)
+}
+
+proof fn trips_cost_all(log: Log, first: Int, at: Int, until: Int) {
+  require 0 <= first <= at <= until <= log.legs.size, at < until or first == at
+  claim trips_from(log, first, at, until).sum(trip => trip.expenses.sum(expense => expense.kobo))
+    == spent(log.expenses, first, until)
+  decreases until - at
+
+  if at < until {
+    if at < until - 1 { trips_cost_all(log, first, at + 1, until) }
+    trips_cost_all(log, at + 1, at + 1, until)
+    section_costs(log.expenses, first, at + 1)
+  }
+}
+
 // ## A section of a section
 
 proof fn loads_nest(loads: [Load], a: Int, b: Int, from: Int, until: Int) {

@@ -103,6 +103,16 @@ fn rank_lanes(manager: Manager, period: Period, paging: Paging) -> Page<Lane> {
 }
 
 fn LaneRow.with_break_even(self) -> Lane {
+  claim result.figures.value == @figures
+
+  // The lane doesn't lose money at either price, and would at one kobo less.
+  spec each = result.break_even_kobo_per_shipment
+  claim (each - 1) * @figures.shipments < @figures.cost_kobo <= each * @figures.shipments
+  spec per_tonne = result.break_even_kobo_per_tonne
+  claim (per_tonne - 1) * @figures.weight_kg
+    < @figures.cost_kobo * 1000
+    <= per_tonne * @figures.weight_kg
+
   Lane {
     rank: @rank,
     from_city_id: @from_city_id,

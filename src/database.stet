@@ -207,5 +207,30 @@ pub Migrations is db.Schema {
         where most.truck_id = truck.id
         """,
     ),
+    // A trip's sum can be right while a charge is missing, or is the wrong party's. So its charges
+    // must list just its shipments, and give each customer just their waits. These are one rule,
+    // since each rule that reads these tables slows every write.
+    db_rules.always(
+      "charges_go_to_the_right_payers",
+      "trip",
+      """
+        not is_finished or (
+          array(
+            select array[shipment.id, shipment.customer_id]
+            from leg join shipment on shipment.first_leg_id = leg.id
+            where leg.trip_id = trip.id order by shipment.id)
+          = array(
+            select array[shipment_id, customer_id] from charge
+            where trip_id = trip.id and shipment_id is not null order by shipment_id)
+          and array(
+            select array[expense.customer_id, sum(expense.kobo)]
+            from leg join expense on expense.leg_id = leg.id
+            where leg.trip_id = trip.id and expense.customer_id is not null and expense.kobo > 0
+            group by expense.customer_id order by expense.customer_id)
+          = array(
+            select array[customer_id, sum(gate_kobo)] from charge
+            where trip_id = trip.id and gate_kobo > 0 group by customer_id order by customer_id))
+        """,
+    ).ignorable(),
   ]
 }

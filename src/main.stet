@@ -49,6 +49,10 @@ pub fn main() {
   // Transactions behave as if they ran one at a time, across all copies of the server. So what a
   // handler has checked is still true when it commits.
   var opened = db.open_from_settings(db.all_serializable())
+
+  // The database's rules make all writes to the log take turns, so a busy server often has to run
+  // one again. With the usual 16 attempts, a few in a thousand would then get 503.
+  opened.max_attempts = 50
   opened.migrate<database.Migrations>()
   with Db = opened { settling.catch_up() }
 

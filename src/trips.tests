@@ -104,3 +104,46 @@ test "the database refuses books that don't balance" {
     expect is_refused("update trip set is_finished = false")
   })
 }
+
+// One trip carries shipment 1 for Cement Co and 2 for Flour Co, which pay 400 kobo each for fuel.
+// Cement Co's gate cost 100. Another trip carries nothing, and costs 50 and a wait of 200 for Flour
+// Co.
+fn with_books(scene: fn()) {
+  with_fleet(() => {
+    (out, back) = (drive(admin(), lagos, kano, hour: 0), drive(admin(), kano, lagos, hour: 10))
+    _ = buy_fuel(admin(), out, 800)
+    _ = queue(admin(), out, minutes: 1, customer: cement_co)
+    _ = ship(admin(), cement_co, out, out, price: 900)
+    _ = ship(admin(), flour_co, back, back, price: 900)
+    _ = buy_fuel(admin(), drive(admin(), lagos, kano, hour: 20), 50)
+    _ = queue(admin(), drive(admin(), kano, lagos, hour: 30), minutes: 2, customer: flour_co)
+    scene()
+  })
+}
+
+test "the database refuses a shipment without its own charge, though the sums are right" {
+  with_books(() => {
+    expect not is_refused("update shipment set price_kobo = 1")
+    expect is_refused("""
+      insert into shipment (customer_id, first_leg_id, last_leg_id, weight_kg, price_kobo)
+      values (1, 1, 1, 1, 1)
+      """)
+    expect is_refused("""
+      with gone as (delete from charge where shipment_id = 2)
+      update charge set road_kobo = 800 where shipment_id = 1
+      """)
+    expect is_refused("update shipment set first_leg_id = 3, last_leg_id = 3 where id = 2")
+    expect is_refused("update shipment set customer_id = 1 where id = 2")
+    expect is_refused("update charge set customer_id = null where shipment_id = 2")
+  })
+}
+
+test "the database refuses a wait that the wrong party pays for, though the sums are right" {
+  with_books(() => {
+    expect is_refused("update charge set gate_kobo = 100 - gate_kobo where trip_id = 1")
+    expect is_refused("update charge set gate_kobo = 0, road_kobo = 450 where trip_id = 1")
+    expect is_refused("update expense set customer_id = 2 where leg_id = 1 and kind = 'wait'")
+    expect is_refused("update expense set customer_id = null where leg_id = 1")
+    expect is_refused("update charge set customer_id = 1 where trip_id = 3 and gate_kobo > 0")
+  })
+}

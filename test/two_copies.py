@@ -7,7 +7,8 @@ from concurrent.futures import ThreadPoolExecutor
 sys.dont_write_bytecode = True
 from service import leg, running
 
-TRUCKS, TRIPS_EACH = 6, 10
+# That's 3,000 writes, which is enough to show if a few in a thousand give up after conflicts.
+TRUCKS, TRIPS_EACH = 20, 25
 
 with running(0) as first, running(1) as second:
     lagos, kano = (first.add("/cities", name=name) for name in ["Lagos", "Kano"])

@@ -11,6 +11,7 @@ import server/row
 import server/row_ids
 import server/tables
 import server/verbs
+import ./units { Kg }
 
 // ## Callers
 
@@ -144,10 +145,24 @@ Shipments is tables.Shared { name = "shipment" }
 
 pub fn shipments(_: Dispatcher) -> sql.Writable<Shipments, sql.Everyone> { Shipments.rows() }
 
+// A shipment without its price.
+pub data Cargo is Row {
+  id: Int,
+  customer_id: Int,
+  weight_kg: Kg,
+  first_leg_id: Int,
+  last_leg_id: Int,
+}
+
+// All that a driver's request can read of shipments, so that no reply can depend on a price.
+fn cargo() -> sql.Rows<Cargo> {
+  "select id, customer_id, weight_kg, first_leg_id, last_leg_id from {Shipments.rows()}"
+}
+
 pub fn is_leg_in_use(edit tx: Tx, leg_id: Int) -> Bool {
   row.required(tx.one<Bool>("""
     select exists (select 1 from {Expenses.rows()} where leg_id = {leg_id})
-      or exists (select 1 from {Shipments.rows()} where {leg_id} in (first_leg_id, last_leg_id))
+      or exists (select 1 from {cargo()} cargo where {leg_id} in (first_leg_id, last_leg_id))
     """))
 }
 
@@ -170,7 +185,7 @@ StaleStretches is tables.Shared { name = "stale_stretch" }
 pub data Books {
   legs: sql.Writable<Legs, sql.Everyone>,
   expenses: sql.Rows<Expenses>,
-  shipments: sql.Rows<Shipments>,
+  cargo: sql.Rows<Cargo>,
   trips: sql.Writable<Trips, sql.Everyone>,
   charges: sql.Writable<Charges, sql.Everyone>,
   stale_stretches: sql.Writable<StaleStretches, sql.Everyone>,
@@ -180,7 +195,7 @@ pub fn books() -> Books {
   Books {
     legs: Legs.rows(),
     expenses: Expenses.rows().read_only(),
-    shipments: Shipments.rows().read_only(),
+    cargo: cargo(),
     trips: Trips.rows(),
     charges: Charges.rows(),
     stale_stretches: StaleStretches.rows(),
@@ -188,3 +203,4 @@ pub fn books() -> Books {
 }
 
 pub fn books_for_reports(_: Manager) -> Books { books() }
+pub fn shipments_for_reports(_: Manager) -> sql.Rows<Shipments> { Shipments.rows().read_only() }

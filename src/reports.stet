@@ -82,7 +82,7 @@ data Lane is Json {
 }
 
 fn rank_lanes(manager: Manager, period: Period, paging: Paging) -> Page<Lane> {
-  books = access.books_for_reports(manager)
+  (books, shipments) = (access.books_for_reports(manager), access.shipments_for_reports(manager))
   rows: sql.Rows<LaneRow> = """
     select rank() over (order by profit_kobo desc) as rank, lane.*,
       origin.name as from_city, destination.name as to_city
@@ -90,7 +90,7 @@ fn rank_lanes(manager: Manager, period: Period, paging: Paging) -> Page<Lane> {
       select first_leg.from_city_id, last_leg.to_city_id, {figures}
       from {books.charges}
         join {period.trips(manager)} on trip.id = charge.trip_id
-        join {books.shipments} on shipment.id = charge.shipment_id
+        join {shipments} on shipment.id = charge.shipment_id
         join {books.legs} first_leg on first_leg.id = shipment.first_leg_id
         join {books.legs} last_leg on last_leg.id = shipment.last_leg_id
       group by first_leg.from_city_id, last_leg.to_city_id
@@ -146,14 +146,14 @@ data Customer is Json, Row {
 
 // This includes waits at the gate of a customer who had no shipment on that trip.
 fn rank_customers(manager: Manager, period: Period, paging: Paging) -> Page<Customer> {
-  books = access.books_for_reports(manager)
+  (books, shipments) = (access.books_for_reports(manager), access.shipments_for_reports(manager))
   rows: sql.Rows<Customer> = """
     select rank() over (order by profit_kobo desc) as rank, payer.*, customer.name
     from (
       select charge.customer_id, {figures}
       from {books.charges}
         join {period.trips(manager)} on trip.id = charge.trip_id
-        left join {books.shipments} on shipment.id = charge.shipment_id
+        left join {shipments} on shipment.id = charge.shipment_id
       group by charge.customer_id
     ) payer
       join {access.customers()} on customer.id = payer.customer_id
@@ -172,13 +172,13 @@ data Totals is Json, Row {
 }
 
 fn show_totals(manager: Manager, period: Period) -> Totals {
-  books = access.books_for_reports(manager)
+  (books, shipments) = (access.books_for_reports(manager), access.shipments_for_reports(manager))
   row.required(db.one<Totals>("""
     select count(distinct trip.id) as trips, {figures},
       coalesce(sum(road_kobo) filter (where shipment.id is null), 0)::bigint as overhead_kobo,
       coalesce(sum(gate_kobo) filter (where shipment.id is null), 0)::bigint as unshipped_gate_kobo
     from {books.charges}
       join {period.trips(manager)} on trip.id = charge.trip_id
-      left join {books.shipments} on shipment.id = charge.shipment_id
+      left join {shipments} on shipment.id = charge.shipment_id
     """))
 }

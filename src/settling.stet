@@ -5,11 +5,11 @@ import error
 import sql { Row }
 import server/db { Tx }
 import server/row
-import ./access { Books }
+import ./access { Books, Cargo }
 import ./costing { Charge, Expense, Load, Trip }
 import ./cutting { Log }
 import ./grouping { Leg, Span }
-import ./units { Kg, Km, Kobo }
+import ./units { Km, Kobo }
 
 // A trip is read whole at each change, so these bound the work of a request.
 const max_legs = 1000
@@ -125,14 +125,6 @@ data LegRow is Row {
   arrived_at: Moment,
 }
 
-data ShipmentRow is Row {
-  id: Int,
-  customer_id: Int,
-  weight_kg: Kg,
-  first_leg_id: Int,
-  last_leg_id: Int,
-}
-
 data ExpenseRow is Row { leg_id: Int, kobo: Kobo, customer_id: Int? }
 
 // Returns the log, and the row of each of its legs.
@@ -148,9 +140,8 @@ fn read_log(edit tx: Tx, books: Books, truck: Truck, window: Stretch) -> (Log, L
   if rows.size > most { fail too_large() }
 
   ids = rows.map(leg => leg.id)
-  shipments = tx.all<ShipmentRow>(
-    "select * from {books.shipments} where first_leg_id = any({ids}) order by id"
-  )
+  shipments =
+    tx.all<Cargo>("select * from {books.cargo} cargo where first_leg_id = any({ids}) order by id")
   expenses =
     tx.all<ExpenseRow>("select * from {books.expenses} where leg_id = any({ids}) order by id")
 

@@ -38,6 +38,13 @@ test "odd kobo go to the earliest of equal loads" {
   expect road_shares(northern_trip(loads, [spent(101)])) == [34, 34, 33]
 }
 
+test "an odd kobo goes to the earlier of two unequal shares that rounding cost the same" {
+  // The exact shares are 25.5 and 76.5.
+  (light, heavy) = (load(7, 1, 0, 0), load(8, 3, 0, 0))
+  expect road_shares(northern_trip([light, heavy], [spent(102)])) == [26, 76]
+  expect road_shares(northern_trip([heavy, light], [spent(102)])) == [77, 25]
+}
+
 test "a trip that carried nothing is overhead" {
   expect northern_trip([], [spent(800)]).charges()
     == [Charge { shipment_id: none, customer_id: none, road_kobo: 800, empty_kobo: 800 }]

@@ -39,6 +39,32 @@ test "a leg has to be one that could have been driven" {
   })
 }
 
+fn log_times(departed_at: Str, arrived_at: Str) -> Int {
+  body = json.object()
+    .put("truck_id", 1)
+    .put("from_city_id", lagos)
+    .put("to_city_id", kano)
+    .put("km", 1)
+    .put("departed_at", departed_at)
+    .put("arrived_at", arrived_at)
+  admin().post("/legs", body.finish()).status()
+}
+
+test "a leg's times are taken up to their limits, in any zone and however fine" {
+  with_fleet(() => {
+    expect log_times("1970-01-01T00:59:59+01:00", "1970-01-01T02:00:00+01:00") == 400
+    expect log_times("1970-01-01T01:00:00+01:00", "1970-01-01T02:00:00+01:00") == 201
+    expect log_times("2027-03-01T08:00:00Z", "{Clock.now() + 10m + 5s}") == 400
+    expect log_times("2027-03-01T08:00:00Z", "{Clock.now() + 10m - 5s}") == 201
+
+    // Times are kept to the microsecond, so the first of these takes no time.
+    expect log_times("2027-01-01T00:00:00.0000001Z", "2027-01-01T00:00:00.0000002Z") == 400
+    expect log_times("2027-01-01T00:00:00.000001Z", "2027-01-01T00:00:00.000002Z") == 201
+    expect log_times("2027-01-01T00:00:00.000002Z", "2027-01-01T00:00:00.000003Z") == 201
+    expect admin().get("/trips").int_at("items.size") == 4
+  })
+}
+
 test "a leg can be corrected, but keeps its place in its truck's log" {
   with_fleet(() => {
     id = drive(admin(), lagos, kano, hour: 10)

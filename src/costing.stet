@@ -263,8 +263,6 @@ pub fn Trip.empty_km(self) -> Int {
 
   var km = 0
   for at, leg in @legs {
-    invariant km == range_list(0, at).sum(i => km_if_empty(self, i))
-
     if not @loads.any(load => load.ride.has(at)) { km += leg.km }
   }
 

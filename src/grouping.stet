@@ -7,7 +7,12 @@ pub data Leg { from: Int, to: Int, km: Km }
 // Some legs in a row, by their positions. It includes both ends.
 pub data Span { first: Size, last: Size } where first <= last
 
-pub fn Span.has(self, leg: Int) -> Bool { @first <= leg <= @last }
+pub fn Span.has(self, leg: Int) -> Bool {
+  // Other claims call this, so a slip here would change them too.
+  claim result == not (leg < @first or @last < leg)
+
+  @first <= leg <= @last
+}
 
 // Returns the legs of each trip, given those that each shipment rode on.
 pub fn into_trips(home: Int, legs: [Leg], rides: [Span]) -> List<Span> {

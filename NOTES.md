@@ -4,6 +4,11 @@
 
 1. **Do yard moves count toward a trip's limits?** They do for now, like its other legs. So a truck
    with 1,000 yard moves in a row can log no more until one is deleted or given a shipment.
+2. **Which shares count as equal in rule 5?** For now, any two that lose the same by rounding down.
+   So 102 kobo shared 1 to 3 is 26 and 76, or 25 and 77, by which shipment was attached first. Giving
+   such a kobo to the larger share would end that, but would move a kobo in some finished trips.
+3. **Does the limit of 60 days apply to a leg?** For now it only applies to a wait, so a leg whose
+   year is mistyped is accepted if the truck has no other in that time.
 
 ## Rules that must always hold
 
@@ -35,6 +40,8 @@
 - A trip's id is that of its earliest logged leg, so it can change when trips join or split.
 - A leg is logged after it's driven: it can't arrive over 10 minutes from now, or depart before 1970.
 - Any driver may log a leg on any truck, but a truck's legs can't overlap in time.
+- A refusal can tell a driver that a truck was busy at some time, that a shipment begins or ends on
+  their own leg, or that a trip is at a limit.
 - A correction can't move a leg to another truck, or past another of its truck's legs.
 - A leg can't be deleted while it has expenses, or while a shipment begins or ends on it.
 - A shipment rides on each of one truck's legs from its first to its last. Its lane is from where

@@ -51,6 +51,9 @@ The last call shows the lane. `empty_kobo` and `gate_kobo` are parts of `cost_ko
 the saved logs before it listens, and carries on from where it was if it's interrupted. The old one
 won't start on that database again.
 
+A version that adds a rule to the database checks every saved trip against it before it listens.
+Writes wait for that, so on a large database, start it at a quiet time.
+
 ## Routes
 
 A dispatcher may do all that a driver may, and a manager all that a dispatcher may. Each sends their
@@ -80,26 +83,53 @@ won't enter it twice. `GET /healthz` needs no token.
 
 ## How sure it is
 
-**Proved,** of the functions that group legs and work out amounts, whenever they return:
-- Each leg that's grouped is in exactly one trip, and no shipment is split between two.
+### Proved
+These are about the functions that group legs and work out amounts, whenever they return. No proof
+covers SQL, so each is true of the log or the sums that the function is given.
+
+Trips:
+- Each leg is in exactly one trip, along with all that was logged on it. No shipment is split between
+  two trips, and no kobo is lost between them or counted in both.
+- A trip ends just when the truck reaches home or is next seen leaving it, unless that leg is a yard
+  move or a shipment stays aboard. The last trip ends with the log.
 - A yard move is in the same trip as the next leg, if there is one, and no leg but another yard move
-  comes before it in its trip.
+  comes before it in its trip. Logging one after a finished trip leaves that trip as it was.
 - A trip is finished just when its legs lead from home to home with no gap, and the last isn't a
   yard move. Only then is it charged.
+- After a change, regrouping just the trips around it gives the same trips, with the same shipments
+  and expenses, as regrouping the truck's whole log. That needs a window that reaches past the change
+  on each side, to a trip's edge or to the end of the log. Finding that window is only tested.
+
+Amounts:
 - A finished trip's charges add up to its expenses exactly, and none is negative.
 - Each customer is charged exactly the waiting at their own gate.
+- A wait falls to that customer's shipments that were aboard on its leg, or to all of theirs if none
+  was. Each pays its share by weight times distance, to within a kobo a wait, and the rest pay none.
 - Each shipment pays its share of the other costs by weight times distance, to within a kobo.
+- The empty part of that share is the part of the trip's distance that was driven empty, to the
+  nearest kobo.
 - There's overhead only if the trip carried nothing. The only other charge without a shipment is a
   gate wait for a customer who had none on the trip.
-- A wait is priced to the nearest kobo. A break-even price is the lowest that covers the cost and
-  quantity that it's given.
+- A wait is priced to the nearest kobo. Each of a lane's two break-even prices is the lowest that
+  covers the cost in its row.
 
-**Checked by the database at each commit:** a truck's legs never overlap, each leg is in a trip, a
-trip's cost is the sum of its expenses, a finished trip's charges add up to that, and an unfinished
-trip has none.
+### Checked as it runs
+The database refuses a commit, from any route or program, unless:
+- A truck's legs don't overlap, each leg is in a trip, and a trip's cost is the sum of its expenses.
+- A finished trip's charges add up to its cost, and an unfinished trip has none.
+- Each shipment of a finished trip has one charge, on that trip and to its customer, and the trip has
+  none for any other shipment.
+- On a finished trip, each customer's gate charges equal the waits at their gate.
 
-**Only tested:** the rest of where one trip ends and the next begins, which of a customer's shipments
-takes a wait, how much of a cost was for empty driving, reading the log and saving the charges,
-regrouping old logs, the reports' sums, ranks and dates, and who may do what. The trips and reports
-are compared with a plain model after each of many random entries and corrections. Other tests cover
-races, crashes, two copies of the server at once, and a trip at every limit.
+### Only tested
+- **Finding a window, reading it and saving its trips, who gets an odd kobo, and the reports' sums,
+  ranks and dates.** After each of many random entries, corrections and deletions, the trips and the
+  reports are compared, figure for figure, with a plain model that works from the whole log. The
+  corrections move legs in time, and shipments between trips.
+- **That no reply to a driver depends on a price,** or on where another driver went and what they
+  spent. A scene is played twice with just that changed, and all of the driver's replies, refusals
+  included, have to be the same. How long a reply takes isn't compared. Besides, src/access.stet gives
+  a driver's request only a view of shipments that has no price, and `stet test` refuses a statement
+  that asks that view for one.
+- **The rest:** who may do what, the limits on an entry, regrouping old logs, races, crashes, two
+  copies of the server at once, and a trip at every limit.

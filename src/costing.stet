@@ -126,6 +126,7 @@ fn Trip.road_charges(self, hauls: [Int], kobo: Int) -> List<Charge> {
   proved require are_hauls(hauls, self)
   proved require @legs.size > 0
   claim result.size == max(@loads.size, 1)
+  claim total(result) == kobo
   claim if kobo >= 0 {
     every charge in result { 0 <= charge.empty_kobo <= charge.road_kobo }
   }

@@ -1,4 +1,4 @@
-// Starts the server on rows from the version in which each yard move was a finished trip.
+// Starts the server on rows from the first version, in which each yard move was a finished trip.
 import keys { KeyChecks }
 import sql
 import tasks
@@ -8,7 +8,7 @@ import server/test_db
 import ./database
 import ./main
 import ./settling
-import ./scenes { admin, drive, kano, lagos, leg_body }
+import ./scenes { admin, drive, kano, lagos, leg_body, with_token }
 import ./yard_moves { expect_haul_is_charged, trips }
 
 with scenarios
@@ -150,5 +150,19 @@ test "an old trip that its yard moves take past the limits can be corrected, but
 
     _ = drive(admin(), lagos, kano, hour: 0, km: 7)
     expect trips() == "1001/1001 7/7?"
+  })
+}
+
+const old_tokens: Sql = """
+  insert into account (name, role, token_hash) values ('ada', 'manager', sha256('token for ada'));
+  update account set token_hash = sha256('token for the admin') where id = 1
+  """
+
+test "a token that was issued to the admin ends, and other accounts keep theirs" {
+  with_old_log(old_tokens, () => {
+    start([])
+    wait_until_serving()
+    expect with_token("ada", "token for ada").get("/accounts").status() == 200
+    expect with_token("spare", "token for the admin").get("/accounts").status() == 401
   })
 }

@@ -1,6 +1,6 @@
 import keys { KeyChecks }
-import server/scenarios
-import ./scenes { admin, with_server }
+import server/scenarios { TestClient }
+import ./scenes { admin, with_server, with_token }
 
 with scenarios
 with Keys, KeyChecks = scenes.server_keys()
@@ -10,5 +10,26 @@ test "the admin gets no second token, since that wouldn't end the first" {
     reply = admin().post("/accounts/1/token", "")
     expect reply.status() == 409 and reply.text_at("code") == "admin_token"
     expect admin().get("/accounts").status() == 200
+  })
+}
+
+// The admin is account 1, and the other three are one of each role.
+type AccountId = Int where 1 <= it <= 4
+
+test "each account has one token that works, which is its latest" (replaced: [AccountId; 6]) {
+  with_server(() => {
+    var latest = [admin()] + Role.all.map(role => scenes.add_account(role.name, role.name))
+    var ended = List<TestClient>()
+    for id in replaced {
+      reply = admin().post("/accounts/{id}/token", "")
+      if reply.status() == 201 {
+        ended.push(replace(edit latest[id - 1], with_token("user {id}", reply.text_at("token"))))
+      } else {
+        expect id == 1
+      }
+
+      expect latest.all(client => client.get("/cities").status() == 200)
+      expect ended.all(client => client.get("/cities").status() == 401)
+    }
   })
 }

@@ -77,6 +77,9 @@ token as a bearer token. A driver reaches only the legs that they logged, and th
 | | `GET` or `POST /accounts` | `name`, and a `role` of `driver`, `dispatcher` or `manager` |
 | | `POST /accounts/:id/token`, which also ends that account's last token | |
 
+Account 1 is the admin's, and its only token is ADMIN_TOKEN. To replace that, change the setting and
+restart every copy.
+
 Amounts are whole kobo, km, kg and minutes. A list has up to 100 `items`, and a `next` to pass as
 `?after=` if there are more. Send an `idempotency-key` header with a write, and a retry within a day
 won't enter it twice. `GET /healthz` needs no token.

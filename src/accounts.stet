@@ -1,4 +1,5 @@
 // Managers add accounts, and hand out their tokens.
+import error
 import json { Json }
 import sql { Row }
 import server/auth
@@ -35,6 +36,13 @@ fn add_account(manager: Manager, edit tx: Tx, new: NewAccount) -> Created<Added>
 
 // The account's last token stops working. `must_change` fails with 404 if no row matches.
 fn replace_token(manager: Manager, edit tx: Tx, id: Int) -> http.Response {
+  if id == access.admin_id {
+    fail error.conflict(
+      "To replace the admin's token, change ADMIN_TOKEN and restart the server.",
+      code: "admin_token",
+    )
+  }
+
   token = auth.new_token()
   tx.must_change("update {access.accounts(manager)} set token_hash = {token.hash} where id = {id}")
   http.json_with_token(201, "token", token)

@@ -232,5 +232,15 @@ pub Migrations is db.Schema {
             where trip_id = trip.id and gate_kobo > 0 group by customer_id order by customer_id))
         """,
     ).ignorable(),
+    // The admin's token is a setting. A stored one would be a second, which outlasts a change to
+    // that.
+    db.step(
+      "admin_has_no_stored_token",
+      """
+        update account set token_hash = null where id = 1;
+        alter table account add constraint admin_has_no_stored_token
+          check (id <> 1 or token_hash is null)
+        """,
+    ).ignorable(),
   ]
 }

@@ -1,5 +1,6 @@
 import keys { KeyChecks }
-import server/scenarios { TestClient }
+import tasks
+import server/scenarios { TestClient, wait }
 import ./scenes { admin, with_server, with_token }
 
 with scenarios
@@ -31,5 +32,21 @@ test "each account has one token that works, which is its latest" (replaced: [Ac
       expect latest.all(client => client.get("/cities").status() == 200)
       expect ended.all(client => client.get("/cities").status() == 401)
     }
+  })
+}
+
+test "a thief can't keep an account by holding a request open while its token is replaced" {
+  with_server(() => {
+    thief = scenes.add_account("ada", "manager").with_slow_body(2s)
+    (replaced, held) = tasks.all(
+      () => {
+        wait(1s)
+        admin().post("/accounts/2/token", "")
+      },
+      () => thief.post("/accounts/2/token", "    "),
+    )
+
+    expect held.status() == 401
+    expect with_token("ada", replaced.text_at("token")).get("/accounts").status() == 200
   })
 }

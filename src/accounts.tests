@@ -1,6 +1,7 @@
 import keys { KeyChecks }
 import tasks
 import server/scenarios { TestClient, wait }
+import server/test_db
 import ./scenes { admin, with_server, with_token }
 
 with scenarios
@@ -48,5 +49,29 @@ test "a thief can't keep an account by holding a request open while its token is
 
     expect held.status() == 401
     expect with_token("ada", replaced.text_at("token")).get("/accounts").status() == 200
+  })
+}
+
+fn saved_accounts() -> List<List<Text?>> {
+  test_db.rows("select account::text from account order by id")
+}
+
+test "a manager changes accounts until their token is replaced, and never after" {
+  path = each("/accounts", "/accounts/2/token", "/accounts/3/token")
+  (sending, replaced_after) = (each(0s, 1s, 2s, 5s), each(500ms, 1500ms, 4500ms))
+  with_server(() => {
+    ada = scenes.add_account("ada", "manager").with_slow_body(sending)
+    _ = scenes.add_account("bola", "manager")
+    (once_replaced, reply) = tasks.all(
+      () => {
+        wait(replaced_after)
+        expect admin().post("/accounts/2/token", "").status() == 201
+        saved_accounts()
+      },
+      () => ada.post(path, `{"name":"spare","role":"manager"}`),
+    )
+
+    expect saved_accounts() == once_replaced
+    expect (reply.status() == 201) == (sending < replaced_after)
   })
 }

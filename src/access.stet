@@ -1,6 +1,7 @@
 // Who is calling, and which rows they may reach. A statement takes each table from one of these
 // functions, whose parameter says which role it's for.
 
+import error
 import json { Json }
 import keys
 import sql { Row }
@@ -21,9 +22,15 @@ pub type Role = driver | dispatcher | manager
 pub Role is Json
 pub Role is Row
 
+// An account, and the token that its request came with. The admin's has no hash, as it isn't
+// stored.
+pub type Bearer { account_id: Int, token_hash: [u8; 32]? }
+
+fn Bearer.name(self) -> Text { "{@account_id}" }
+
 // A handler takes one of these, or a SignedIn if drivers may call it too.
-pub type Dispatcher = verbs.HasRole<Text, 1>
-pub type Manager = Staff<Text>
+pub type Dispatcher = verbs.HasRole<Bearer, 1>
+pub type Manager = Staff<Bearer>
 
 expect Int(Role.dispatcher) == 1
 
@@ -33,24 +40,25 @@ pub const admin_id = 1
 data TokenOwner is Row { id: Int, role: Role }
 
 // The admin's token is a setting. Every other is stored, as its hash.
-pub fn sign_in(request: http.SignInRequest, admin_token: keys.Key) -> auth.SignIn<Text> {
+pub fn sign_in(request: http.SignInRequest, admin_token: keys.Key) -> auth.SignIn<Bearer> {
   proof = auth.verify_key("ADMIN_TOKEN", request.bearer(), admin_token) catch e {
     return auth.key_unavailable(e)
   }
 
   if proof is not none {
-    return auth.by_proof_lookup(proof, _ => :found("{admin_id}", Int(Role.manager)))
+    admin = Bearer { account_id: admin_id, token_hash: none }
+    return auth.by_proof_lookup_with_id(proof, _ => :found(admin, Int(Role.manager)), Bearer.name)
   }
 
-  auth.by_hash(request.bearer(), hash => {
-    owner = Accounts.whole().find_by_token<TokenOwner>("token_hash", hash) else return :unknown
-    :found("{owner.id}", Int(owner.role))
-  })
+  auth.by_hash_with_id(request.bearer(), find_bearer, Bearer.name)
 }
 
-pub fn account_id(user: SignedIn<Text>) -> Int {
-  user.id.to_int() else panic("sign_in gives each caller their account's id")
+fn find_bearer(take hash: [u8; 32]) -> auth.LookupResult<Bearer> {
+  owner = Accounts.whole().find_by_token<TokenOwner>("token_hash", hash) else return :unknown
+  :found(Bearer { account_id: owner.id, token_hash: hash }, Int(owner.role))
 }
+
+pub fn account_id(user: SignedIn<Bearer>) -> Int { user.id.account_id }
 
 // ## Accounts
 
@@ -61,8 +69,20 @@ Accounts is tables.OfMember {
   member_column = "id"
 }
 
-pub fn accounts(manager: Manager) -> sql.Writable<Accounts, sql.Everyone> {
-  Accounts.whole().for_staff(manager)
+pub fn accounts(manager: Manager) -> sql.Rows<Accounts> {
+  Accounts.whole().for_staff(manager).read_only()
+}
+
+// A token can be replaced between signing in and the transaction, which the caller can delay. So
+// this tests it again, or they could issue themselves another.
+pub fn accounts_to_edit(manager: Manager, edit tx: Tx) -> sql.Writable<Accounts, sql.Everyone> {
+  rows = Accounts.whole().for_staff(manager)
+  if manager.id.token_hash is some(hash)
+      and tx.one<Int>("select id from {rows} where token_hash = {hash}") is none {
+    fail error.new(401, "That token has been replaced.")
+  }
+
+  rows
 }
 
 // ## The directory
@@ -114,7 +134,7 @@ Legs is tables.Shared {
 }
 
 // A driver has the legs that they logged, and dispatchers and managers have everyone's.
-pub fn legs(user: SignedIn<Text>) -> sql.Writable<Legs, sql.Everyone> {
+pub fn legs(user: SignedIn<Bearer>) -> sql.Writable<Legs, sql.Everyone> {
   if user.role >= Int(Role.dispatcher) { return Legs.rows() }
   Legs.rows().restrict_to("logged_by = {account_id(user)}")
 }
@@ -134,7 +154,7 @@ pub type Expenses {}
 Expenses is tables.Shared { name = "expense" }
 
 // An expense goes with its leg.
-pub fn expenses(user: SignedIn<Text>) -> sql.Writable<Expenses, sql.Everyone> {
+pub fn expenses(user: SignedIn<Bearer>) -> sql.Writable<Expenses, sql.Everyone> {
   Expenses.rows().restrict_to("exists (select 1 from {legs(user)} where leg.id = expense.leg_id)")
 }
 

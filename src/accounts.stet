@@ -7,10 +7,10 @@ import server/db { Page, Tx }
 import server/http { Created }
 import server/row
 import server/verbs { Verbs }
-import ./access { Manager, Role }
+import ./access { Bearer, Manager, Role }
 import ./inputs { Name, Paging }
 
-pub fn add_routes(edit router: http.Router<Text>) {
+pub fn add_routes(edit router: http.Router<Bearer>) {
   router.read("GET /accounts", list_accounts)
   router.change("POST /accounts", add_account)
 
@@ -28,10 +28,14 @@ data NewAccount is Json { name: Name, role: Role }
 data Added is Json, Row { id: Int }
 
 fn add_account(manager: Manager, edit tx: Tx, new: NewAccount) -> Created<Added> {
-  Created(row.required(tx.execute_one<Added>("""
-    insert into {access.accounts(manager)} (name, role) values ({new.name}, {new.role})
-    returning *
-    """)))
+  accounts = access.accounts_to_edit(manager, edit tx)
+  Created(
+    row.required(
+      tx.execute_one<Added>(
+        "insert into {accounts} (name, role) values ({new.name}, {new.role}) returning *"
+      )
+    )
+  )
 }
 
 // The account's last token stops working. `must_change` fails with 404 if no row matches.
@@ -43,7 +47,8 @@ fn replace_token(manager: Manager, edit tx: Tx, id: Int) -> http.Response {
     )
   }
 
+  accounts = access.accounts_to_edit(manager, edit tx)
   token = auth.new_token()
-  tx.must_change("update {access.accounts(manager)} set token_hash = {token.hash} where id = {id}")
+  tx.must_change("update {accounts} set token_hash = {token.hash} where id = {id}")
   http.json_with_token(201, "token", token)
 }

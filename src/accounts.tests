@@ -2,7 +2,7 @@ import keys { KeyChecks }
 import tasks
 import server/scenarios { TestClient, wait }
 import server/test_db
-import ./scenes { admin, with_server, with_token }
+import ./scenes { admin, created_id, with_server, with_token }
 
 with scenarios
 with Keys, KeyChecks = scenes.server_keys()
@@ -73,5 +73,16 @@ test "a manager changes accounts until their token is replaced, and never after"
 
     expect saved_accounts() == once_replaced
     expect (reply.status() == 201) == (sending < replaced_after)
+  })
+}
+
+test "an idempotency key is its account's, whichever token it's sent with" {
+  with_server(() => {
+    body = `{"name":"spare","role":"driver"}`
+    ada = scenes.add_account("ada", "manager").with_header("idempotency-key", "k")
+    id = created_id(ada.post("/accounts", body))
+    again = with_token("ada", admin().post("/accounts/2/token", "").text_at("token"))
+    expect created_id(again.with_header("idempotency-key", "k").post("/accounts", body)) == id
+    expect created_id(admin().with_header("idempotency-key", "k").post("/accounts", body)) != id
   })
 }

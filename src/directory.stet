@@ -8,11 +8,11 @@ import server/db { Page, Tx }
 import server/http { Created, SignedIn }
 import server/row_ids { Id }
 import server/verbs { Verbs }
-import ./access { Cities, Customers, Dispatcher, Manager, Trucks }
+import ./access { Bearer, Cities, Customers, Dispatcher, Manager, Trucks }
 import ./inputs { Name, Paging }
 import ./units { KoboPerHour }
 
-pub fn add_routes(edit router: http.Router<Text>) {
+pub fn add_routes(edit router: http.Router<Bearer>) {
   router.read("GET /cities", list_cities)
   router.change("POST /cities", add_city)
   router.change("PUT /cities/:id", rename_city)
@@ -30,7 +30,7 @@ data Named is Json { name: Name }
 
 data City is Json, Row { id: Id<Cities>, name: Text }
 
-fn list_cities(_: SignedIn<Text>, paging: Paging) -> Page<City> {
+fn list_cities(_: SignedIn<Bearer>, paging: Paging) -> Page<City> {
   db.page<City>(access.cities(), "id", paging.page())
 }
 
@@ -61,7 +61,7 @@ pub fn check_city(edit tx: Tx, field: Str, id: Int) {
 
 data Customer is Json, Row { id: Id<Customers>, name: Text }
 
-fn list_customers(_: SignedIn<Text>, paging: Paging) -> Page<Customer> {
+fn list_customers(_: SignedIn<Bearer>, paging: Paging) -> Page<Customer> {
   db.page<Customer>(access.customers(), "id", paging.page())
 }
 
@@ -96,7 +96,7 @@ pub data Truck is Json, Row {
   waiting_kobo_per_hour: KoboPerHour,
 }
 
-fn list_trucks(_: SignedIn<Text>, paging: Paging) -> Page<Truck> {
+fn list_trucks(_: SignedIn<Bearer>, paging: Paging) -> Page<Truck> {
   db.page<Truck>(access.trucks(), "id", paging.page())
 }
 

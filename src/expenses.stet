@@ -6,13 +6,13 @@ import server/db { Page, Tx }
 import server/http { Created, SignedIn }
 import server/row
 import server/verbs { Verbs }
-import ./access
+import ./access { Bearer }
 import ./directory { Truck }
 import ./inputs { Paging }
 import ./legs { Leg }
 import ./units { Kobo, KoboPerHour, Minutes }
 
-pub fn add_routes(edit router: http.Router<Text>) {
+pub fn add_routes(edit router: http.Router<Bearer>) {
   router.query("GET /legs/:id/expenses", list_expenses)
   router.change("POST /legs/:id/fuel", log_fuel)
   router.change("POST /legs/:id/tolls", log_toll)
@@ -34,19 +34,19 @@ pub data Expense is Json, Row {
   customer_id: Int?,
 }
 
-fn list_expenses(user: SignedIn<Text>, edit tx: Tx, id: Int, paging: Paging) -> Page<Expense> {
+fn list_expenses(user: SignedIn<Bearer>, edit tx: Tx, id: Int, paging: Paging) -> Page<Expense> {
   leg = error.found(tx.find<Leg>(access.legs(user), id))
   tx.page<Expense>(access.expenses(user).where("leg_id = {leg.id}"), "id", paging.page())
 }
 
 data Receipt is Json { kobo: Kobo }
 
-fn log_fuel(user: SignedIn<Text>, edit tx: Tx, id: Int, receipt: Receipt) -> Created<Expense> {
+fn log_fuel(user: SignedIn<Bearer>, edit tx: Tx, id: Int, receipt: Receipt) -> Created<Expense> {
   leg = error.found(tx.find<Leg>(access.legs(user), id))
   add(user, edit tx, leg, :fuel, receipt.kobo)
 }
 
-fn log_toll(user: SignedIn<Text>, edit tx: Tx, id: Int, receipt: Receipt) -> Created<Expense> {
+fn log_toll(user: SignedIn<Bearer>, edit tx: Tx, id: Int, receipt: Receipt) -> Created<Expense> {
   leg = error.found(tx.find<Leg>(access.legs(user), id))
   add(user, edit tx, leg, :toll, receipt.kobo)
 }
@@ -54,7 +54,7 @@ fn log_toll(user: SignedIn<Text>, edit tx: Tx, id: Int, receipt: Receipt) -> Cre
 // A wait with no customer, as at a checkpoint or a fuel queue, is one of the trip's shared costs.
 data Wait is Json { minutes: Minutes, customer_id: Int? = none }
 
-fn log_wait(user: SignedIn<Text>, edit tx: Tx, id: Int, wait: Wait) -> Created<Expense> {
+fn log_wait(user: SignedIn<Bearer>, edit tx: Tx, id: Int, wait: Wait) -> Created<Expense> {
   leg = error.found(tx.find<Leg>(access.legs(user), id))
   if wait.customer_id is some(customer_id) { directory.check_customer(edit tx, customer_id) }
   truck = row.required(tx.find<Truck>(access.trucks(), leg.truck_id))
@@ -70,7 +70,7 @@ fn waiting_cost(minutes: Minutes, rate: KoboPerHour) -> Kobo {
 }
 
 fn add(
-  user: SignedIn<Text>,
+  user: SignedIn<Bearer>,
   edit tx: Tx,
   leg: Leg,
   kind: Kind,
@@ -86,7 +86,7 @@ fn add(
   Created(expense)
 }
 
-fn delete_expense(user: SignedIn<Text>, edit tx: Tx, id: Int) {
+fn delete_expense(user: SignedIn<Bearer>, edit tx: Tx, id: Int) {
   expense = error.found(tx.find<Expense>(access.expenses(user), id))
   tx.delete(access.expenses(user), expense)
   row.required(tx.find<Leg>(access.legs(user), expense.leg_id)).settle(edit tx)

@@ -7,13 +7,13 @@ import server/db { Page, Tx }
 import server/http { Created, SignedIn }
 import server/row
 import server/verbs { Verbs }
-import ./access
+import ./access { Bearer }
 import ./directory
 import ./inputs { Paging }
 import ./settling { Stretch }
 import ./units { Km }
 
-pub fn add_routes(edit router: http.Router<Text>) {
+pub fn add_routes(edit router: http.Router<Bearer>) {
   router.read("GET /legs", list_legs)
   router.change("POST /legs", log_leg)
   router.change("PUT /legs/:id", correct_leg)
@@ -37,7 +37,7 @@ pub fn Leg.settle(self, edit tx: Tx) {
 
 data Filter is http.Query { truck_id: Int? = none }
 
-fn list_legs(user: SignedIn<Text>, filter: Filter, paging: Paging) -> Page<Leg> {
+fn list_legs(user: SignedIn<Bearer>, filter: Filter, paging: Paging) -> Page<Leg> {
   var rows = access.legs(user).read_only()
   if filter.truck_id is some(truck_id) { rows = rows.where("truck_id = {truck_id}") }
   db.page<Leg>(rows, "departed_at desc, id desc", paging.page())
@@ -66,7 +66,7 @@ fn Entry.check(self, edit tx: Tx) {
   directory.check_city(edit tx, "to_city_id", @to_city_id)
 }
 
-fn log_leg(user: SignedIn<Text>, edit tx: Tx, entry: Entry) -> Created<Leg> {
+fn log_leg(user: SignedIn<Bearer>, edit tx: Tx, entry: Entry) -> Created<Leg> {
   entry.check(edit tx)
   if access.is_driving(edit tx, entry.truck_id, entry.departed_at, entry.arrived_at, except: none) {
     fail error.conflict("The truck has another leg at that time.", code: "overlap")
@@ -84,7 +84,7 @@ fn log_leg(user: SignedIn<Text>, edit tx: Tx, entry: Entry) -> Created<Leg> {
 }
 
 // A leg keeps its truck and its place in that truck's log, since shipments depend on both.
-fn correct_leg(user: SignedIn<Text>, edit tx: Tx, id: Int, entry: Entry) -> Leg {
+fn correct_leg(user: SignedIn<Bearer>, edit tx: Tx, id: Int, entry: Entry) -> Leg {
   was = error.found(tx.find<Leg>(access.legs(user), id))
   entry.check(edit tx)
   if entry.truck_id != was.truck_id {
@@ -109,7 +109,7 @@ fn correct_leg(user: SignedIn<Text>, edit tx: Tx, id: Int, entry: Entry) -> Leg 
   row.required(tx.find<Leg>(access.legs(user), id))
 }
 
-fn delete_leg(user: SignedIn<Text>, edit tx: Tx, id: Int) {
+fn delete_leg(user: SignedIn<Bearer>, edit tx: Tx, id: Int) {
   leg = error.found(tx.find<Leg>(access.legs(user), id))
   if access.is_leg_in_use(edit tx, id) {
     fail error.conflict(

@@ -8,7 +8,7 @@ import system
 import server/config
 import server/db { Db }
 import server/http
-import ./access { Role }
+import ./access { Bearer, Role }
 import ./accounts
 import ./database
 import ./directory
@@ -19,7 +19,7 @@ import ./settling
 import ./shipments
 import ./trips
 
-fn add_routes(edit router: http.Router<Text>) {
+fn add_routes(edit router: http.Router<Bearer>) {
   accounts.add_routes(edit router)
   directory.add_routes(edit router)
   legs.add_routes(edit router)

@@ -8,10 +8,10 @@ import server/db { Page }
 import server/http
 import server/row
 import server/verbs { Verbs }
-import ./access { Manager }
+import ./access { Bearer, Manager }
 import ./inputs { Paging }
 
-pub fn add_routes(edit router: http.Router<Text>) {
+pub fn add_routes(edit router: http.Router<Bearer>) {
   router.read("GET /reports/lanes", rank_lanes)
   router.read("GET /reports/customers", rank_customers)
   router.read("GET /reports/totals", show_totals)

@@ -7,14 +7,14 @@ import server/db { Page, Tx }
 import server/http { Created }
 import server/row
 import server/verbs { Verbs }
-import ./access { Dispatcher }
+import ./access { Bearer, Dispatcher }
 import ./directory
 import ./inputs { Paging }
 import ./legs { Leg }
 import ./settling { Stretch }
 import ./units { Kg, Kobo }
 
-pub fn add_routes(edit router: http.Router<Text>) {
+pub fn add_routes(edit router: http.Router<Bearer>) {
   router.read("GET /shipments", list_shipments)
   router.change("POST /shipments", attach_shipment)
   router.change("PUT /shipments/:id", correct_shipment)

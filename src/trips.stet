@@ -5,14 +5,14 @@ import sql { Row }
 import server/db { Page, Tx }
 import server/http
 import server/verbs { Verbs }
-import ./access { Dispatcher }
+import ./access { Bearer, Dispatcher }
 import ./costing { Charge }
 import ./expenses { Expense }
 import ./inputs { Paging }
 import ./legs { Leg }
 import ./shipments { Shipment }
 
-pub fn add_routes(edit router: http.Router<Text>) {
+pub fn add_routes(edit router: http.Router<Bearer>) {
   router.read("GET /trips", list_trips)
   router.query("GET /trips/:id", show_trip)
 }

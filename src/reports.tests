@@ -73,6 +73,17 @@ test "lanes that tie share a rank, which paging doesn't change" {
   })
 }
 
+test "a lane isn't skipped because another one fell past it between two pages" {
+  with_fleet(() => {
+    deliver(abuja, hour: 0, price: 900, fuel: 100)
+    deliver(kano, hour: 20, price: 500, fuel: 100)
+    expect lanes("?limit=1") == ["1 Lagos-Abuja 800"]
+    next = admin().get("/reports/lanes?limit=1").text_at("next")
+    _ = buy_fuel(admin(), leg: 1, kobo: 700)
+    expect lanes("?after={next}") == ["1 Lagos-Kano 400", "2 Lagos-Abuja 100"]
+  })
+}
+
 test "a trip counts on the day that it ended in Nigeria" {
   with_fleet(() => {
     deliver(kano, hour: 11, price: 500, fuel: 100)  // It ends at 23:00 UTC on 1 February.

@@ -1,8 +1,8 @@
 import keys { KeyChecks }
-import server/scenarios
+import server/scenarios { Reply }
 import ./scenes {
-  abuja, add_account, admin, buy_fuel, cement_co, drive, flour_co, kano, lagos, queue, ship,
-  with_fleet,
+  abuja, add_account, admin, buy_fuel, cement_co, created_id, drive, flour_co, kano, lagos, named,
+  queue, ship, shipment_body, with_fleet,
 }
 
 with scenarios
@@ -81,6 +81,47 @@ test "a lane isn't skipped because another one fell past it between two pages" {
     next = admin().get("/reports/lanes?limit=1").text_at("next")
     _ = buy_fuel(admin(), leg: 1, kobo: 700)
     expect lanes("?after={next}") == ["1 Lagos-Kano 400", "2 Lagos-Abuja 100"]
+  })
+}
+
+// Each row's destination or customer.
+fn ids_in(page: Reply, field: Str) -> List<Int> {
+  List.filled_by(page.int_at("items.size"), i => page.int_at("items.{i}.{field}"))
+}
+
+// Shipment n rides on leg 2n - 1, for customer n.
+fn set_price(n: Int, price: Int) {
+  out = 2 * n - 1
+  expect admin().put("/shipments/{n}", shipment_body(n, out, out, price)).status() == 200
+}
+
+test "whichever row changes between two pages, each of the others is listed once, in order" {
+  (report, field) = each(("/reports/lanes", "to_city_id"), ("/reports/customers", "customer_id"))
+  with_fleet(() => {
+    // Shipment n is a trip of its own, for customer n to city n + 1.
+    prices = [200, 400, 100, 200]
+    for city in ["Jos", "Aba"] { _ = created_id(admin().post("/cities", named(city))) }
+    for name in ["Rice Co", "Salt Co"] { _ = created_id(admin().post("/customers", named(name))) }
+    for i, price in prices {
+      out = drive(admin(), lagos, i + 2, hour: 10 * i)
+      _ = drive(admin(), i + 2, lagos, hour: 10 * i + 5)
+      _ = ship(admin(), i + 1, out, out, price)
+    }
+
+    ranked = ids_in(admin().get(report), field)
+    for i, price in prices {
+      changed = if field == "customer_id" { i + 1 } else { i + 2 }
+      for limit in 1..prices.size {
+        for new_price in [0, 200, 300, 500] {
+          first = admin().get("{report}?limit={limit}")
+          set_price(i + 1, new_price)
+          rest = admin().get("{report}?after={first.text_at("next")}")
+          expect (ids_in(first, field) + ids_in(rest, field)).filter(id => id != changed)
+            == ranked.filter(id => id != changed)
+          set_price(i + 1, price)
+        }
+      }
+    }
   })
 }
 

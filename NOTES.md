@@ -58,6 +58,8 @@
 - `empty_kobo` is a shipment's share of the shared costs, times the part of its trip's distance that
   was driven empty. It doesn't matter on which leg the fuel was bought.
 - Ranks go by total profit, and equal profits share a rank, as in 1, 1, 3.
+- Each page of a ranking shows the figures as they then are. A row whose own profit changes between
+  two pages may be on both or on neither, and every other row is on just one.
 - Break-even prices are averages over the lane's shipments, rounded up. They include gate waits.
 - The books are never closed. A late receipt or a correction changes a finished trip, and so the
   reports for its dates, however old it is.

@@ -59,10 +59,14 @@ const figures: Sql = """
   coalesce(sum(coalesce(price_kobo, 0) - road_kobo - gate_kobo), 0)::bigint as profit_kobo
   """
 
+// A row's place in a ranking. Pages go by `loss_kobo`, since a rank shifts when other rows change.
+const place: Sql = "rank() over (order by profit_kobo desc) as rank, -profit_kobo as loss_kobo"
+
 // ## Lanes
 
 data LaneRow is Row {
   rank: Int,
+  loss_kobo: Int,
   from_city_id: Int,
   from_city: Text,
   to_city_id: Int,
@@ -84,8 +88,7 @@ data Lane is Json {
 fn rank_lanes(manager: Manager, period: Period, paging: Paging) -> Page<Lane> {
   (books, shipments) = (access.books_for_reports(manager), access.shipments_for_reports(manager))
   rows: sql.Rows<LaneRow> = """
-    select rank() over (order by profit_kobo desc) as rank, lane.*,
-      origin.name as from_city, destination.name as to_city
+    select {place}, lane.*, origin.name as from_city, destination.name as to_city
     from (
       select first_leg.from_city_id, last_leg.to_city_id, {figures}
       from {books.charges}
@@ -98,7 +101,7 @@ fn rank_lanes(manager: Manager, period: Period, paging: Paging) -> Page<Lane> {
       join {access.cities()} origin on origin.id = lane.from_city_id
       join {access.cities()} destination on destination.id = lane.to_city_id
     """
-  page = db.page<LaneRow>(rows, "rank, from_city_id, to_city_id", paging.page())
+  page = db.page<LaneRow>(rows, "loss_kobo, from_city_id, to_city_id", paging.page())
   Page { items: page.items.map(lane => lane.with_break_even()), next: page.next }
 }
 
@@ -137,18 +140,21 @@ fn break_even(cost_kobo: Int, quantity: Int, per: Int) -> Int {
 
 // ## Customers
 
-data Customer is Json, Row {
+data Customer is Row {
   rank: Int,
+  loss_kobo: Int = 0,
   customer_id: Int,
   name: Text,
   figures: format.Flat<Figures>,
 }
 
+Customer is Json { skip loss_kobo }
+
 // This includes waits at the gate of a customer who had no shipment on that trip.
 fn rank_customers(manager: Manager, period: Period, paging: Paging) -> Page<Customer> {
   (books, shipments) = (access.books_for_reports(manager), access.shipments_for_reports(manager))
   rows: sql.Rows<Customer> = """
-    select rank() over (order by profit_kobo desc) as rank, payer.*, customer.name
+    select {place}, payer.*, customer.name
     from (
       select charge.customer_id, {figures}
       from {books.charges}
@@ -158,7 +164,7 @@ fn rank_customers(manager: Manager, period: Period, paging: Paging) -> Page<Cust
     ) payer
       join {access.customers()} on customer.id = payer.customer_id
     """
-  db.page<Customer>(rows, "rank, customer_id", paging.page())
+  db.page<Customer>(rows, "loss_kobo, customer_id", paging.page())
 }
 
 // ## Totals

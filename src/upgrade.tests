@@ -2,13 +2,15 @@
 import keys { KeyChecks }
 import sql
 import tasks
+import unicode
 import server/db { Schema }
 import server/scenarios { start, wait_for }
 import server/test_db
 import ./database
+import ./directory
 import ./main
 import ./settling
-import ./scenes { admin, drive, kano, lagos, leg_body, with_token }
+import ./scenes { admin, drive, kano, lagos, leg_body, truck_body, with_token }
 import ./yard_moves { expect_haul_is_charged, trips }
 
 with scenarios
@@ -164,5 +166,36 @@ test "a token that was issued to the admin ends, and other accounts keep theirs"
     wait_until_serving()
     expect with_token("ada", "token for ada").get("/accounts").status() == 200
     expect with_token("spare", "token for the admin").get("/accounts").status() == 401
+  })
+}
+
+// Saves a truck under the key that the first version gave it.
+fn add_old_truck(plate: Str) {
+  key = unicode.name_key(plate).replace("-", "").replace(" ", "")
+  with db.Pool = db.new_pool(), db.Db = test_db.of_scene() {
+    _ = db.execute("""
+      insert into truck (plate, plate_key, home_city_id, waiting_kobo_per_hour)
+      values ({plate}, {key}, 1, 0)
+      """)
+  }
+}
+
+fn register(plate: Str) -> Int { admin().post("/trucks", truck_body(plate, lagos)).status() }
+
+test "an old truck can't be registered again, whichever space or dash its plate has" {
+  with_old_log("select 1", () => {
+    separators = directory.separators()
+    for n, c in separators { add_old_truck("P{c}{n}") }
+
+    // These trucks were registered twice, and both records are kept.
+    for plate in ["T\u{a0}1", "Q\u{a0}1", "Q\u{2011}1"] { add_old_truck(plate) }
+    start([])
+    wait_until_serving()
+    for n, c in separators {
+      expect register("P{n}") == 409 and register("P{c}{n}") == 409
+    }
+
+    expect register("T\u{a0}1") == 409 and register("Q1") == 409
+    expect admin().get("/trucks").int_at("items.size") == 2 + separators.size + 3
   })
 }

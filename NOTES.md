@@ -65,7 +65,9 @@
   reports for its dates, however old it is.
 - A report's dates include both ends, and go by the day that a trip ended in Nigeria (UTC+1).
 - The totals' cost is that of all the lanes, plus `overhead_kobo` and `unshipped_gate_kobo`.
-- Names that differ only in case or outer spaces are the same. Plates also ignore spaces and hyphens.
+- Names that differ only in case or outer spaces are the same. Plates also ignore every kind of space
+  and dash. If an old database has one plate twice, both trucks are kept, and one of them can't be
+  corrected without being given a different plate.
 - An entry is at most ₦1 billion, 10,000 km, 200 tonnes or 60 days, and a waiting rate ₦500,000 an
   hour. A price may be 0, but a weight or a distance may not.
 - A trip has at most 1,000 legs, 500 shipments and 2,000 expenses. Its yard moves count. A change

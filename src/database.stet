@@ -242,5 +242,22 @@ pub Migrations is db.Schema {
           check (id <> 1 or token_hash is null)
         """,
     ).ignorable(),
+    // Plates' keys kept any space or dash but the two in ASCII. If that let a truck be registered
+    // twice, one record gets the new key, and the other keeps its old one.
+    db.step(
+      "drop_dashes_from_plate_keys",
+      """
+        with rekeyed as (
+          select min(id) as id, regexp_replace(plate_key,
+            '[\\t-\\r\\u0085\\u00a0\\u1680\\u2000-\\u200a\\u2028\\u2029\\u202f\\u205f\\u3000'
+              || '\\u058a\\u05be\\u1400\\u1806\\u2010-\\u2015\\u2e17\\u2e1a\\u2e3a\\u2e3b\\u2e40\\u2e5d'
+              || '\\u301c\\u3030\\u30a0\\ufe31\\ufe32\\ufe58\\ufe63\\uff0d\\U00010d6e\\U00010ead]',
+            '', 'g') as new_key
+          from truck group by new_key
+        )
+        update truck set plate_key = new_key from rekeyed
+        where rekeyed.id = truck.id and new_key not in (select plate_key from truck)
+        """,
+    ).ignorable(),
   ]
 }

@@ -119,7 +119,10 @@ fn add_truck(manager: Manager, edit tx: Tx, new: TruckEntry) -> Created<Truck> {
 }
 
 // People write one plate as "KJA-123-XA", "KJA 123XA" and "kja123xa".
-fn plate_key(plate: Str) -> Text { unicode.name_key(plate).replace("-", "").replace(" ", "") }
+fn plate_key(plate: Str) -> Text {
+  key = unicode.name_key(plate)
+  unicode.split_where(key, c => c.is_space() or unicode.category(c) == :dash_punctuation).join("")
+}
 
 // Waits that are already logged keep their cost. The database refuses a new home once there are
 // legs.

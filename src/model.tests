@@ -3,7 +3,7 @@
 import json { Json }
 import keys { KeyChecks }
 import random { Rng }
-import server/scenarios
+import server/scenarios { Reply }
 import ./scenes { admin, at_hour, created_id, lagos, leg_body, shipment_body, with_fleet }
 
 with scenarios
@@ -250,8 +250,8 @@ fn Log.totals(self, trips: Int, charges: [Charge]) -> Row {
 // ## Comparing
 // Decoding is strict, so a figure that's added to a reply has to be added to the model too.
 
-fn items<T: Json + Owned>(path: Str, field: Str = "items") -> List<T> {
-  json.decode_strict<List<T>>(admin().get(path).json_at(field))
+fn items<T: Json + Owned>(path: Str) -> List<T> {
+  json.decode_strict<List<T>>(admin().get(path).json_at("items"))
 }
 
 // `from` and `to` are days of February 2027.
@@ -271,14 +271,25 @@ fn Log.compare_reports(self, from: Int? = none, to: Int? = none) {
     == @totals(trips.size, charges)
 }
 
-// Compares every trip's row, one trip's charges, and the reports for all time and for some days.
+fn ids_in(statement: Reply, list: Str) -> List<Int> {
+  List.filled_by(statement.int_at("{list}.size"), i => statement.int_at("{list}.{i}.id"))
+}
+
+fn Log.compare_statement(self, trip: [Leg]) {
+  statement = admin().get("/trips/{@listed(trip).id}")
+  expect json.decode_strict<Listed>(statement.json_at("trip")) == @listed(trip)
+  expect ids_in(statement, "legs") == trip.map(leg => leg.id)
+  expect ids_in(statement, "expenses") == @spent(trip).map(each => each.id)
+  expect ids_in(statement, "shipments") == @carried(trip).map(each => each.id)
+  expect json.decode_strict<List<Charge>>(statement.json_at("charges")) == @charges(trip)
+}
+
+// Compares every trip's row, one trip's statement, and the reports for all time and for some days.
 fn Log.compare(self, edit rng: Rng) {
   trips = @trips()
   expect items<Listed>("/trips").sorted_by(trip => trip.id)
     == trips.map(trip => @listed(trip)).sorted_by(trip => trip.id)
-  if rng.choice(trips) is some(trip) {
-    expect items<Charge>("/trips/{@listed(trip).id}", "charges") == @charges(trip)
-  }
+  if rng.choice(trips) is some(trip) { @compare_statement(trip) }
 
   @compare_reports()
   day = 1 + rng.below(days)

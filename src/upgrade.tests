@@ -10,7 +10,9 @@ import ./database
 import ./directory
 import ./main
 import ./settling
-import ./scenes { admin, drive, kano, lagos, leg_body, truck_body, with_token }
+import ./scenes {
+  admin, cement_co, drive, kano, lagos, leg_body, ship, shipment_body, truck_body, with_token,
+}
 import ./yard_moves { expect_haul_is_charged, trips }
 
 with scenarios
@@ -152,6 +154,18 @@ test "an old trip that its yard moves take past the limits can be corrected, but
 
     _ = drive(admin(), lagos, kano, hour: 0, km: 7)
     expect trips() == "1001/1001 7/7?"
+  })
+}
+
+// This is the widest window that a change can have. An old log is the quick way to get its legs.
+test "a shipment can move between two of the longest trips, when their neighbors are as long" {
+  set_time_limit(2m)
+  with_old_log("select add_old_log(1, 5, 998, 0)", () => {
+    start([])
+    wait_until_serving()
+    id = ship(admin(), cement_co, 1001, 2000, price: 1)
+    expect admin().put("/shipments/{id}", shipment_body(cement_co, 3001, 4000, 1)).status() == 200
+    expect trips() == "1000/1000 1000/1000 1000/1000 1000/0 1000/1000"
   })
 }
 

@@ -8,7 +8,14 @@
    So 102 kobo shared 1 to 3 is 26 and 76, or 25 and 77, by which shipment was attached first. Giving
    such a kobo to the larger share would end that, but would move a kobo in some finished trips.
 3. **Does the limit of 60 days apply to a leg?** For now it only applies to a wait, so a leg whose
-   year is mistyped is accepted if the truck has no other in that time.
+   year is mistyped is accepted if the truck has no other in that time. Other drivers' legs in that
+   time are then refused, until its driver or a dispatcher corrects it.
+4. **Are "Port Harcourt" with one space and with two the same city?** For now they aren't, and nor
+   are two names that differ by an invisible character. Each gets its own lanes, and they can't be
+   merged. The same goes for customers. The alternative is to refuse the second as already taken.
+5. **How is a manager shut out for good?** For now any manager can add managers, and take a token for
+   any account but the admin's. No account can be closed or demoted. So it takes a new token for
+   each account that they could have taken one for. The alternative is to leave tokens to the admin.
 
 ## Rules that must always hold
 
@@ -25,6 +32,8 @@
 8. A yard move's costs are charged exactly once, with the trip that follows it. A yard move is a leg
    that begins and ends in the truck's home city with no shipment aboard.
 9. Logging a yard move after a finished trip's last leg never changes that trip's figures.
+10. An account has at most one token that works. A request that's held open while its token is
+    replaced can't go on to add an account or get a token.
 
 ## Other rules
 
@@ -39,7 +48,9 @@
   trip, or be one by itself.
 - A trip's id is that of its earliest logged leg, so it can change when trips join or split.
 - A leg is logged after it's driven: it can't arrive over 10 minutes from now, or depart before 1970.
-- Any driver may log a leg on any truck, but a truck's legs can't overlap in time.
+- Any driver may log a leg on any truck, but a truck's legs can't overlap in time. So one driver's
+  leg can leave a gap in another's finished trip, which is then out of the reports until it's mended.
+- Apart from rule 10, a write that began just before its token was replaced may still be saved.
 - A refusal can tell a driver that a truck was busy at some time, that a shipment begins or ends on
   their own leg, or that a trip is at a limit.
 - A correction can't move a leg to another truck, or past another of its truck's legs.

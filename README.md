@@ -124,6 +124,10 @@ The database refuses a commit, from any route or program, unless:
   none for any other shipment.
 - On a finished trip, each customer's gate charges equal the waits at their gate.
 
+It doesn't check how legs are grouped, whether a trip is rightly called finished, or the size of each
+share. So if another program changes a leg's cities or distance, or a shipment's weight, the old
+figures stay until that trip is next changed through a route.
+
 ### Only tested
 - **Finding a window, reading it and saving its trips, who gets an odd kobo, and the reports' sums,
   ranks and dates.** After each of many random entries, corrections and deletions, the trips and the
@@ -131,8 +135,9 @@ The database refuses a commit, from any route or program, unless:
   corrections move legs in time, and shipments between trips.
 - **That no reply to a driver depends on a price,** or on where another driver went and what they
   spent. A scene is played twice with just that changed, and all of the driver's replies, refusals
-  included, have to be the same. How long a reply takes isn't compared. Besides, src/access.stet gives
-  a driver's request only a view of shipments that has no price, and `stet test` refuses a statement
-  that asks that view for one.
-- **The rest:** who may do what, the limits on an entry, regrouping old logs, races, crashes, two
-  copies of the server at once, and a trip at every limit.
+  included, have to be the same. How long a reply takes isn't compared, and the scene stays within a
+  trip's limits, whose refusal does depend on others' legs. Besides, src/access.stet gives a driver's
+  request only a view of shipments that has no price, and `stet test` refuses a statement that asks
+  that view for one.
+- **The rest:** who may do what, ending a token, paging while figures change, the limits on an entry,
+  upgrading old data, races, crashes, two copies of the server at once, and a trip at every limit.

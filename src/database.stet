@@ -118,7 +118,8 @@ pub Migrations is db.Schema {
         create index leg_by_trip on leg (trip_id)
         """,
     ),
-    // These two refuse a route that changes the log and forgets to settle it.
+    // These two refuse a route that adds a leg or changes an amount, and forgets to settle it. They
+    // don't notice a new distance, city, time or weight.
     db_rules.always("leg_is_in_a_trip", "leg", "trip_id is not null"),
     db_rules.always(
       "trip_costs_its_expenses",

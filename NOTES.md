@@ -2,18 +2,13 @@
 
 ## Open questions about the spec
 
-1. **Do yard moves count toward a trip's limits?** They do for now, like its other legs. So a truck
-   with 1,000 yard moves in a row can log no more until one is deleted or given a shipment.
-2. **Which shares count as equal in rule 5?** For now, any two that lose the same by rounding down.
-   So 102 kobo shared 1 to 3 is 26 and 76, or 25 and 77, by which shipment was attached first. Giving
-   such a kobo to the larger share would end that, but would move a kobo in some finished trips.
-3. **Does the limit of 60 days apply to a leg?** For now it only applies to a wait, so a leg whose
+1. **Does the limit of 60 days apply to a leg?** For now it only applies to a wait, so a leg whose
    year is mistyped is accepted if the truck has no other in that time. Other drivers' legs in that
    time are then refused, until its driver or a dispatcher corrects it.
-4. **Are "Port Harcourt" with one space and with two the same city?** For now they aren't, and nor
+2. **Are "Port Harcourt" with one space and with two the same city?** For now they aren't, and nor
    are two names that differ by an invisible character. Each gets its own lanes, and they can't be
    merged. The same goes for customers. The alternative is to refuse the second as already taken.
-5. **How is a manager shut out for good?** For now any manager can add managers, and take a token for
+3. **How is a manager shut out for good?** For now any manager can add managers, and take a token for
    any account but the admin's. No account can be closed or demoted. So it takes a new token for
    each account that they could have taken one for. The alternative is to leave tokens to the admin.
 
@@ -26,7 +21,8 @@
 3. A trip's other costs, with its empty driving, are shared by weight times distance carried.
 4. An unfinished trip never affects a lane's or a customer's figures or rank.
 5. The figures follow from what's in the log now, whatever order it was entered or corrected in,
-   apart from which of two equal shares gets an odd kobo.
+   apart from which of two equal shares gets an odd kobo. Two shares count as equal if they lose the
+   same by rounding down, so 102 kobo shared 1 to 3 is 26 and 76, or 25 and 77.
 6. A lane doesn't lose money at its break-even price, and would at one kobo less.
 7. A driver sees no prices or profits, and can't see or change another driver's log.
 8. A yard move's costs are charged exactly once, with the trip that follows it. A yard move is a leg
@@ -82,5 +78,6 @@
 - An entry is at most ₦1 billion, 10,000 km, 200 tonnes or 60 days, and a waiting rate ₦500,000 an
   hour. A price may be 0, but a weight or a distance may not.
 - A trip has at most 1,000 legs, 500 shipments and 2,000 expenses. Its yard moves count. A change
-  that would pass one of those gets 409, even deleting a shipment, if that makes a yard move.
+  that would pass one of those gets 409, even deleting a shipment, if that makes a yard move. So a
+  truck with 1,000 yard moves in a row can log no more until one is deleted or given a shipment.
 - If the upgrade to yard moves took an old trip past a limit, that trip's size is its truck's limit.

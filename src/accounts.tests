@@ -86,3 +86,42 @@ test "an idempotency key is its account's, whichever token it's sent with" {
     expect created_id(admin().with_header("idempotency-key", "k").post("/accounts", body)) != id
   })
 }
+
+fn account_body(role: Role) -> Text {
+  json.object().put("name", "spare").put("role", role.name).finish()
+}
+
+fn issue_token(by: TestClient, id: Int) -> TestClient {
+  reply = by.post("/accounts/{id}/token", "")
+  expect reply.status() == 201
+  with_token("user {id}", reply.text_at("token"))
+}
+
+test "only the admin adds a manager or a dispatcher, or issues one's token" {
+  with_server(() => {
+    ada = scenes.add_account("ada", "manager")
+    others = [scenes.add_account("bola", "manager"), scenes.add_account("peju", "dispatcher")]
+    listed = admin().get("/accounts").body
+    expect ada.post("/accounts", account_body(:manager)).status() == 403
+    expect ada.post("/accounts", account_body(:dispatcher)).status() == 403
+    for (id, status) in [(3, 403), (4, 403), (1, 409), (999_999, 404)] {
+      expect ada.post("/accounts/{id}/token", "").status() == status
+    }
+
+    expect ada.get("/accounts").body == listed
+    expect others.all(client => client.get("/shipments").status() == 200)
+  })
+}
+
+test "a manager who is shut out keeps only the drivers' tokens that they issued" {
+  with_server(() => {
+    ada = scenes.add_account("ada", "manager")
+    driver = issue_token(ada, created_id(ada.post("/accounts", account_body(:driver))))
+    renewed = issue_token(ada, 2)
+    _ = issue_token(admin(), 2)
+    expect ada.get("/cities").status() == 401 and renewed.get("/cities").status() == 401
+    expect driver.get("/cities").status() == 200
+    expect driver.get("/shipments").status() == 403
+    expect driver.get("/reports/lanes").status() == 403
+  })
+}

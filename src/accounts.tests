@@ -125,3 +125,56 @@ test "a manager who is shut out keeps only the drivers' tokens that they issued"
     expect driver.get("/reports/lanes").status() == 403
   })
 }
+
+// The first four accounts are as in AccountId, and the rest may be added along the way.
+type AnyAccountId = Int where 1 <= it <= 6
+type Move = add(Role) | take_token(AnyAccountId)
+
+const priced_paths: List<Text> = [
+  "/shipments", "/trips/1", "/reports/lanes", "/reports/customers", "/reports/totals",
+]
+
+fn expect_shut_out(client: TestClient) {
+  for path in priced_paths { expect client.get(path).status() is 401 | 403 }
+  expect client.post("/accounts", account_body(:driver)).status() is 401 | 403
+  expect client.post("/accounts/2/token", "").status() is 401 | 403
+}
+
+test "whatever tokens a manager has collected, replacing theirs shuts them out" (moves: [Move; 5]) {
+  with_server(() => {
+    staff = Role.all.map(role => scenes.add_account(role.name, role.name))
+    var held: List<TestClient> = [staff[Int(Role.manager)]]
+    for move in moves {
+      for client in copy held {
+        id = match move {
+          :take_token(id) => Int(id)
+          :add(role) => {
+            added = client.post("/accounts", account_body(role))
+            if added.status() != 201 { continue }
+            added.int_at("id")
+          }
+        }
+
+        reply = client.post("/accounts/{id}/token", "")
+        if reply.status() == 201 { held.push(with_token("user {id}", reply.text_at("token"))) }
+      }
+    }
+
+    _ = issue_token(admin(), 4)
+    for client in held { expect_shut_out(client) }
+  })
+}
+
+test "a manager can't outrun the admin by replacing their own token at the same moment" {
+  with_server(() => {
+    ada = scenes.add_account("ada", "manager")
+    (renewed, successor) = simulate(
+      only: [],
+      () => tasks.all(() => ada.post("/accounts/2/token", ""), () => issue_token(admin(), 2)),
+    )
+
+    expect_shut_out(ada)
+    if renewed.status() != 401 { expect_shut_out(with_token("ada", renewed.text_at("token"))) }
+    expect successor.get("/accounts").status() == 200
+  })
+}

@@ -8,9 +8,6 @@
 2. **Are "Port Harcourt" with one space and with two the same city?** For now they aren't, and nor
    are two names that differ by an invisible character. Each gets its own lanes, and they can't be
    merged. The same goes for customers. The alternative is to refuse the second as already taken.
-3. **How is a manager shut out for good?** For now any manager can add managers, and take a token for
-   any account but the admin's. No account can be closed or demoted. So it takes a new token for
-   each account that they could have taken one for. The alternative is to leave tokens to the admin.
 
 ## Rules that must always hold
 
@@ -30,6 +27,9 @@
 9. Logging a yard move after a finished trip's last leg never changes that trip's figures.
 10. An account has at most one token that works. A request that's held open while its token is
     replaced can't go on to add an account or get a token.
+11. Once the admin has replaced a manager's token, no token that this manager obtained can read a
+    price or a profit, or change an account. That leaves out any from a version in which every
+    manager could issue every token.
 
 ## Other rules
 

@@ -78,7 +78,13 @@ token as a bearer token. A driver reaches only the legs that they logged, and th
 | | `POST /accounts/:id/token`, which also ends that account's last token | |
 
 Account 1 is the admin's, and its only token is ADMIN_TOKEN. To replace that, change the setting and
-restart every copy.
+restart every copy. Only the admin may add a manager or a dispatcher, or issue one's token. Other
+managers get 403 for that, but may add drivers, issue drivers' tokens and replace their own.
+
+**To shut a manager out,** the admin calls `POST /accounts/:id/token` for their account, and throws
+the new token away. They may have kept drivers' tokens, or anyone's from a version in which every
+manager could issue every token. Those go on working, and must be replaced one by one in the same
+way. `GET /accounts` lists every account, including any that they added.
 
 Amounts are whole kobo, km, kg and minutes. A list has up to 100 `items`, and a `next` to pass as
 `?after=` if there are more. Send an `idempotency-key` header with a write, and a retry within a day

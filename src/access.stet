@@ -73,13 +73,30 @@ pub fn accounts(manager: Manager) -> sql.Rows<Accounts> {
   Accounts.whole().for_staff(manager).read_only()
 }
 
-// A token can be replaced between signing in and the transaction, which the caller can delay. So
-// this tests it again, or they could issue themselves another.
-pub fn accounts_to_edit(manager: Manager, edit tx: Tx) -> sql.Writable<Accounts, sql.Everyone> {
+// For a write to an account with this role, and this id unless it's new. Any manager but the admin
+// is kept to drivers' accounts and their own, so they can't collect a second token that sees
+// prices.
+pub fn accounts_to_edit(
+  manager: Manager,
+  edit tx: Tx,
+  role: Role,
+  id: Int?,
+) -> sql.Writable<Accounts, sql.Everyone> {
   rows = Accounts.whole().for_staff(manager)
+
+  // A token can be replaced between signing in and the transaction, which the caller can delay. So
+  // this tests it again, or they could issue themselves another.
   if manager.id.token_hash is some(hash)
       and tx.one<Int>("select id from {rows} where token_hash = {hash}") is none {
     fail error.new(401, "That token has been replaced.")
+  }
+
+  own_id = manager.id.account_id
+  if own_id != admin_id and role != :driver and id != own_id {
+    fail error.forbidden(
+      "Only the admin may add a manager or a dispatcher, or issue one's token.",
+      code: "admin_only",
+    )
   }
 
   rows

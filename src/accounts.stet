@@ -1,4 +1,4 @@
-// Managers add accounts, and hand out their tokens.
+// Managers add accounts, and hand out their tokens. access.accounts_to_edit says whose.
 import error
 import json { Json }
 import sql { Row }
@@ -28,7 +28,7 @@ data NewAccount is Json { name: Name, role: Role }
 data Added is Json, Row { id: Int }
 
 fn add_account(manager: Manager, edit tx: Tx, new: NewAccount) -> Created<Added> {
-  accounts = access.accounts_to_edit(manager, edit tx)
+  accounts = access.accounts_to_edit(manager, edit tx, new.role, id: none)
   Created(
     row.required(
       tx.execute_one<Added>(
@@ -38,7 +38,7 @@ fn add_account(manager: Manager, edit tx: Tx, new: NewAccount) -> Created<Added>
   )
 }
 
-// The account's last token stops working. `must_change` fails with 404 if no row matches.
+// The account's last token stops working.
 fn replace_token(manager: Manager, edit tx: Tx, id: Int) -> http.Response {
   if id == access.admin_id {
     fail error.conflict(
@@ -47,7 +47,8 @@ fn replace_token(manager: Manager, edit tx: Tx, id: Int) -> http.Response {
     )
   }
 
-  accounts = access.accounts_to_edit(manager, edit tx)
+  account = error.found(tx.find<Account>(access.accounts(manager), id))
+  accounts = access.accounts_to_edit(manager, edit tx, account.role, id)
   token = auth.new_token()
   tx.must_change("update {accounts} set token_hash = {token.hash} where id = {id}")
   http.json_with_token(201, "token", token)

@@ -61,14 +61,14 @@ test "a manager changes accounts until their token is replaced, and never after"
   (sending, replaced_after) = (each(0s, 1s, 2s, 5s), each(500ms, 1500ms, 4500ms))
   with_server(() => {
     ada = scenes.add_account("ada", "manager").with_slow_body(sending)
-    _ = scenes.add_account("bola", "manager")
+    _ = scenes.add_account("musa", "driver")
     (once_replaced, reply) = tasks.all(
       () => {
         wait(replaced_after)
         expect admin().post("/accounts/2/token", "").status() == 201
         saved_accounts()
       },
-      () => ada.post(path, `{"name":"spare","role":"manager"}`),
+      () => ada.post(path, account_body(:driver)),
     )
 
     expect saved_accounts() == once_replaced

@@ -178,3 +178,18 @@ test "a manager can't outrun the admin by replacing their own token at the same 
     expect successor.get("/accounts").status() == 200
   })
 }
+
+test "a manager can't read profits by holding a request open while their token is replaced" {
+  with_server(() => {
+    ada = scenes.add_account("ada", "manager").with_slow_body(2s)
+    (_, held) = tasks.all(
+      () => {
+        wait(1s)
+        issue_token(admin(), 2)
+      },
+      () => ada.call("GET", "/reports/lanes", "    "),
+    )
+
+    expect held.status() == 401
+  })
+}

@@ -193,3 +193,22 @@ test "a manager can't read profits by holding a request open while their token i
     expect held.status() == 401
   })
 }
+
+test "a manager reads prices and profits until their token is replaced, and never after" {
+  path = each(priced_paths)
+  (sending, replaced_after) = (each(0s, 1s, 2s, 5s), each(500ms, 1500ms, 4500ms))
+  scenes.with_fleet(() => {
+    leg = scenes.drive(admin(), scenes.lagos, scenes.kano, hour: 0)
+    _ = scenes.ship(admin(), scenes.cement_co, leg, leg, price: 1000)
+    ada = scenes.add_account("ada", "manager").with_slow_body(sending)
+    (_, reply) = tasks.all(
+      () => {
+        wait(replaced_after)
+        issue_token(admin(), 2)
+      },
+      () => ada.call("GET", path, "    "),
+    )
+
+    expect (reply.status() == 200) == (sending < replaced_after)
+  })
+}

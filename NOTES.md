@@ -26,7 +26,7 @@
    that begins and ends in the truck's home city with no shipment aboard.
 9. Logging a yard move after a finished trip's last leg never changes that trip's figures.
 10. An account has at most one token that works. A request that's held open while its token is
-    replaced can't go on to add an account or get a token.
+    replaced can't go on to do anything that takes a dispatcher or a manager.
 11. Once the admin has replaced a manager's token, no token that this manager obtained can read a
     price or a profit, or change an account. That leaves out any from a version in which every
     manager could issue every token.
@@ -46,7 +46,7 @@
 - A leg is logged after it's driven: it can't arrive over 10 minutes from now, or depart before 1970.
 - Any driver may log a leg on any truck, but a truck's legs can't overlap in time. So one driver's
   leg can leave a gap in another's finished trip, which is then out of the reports until it's mended.
-- Apart from rule 10, a write that began just before its token was replaced may still be saved.
+- Apart from rule 10, a request that began just before its token was replaced may still succeed.
 - A refusal can tell a driver that a truck was busy at some time, that a shipment begins or ends on
   their own leg, or that a trip is at a limit.
 - A correction can't move a leg to another truck, or past another of its truck's legs.

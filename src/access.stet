@@ -29,10 +29,36 @@ pub type Bearer { account_id: Int, token_hash: [u8; 32]? }
 fn Bearer.name(self) -> Text { "{@account_id}" }
 
 // A handler takes one of these, or a SignedIn if drivers may call it too.
-pub type Dispatcher = verbs.HasRole<Bearer, 1>
-pub type Manager = Staff<Bearer>
+pub check Dispatcher { pub caller: SignedIn<Bearer> }
+pub check Manager { account_id: Int }
 
-expect Int(Role.dispatcher) == 1
+pub Dispatcher is verbs.Caller<Bearer> {
+  checks = ["current token"]
+  role = Int(Role.dispatcher)
+
+  fn admit(take by: SignedIn<Bearer>, _: (), edit tx: Tx) -> Dispatcher {
+    by.id.check_is_current(edit tx)
+    Dispatcher { caller: by }
+  }
+}
+
+pub Manager is verbs.Caller<Bearer> {
+  checks = ["current token"]
+
+  fn admit(take by: Staff<Bearer>, _: (), edit tx: Tx) -> Manager {
+    by.id.check_is_current(edit tx)
+    Manager { account_id: by.id.account_id }
+  }
+}
+
+// A request is signed in before its body arrives, which the caller can delay until their token has
+// been replaced. So it's tested again, or they could still read prices or issue themselves another.
+fn Bearer.check_is_current(self, edit tx: Tx) {
+  if @token_hash is some(hash)
+      and tx.one<Int>("select id from {Accounts.rows()} where token_hash = {hash}") is none {
+    fail error.new(401, "That token has been replaced.")
+  }
+}
 
 // The first migration adds this account, which is a manager's.
 pub const admin_id = 1
@@ -63,35 +89,18 @@ pub fn account_id(user: SignedIn<Bearer>) -> Int { user.id.account_id }
 // ## Accounts
 
 pub type Accounts {}
+Accounts is tables.Shared { name = "account" }
 
-Accounts is tables.OfMember {
-  name = "account"
-  member_column = "id"
-}
-
-pub fn accounts(manager: Manager) -> sql.Rows<Accounts> {
-  Accounts.whole().for_staff(manager).read_only()
-}
+pub fn accounts(_: Manager) -> sql.Rows<Accounts> { Accounts.rows().read_only() }
 
 // For a write to an account with this role, and this id unless it's new. Any manager but the admin
-// is kept to drivers' accounts and their own, so they can't collect a second token that sees
-// prices.
+// is kept to drivers' accounts and their own, so that only one of their tokens can see a price.
 pub fn accounts_to_edit(
   manager: Manager,
-  edit tx: Tx,
   role: Role,
   id: Int?,
 ) -> sql.Writable<Accounts, sql.Everyone> {
-  rows = Accounts.whole().for_staff(manager)
-
-  // A token can be replaced between signing in and the transaction, which the caller can delay. So
-  // this tests it again, or they could issue themselves another.
-  if manager.id.token_hash is some(hash)
-      and tx.one<Int>("select id from {rows} where token_hash = {hash}") is none {
-    fail error.new(401, "That token has been replaced.")
-  }
-
-  own_id = manager.id.account_id
+  own_id = manager.account_id
   if own_id != admin_id and role != :driver and id != own_id {
     fail error.forbidden(
       "Only the admin may add a manager or a dispatcher, or issue one's token.",
@@ -99,7 +108,7 @@ pub fn accounts_to_edit(
     )
   }
 
-  rows
+  Accounts.rows()
 }
 
 // ## The directory

@@ -28,7 +28,7 @@ data NewAccount is Json { name: Name, role: Role }
 data Added is Json, Row { id: Int }
 
 fn add_account(manager: Manager, edit tx: Tx, new: NewAccount) -> Created<Added> {
-  accounts = access.accounts_to_edit(manager, edit tx, new.role, id: none)
+  accounts = access.accounts_to_edit(manager, new.role, id: none)
   Created(
     row.required(
       tx.execute_one<Added>(
@@ -48,7 +48,7 @@ fn replace_token(manager: Manager, edit tx: Tx, id: Int) -> http.Response {
   }
 
   account = error.found(tx.find<Account>(access.accounts(manager), id))
-  accounts = access.accounts_to_edit(manager, edit tx, account.role, id)
+  accounts = access.accounts_to_edit(manager, account.role, id)
   token = auth.new_token()
   tx.must_change("update {accounts} set token_hash = {token.hash} where id = {id}")
   http.json_with_token(201, "token", token)

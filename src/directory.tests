@@ -1,6 +1,6 @@
 import keys { KeyChecks }
 import server/scenarios
-import ./scenes { admin, created_id, lagos, truck_body, with_fleet }
+import ./scenes { admin, created_id, lagos, named, truck_body, with_fleet, with_server }
 
 with scenarios
 with Keys, KeyChecks = scenes.server_keys()
@@ -38,4 +38,52 @@ test "a plate ignores every space and dash, and no other character" {
     c = Char.of(u32(code)) else continue
     expect (plate_key("KJA{c}123") == plate_key("kja123")) == ignored.has(c)
   }
+}
+
+test "a name that's pasted with other spaces or invisible characters is the same name" {
+  path = each("/cities", "/customers")
+  with_server(() => {
+    first = created_id(admin().post(path, named("Port Harcourt")))
+    second = created_id(admin().post(path, named("Onne")))
+    for name in [
+      "Port  Harcourt",
+      "port\u{a0}harcourt",
+      "Port Harcourt\u{200b}",
+      "\u{200e}Port Harcourt",
+      "Port Har\u{ad}court",
+      "Port \u{200b} Harcourt",
+      "\u{feff} Port Harcourt",
+    ] {
+      added = admin().post(path, named(name))
+      expect added.status() == 409 and added.text_at("code") == "name_taken"
+      expect admin().put("{path}/{second}", named(name)).status() == 409
+    }
+
+    expect admin().put("{path}/{first}", named("PORT HARCOURT")).status() == 200
+    for name in ["\u{200b}", "\u{200b} \u{2060}"] {
+      expect admin().post(path, named(name)).status() == 400
+      expect admin().put("{path}/{second}", named(name)).status() == 400
+    }
+
+    for name in ["Port-Harcourt", "PortHarcourt", "Oyo", "\u{1ecc}y\u{1ecd}"] {
+      expect admin().post(path, named(name)).status() == 201
+    }
+
+    expect admin().post(path, named("O\u{323}yo\u{323}")).status() == 409
+  })
+}
+
+test "a plate that's pasted with an invisible character is the same truck" {
+  with_fleet(() => {
+    _ = created_id(admin().post("/trucks", truck_body("KJA-123-XA", lagos)))
+    for (plate, status) in [
+      ("KJA-123-XA\u{200b}", 409),
+      ("\u{200e}kja 123 xa", 409),
+      ("---", 400),
+      ("\u{200b}", 400),
+    ] {
+      expect admin().post("/trucks", truck_body(plate, lagos)).status() == status
+      expect admin().put("/trucks/1", truck_body(plate, lagos)).status() == status
+    }
+  })
 }

@@ -11,7 +11,8 @@ import ./directory
 import ./main
 import ./settling
 import ./scenes {
-  admin, cement_co, drive, kano, lagos, leg_body, ship, shipment_body, truck_body, with_token,
+  admin, cement_co, drive, kano, lagos, leg_body, named, ship, shipment_body, truck_body,
+  with_token,
 }
 import ./yard_moves { expect_haul_is_charged, trips }
 
@@ -211,5 +212,44 @@ test "an old truck can't be registered again, whichever space or dash its plate 
 
     expect register("T\u{a0}1") == 409 and register("Q1") == 409
     expect admin().get("/trucks").int_at("items.size") == 2 + separators.size + 3
+  })
+}
+
+// Each city has a round trip from Lagos, with one outward load.
+const old_city_twice: Sql = """
+  do $$ begin
+  insert into city (name, name_key)
+  values ('Port Harcourt', 'port harcourt'), ('Port  Harcourt', 'port  harcourt');
+  insert into leg (truck_id, logged_by, from_city_id, to_city_id, km, departed_at, arrived_at, trip_id)
+  values (1, 1, 1, 3, 600, '2027-02-01 00:00Z', '2027-02-01 10:00Z', 1),
+    (1, 1, 3, 1, 600, '2027-02-02 00:00Z', '2027-02-02 10:00Z', 1),
+    (1, 1, 1, 4, 600, '2027-02-03 00:00Z', '2027-02-03 10:00Z', 3),
+    (1, 1, 4, 1, 600, '2027-02-04 00:00Z', '2027-02-04 10:00Z', 3);
+  insert into expense (leg_id, kind, kobo) values (1, 'fuel', 30000000), (3, 'fuel', 30000000);
+  insert into shipment (customer_id, first_leg_id, last_leg_id, weight_kg, price_kobo)
+  values (1, 1, 1, 30000, 50000000), (1, 3, 3, 30000, 50000000);
+  insert into trip (id, truck_id, started_at, ended_at, is_finished, km, empty_km, cost_kobo)
+  values (1, 1, '2027-02-01 00:00Z', '2027-02-02 10:00Z', true, 1200, 600, 30000000),
+    (3, 1, '2027-02-03 00:00Z', '2027-02-04 10:00Z', true, 1200, 600, 30000000);
+  insert into charge (trip_id, shipment_id, customer_id, road_kobo, empty_kobo, gate_kobo)
+  values (1, 1, 1, 30000000, 15000000, 0), (3, 2, 1, 30000000, 15000000, 0);
+  end $$
+  """
+
+test "an old city that was registered twice keeps both lanes, and its name until both are renamed" {
+  (first, second) = each((3, 4), (4, 3))
+  with_old_log(old_city_twice, () => {
+    start([])
+    wait_until_serving()
+    lanes = admin().get("/reports/lanes")
+    for n, name in ["Port Harcourt", "Port  Harcourt"] {
+      expect lanes.text_at("items.{n}.to_city") == name and lanes.int_at("items.{n}.rank") == 1
+      expect lanes.int_at("items.{n}.profit_kobo") == 20_000_000
+    }
+
+    expect admin().put("/cities/{first}", named("Onne")).status() == 200
+    expect admin().post("/cities", named("Port Harcourt")).status() == 409
+    expect admin().put("/cities/{second}", named("Eleme")).status() == 200
+    expect admin().post("/cities", named("Port Harcourt")).status() == 201
   })
 }

@@ -1,5 +1,6 @@
 import keys { KeyChecks }
-import server/scenarios
+import tasks
+import server/scenarios { Reply }
 import ./scenes { admin, created_id, lagos, named, truck_body, with_fleet, with_server }
 
 with scenarios
@@ -20,10 +21,10 @@ test "a plate that's pasted with a no-break space or a typeset hyphen is the sam
   })
 }
 
-// Every character that Unicode lists as a space or a dash.
-pub fn separators() -> List<Char> {
+// Every character that Unicode lists under any of these properties.
+fn chars_with(properties: [Str]) -> List<Char> {
   var all = List<Char>()
-  for name in ["White_Space", "Dash_Punctuation"] {
+  for name in properties {
     for range in (unicode.property_ranges(name) else panic("Unicode has it")).chunks(2) {
       for code in range[0]..=range[1] { all.push(Char.of(u32(code)) else panic("it's listed")) }
     }
@@ -32,9 +33,11 @@ pub fn separators() -> List<Char> {
   all
 }
 
-test "a plate ignores every space and dash, and no other character" {
-  ignored = Set.of(separators())
-  for code in 0..0x2_0000 {
+pub fn ignored_in_plates() -> List<Char> { chars_with(["White_Space", "Dash_Punctuation", "Cf"]) }
+
+test "a plate ignores every space, dash and invisible character, and no other" {
+  ignored = Set.of(ignored_in_plates())
+  for code in 0..0x11_0000 {
     c = Char.of(u32(code)) else continue
     expect (plate_key("KJA{c}123") == plate_key("kja123")) == ignored.has(c)
   }
@@ -85,5 +88,51 @@ test "a plate that's pasted with an invisible character is the same truck" {
       expect admin().post("/trucks", truck_body(plate, lagos)).status() == status
       expect admin().put("/trucks/1", truck_body(plate, lagos)).status() == status
     }
+  })
+}
+
+// ## All three lists
+
+pub table Listing | path: Str    | field: Str {
+  cities          | "/cities"    | "name"
+  customers       | "/customers" | "name"
+  trucks          | "/trucks"    | "plate"
+}
+
+// Registers the name, or gives it to the record with that id.
+pub fn Listing.send(self, name: Str, id: Int? = none) -> Reply {
+  body = if self == :trucks { truck_body(name, lagos) } else { named(name) }
+  if id is some(n) { admin().put("{@path}/{n}", body) } else { admin().post(@path, body) }
+}
+
+// Each row is one name, or one plate, in five spellings.
+pub const spellings: [[Str; 5]; 2] = [
+  [
+    "Port Harcourt",
+    "Port  Harcourt",
+    "port\u{a0}harcourt",
+    "\u{feff} Port Har\u{ad}court",
+    "PORT \u{200b} HARCOURT \u{e0001}",
+  ],
+  [
+    "\u{1ecc}y\u{1ecd}",
+    "O\u{200d}\u{323}yo\u{323}",  // The invisible character parts a letter from its dot.
+    "\u{1ecd}y\u{1ecd}\u{200b}",
+    "\u{2060}\u{3000}\u{1ecc}Y\u{1ecc}",
+    "o\u{323}\u{200e}yo\u{200e}\u{323}",
+  ],
+]
+
+test "when several requests want one name at once, just one gets it" {
+  listing = each(Listing.all)
+  with_fleet(() => {
+    ids: [Int?; 4] = [none, none, 1, 2]
+    statuses = simulate(
+      only: [],
+      () => tasks.map_index(4, i => listing.send(spellings[0][i], ids[i]).status()),
+    )
+
+    expect statuses.sorted() is [200 | 201, 409, 409, 409]
+    expect admin().get(listing.path).body.lower_ascii().count("port") == 1
   })
 }

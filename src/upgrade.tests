@@ -7,12 +7,12 @@ import server/db { Schema }
 import server/scenarios { start, wait_for }
 import server/test_db
 import ./database
-import ./directory
+import ./directory { Listing, spellings }
 import ./main
 import ./settling
 import ./scenes {
-  admin, cement_co, drive, kano, lagos, leg_body, named, ship, shipment_body, truck_body,
-  with_token,
+  admin, cement_co, created_id, drive, kano, lagos, leg_body, named, ship, shipment_body,
+  truck_body, with_token,
 }
 import ./yard_moves { expect_haul_is_charged, trips }
 
@@ -184,34 +184,47 @@ test "a token that was issued to the admin ends, and other accounts keep theirs"
   })
 }
 
-// Saves a truck under the key that the first version gave it.
-fn add_old_truck(plate: Str) {
-  key = unicode.name_key(plate).replace("-", "").replace(" ", "")
+// Saves a record under the key that the first version gave it, and returns its id. That's none if
+// the first version would have refused it.
+fn add_old(listing: Listing, name: Str) -> Int? {
+  key = unicode.name_key(name)
   with db.Pool = db.new_pool(), db.Db = test_db.of_scene() {
-    _ = db.execute("""
-      insert into truck (plate, plate_key, home_city_id, waiting_kobo_per_hour)
-      values ({plate}, {key}, 1, 0)
-      """)
+    match listing {
+      :cities => db.execute_one<Int>("""
+        insert into city (name, name_key) values ({name}, {key}) on conflict do nothing returning id
+        """)
+      :customers => db.execute_one<Int>("""
+        insert into customer (name, name_key) values ({name}, {key})
+        on conflict do nothing returning id
+        """)
+      :trucks => db.execute_one<Int>("""
+        insert into truck (plate, plate_key, home_city_id, waiting_kobo_per_hour)
+        values ({name}, {key.replace("-", "").replace(" ", "")}, 1, 0)
+        on conflict do nothing returning id
+        """)
+    }
   }
 }
 
+fn add_old_truck(plate: Str) { expect add_old(:trucks, plate) is not none }
+
 fn register(plate: Str) -> Int { admin().post("/trucks", truck_body(plate, lagos)).status() }
 
-test "an old truck can't be registered again, whichever space or dash its plate has" {
+test "an old truck can't be registered again, whichever ignored character its plate has" {
   with_old_log("select 1", () => {
-    separators = directory.separators()
-    for n, c in separators { add_old_truck("P{c}{n}") }
+    ignored = directory.ignored_in_plates()
+    for n, c in ignored { add_old_truck("P{c}{n}") }
 
     // These trucks were registered twice, and both records are kept.
     for plate in ["T\u{a0}1", "Q\u{a0}1", "Q\u{2011}1"] { add_old_truck(plate) }
     start([])
     wait_until_serving()
-    for n, c in separators {
+    for n, c in ignored {
       expect register("P{n}") == 409 and register("P{c}{n}") == 409
     }
 
     expect register("T\u{a0}1") == 409 and register("Q1") == 409
-    expect admin().get("/trucks").int_at("items.size") == 2 + separators.size + 3
+    expect admin().get("/trucks").int_at("items.size") == 2 + ignored.size + 3
   })
 }
 
@@ -252,4 +265,72 @@ test "an old city that was registered twice keeps both lanes, and its name until
     expect admin().put("/cities/{second}", named("Eleme")).status() == 200
     expect admin().post("/cities", named("Port Harcourt")).status() == 201
   })
+}
+
+type Family = Int where 0 <= it < 2
+type Form = Int where 0 <= it < 5
+data Spelling { family: Family, form: Form }
+
+fn Spelling.name(self) -> Text { spellings[@family][@form] }
+
+// Each number picks one of the records so far. To free a name, its record is given an unused one.
+type Request = add(Spelling) | rename(u8, Spelling) | resend(u8) | free(u8)
+
+data Record { id: Int, name: Text, family: Family? }
+
+test "a name is taken just while another record has it, whatever the old version let in" (
+  listing: Listing,
+  saved: [Spelling; 4],
+  requests: [Request; 12],
+) {
+  with_old_log("select 1", () => {
+    var records = List<Record>()
+    for spelling in saved {
+      id = add_old(listing, spelling.name()) else continue
+      records.push(Record { id, name: spelling.name(), family: spelling.family })
+    }
+
+    start([])
+    wait_until_serving()
+    for n, request in requests {
+      match request {
+        :add(new) => {
+          reply = listing.send(new.name())
+          if records.any(record => record.family == new.family) {
+            expect reply.status() == 409
+          } else {
+            records.push(Record { id: created_id(reply), name: new.name(), family: new.family })
+          }
+        }
+        :rename(pick, new) => try_renaming(listing, edit records, pick, new.name(), new.family)
+        :resend(pick) => {
+          same = copy records[Int(pick) % records.size]
+          try_renaming(listing, edit records, pick, same.name, same.family)
+        }
+        :free(pick) => try_renaming(listing, edit records, pick, "Unused {n}", family: none)
+      }
+    }
+
+    listed = admin().get(listing.path)
+    first = listed.int_at("items.size") - records.size
+    for n, record in records {
+      expect listed.int_at("items.{first + n}.id") == record.id
+      expect listed.text_at("items.{first + n}.{listing.field}") == record.name
+    }
+  })
+}
+
+fn try_renaming(
+  listing: Listing,
+  edit records: List<Record>,
+  pick: Int,
+  name: Str,
+  family: Family?,
+) {
+  at = pick % records.size
+  id = records[at].id
+  is_taken = family is not none and records.any(other => other.id != id and other.family == family)
+  is_refused = is_taken and name != records[at].name
+  expect listing.send(name, id).status() == if is_refused { 409 } else { 200 }
+  if not is_refused { records[at] = Record { id, name, family } }
 }

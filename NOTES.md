@@ -5,9 +5,9 @@
 1. **Does the limit of 60 days apply to a leg?** For now it only applies to a wait, so a leg whose
    year is mistyped is accepted if the truck has no other in that time. Other drivers' legs in that
    time are then refused, until its driver or a dispatcher corrects it.
-2. **Are "Port Harcourt" with one space and with two the same city?** For now they aren't, and nor
-   are two names that differ by an invisible character. Each gets its own lanes, and they can't be
-   merged. The same goes for customers. The alternative is to refuse the second as already taken.
+2. **May a record whose saved name or plate matches another's be corrected without changing it?**
+   For now it may, if that's sent just as it's shown, so either of two such trucks can get a new
+   waiting rate. Any other spelling of it gets 409. The alternative is to insist on a free one.
 
 ## Rules that must always hold
 
@@ -30,6 +30,9 @@
 11. Once the admin has replaced a manager's token, no token that this manager obtained can read a
     price or a profit, or change an account. That leaves out any from a version in which every
     manager could issue every token.
+12. No entry or correction gives a city, customer or truck a name or plate that matches another's,
+    even when two requests arrive together.
+13. Saved data opens with every trip and report as it was, unless it's from before yard moves.
 
 ## Other rules
 
@@ -72,9 +75,12 @@
   reports for its dates, however old it is.
 - A report's dates include both ends, and go by the day that a trip ended in Nigeria (UTC+1).
 - The totals' cost is that of all the lanes, plus `overhead_kobo` and `unshipped_gate_kobo`.
-- Names that differ only in case or outer spaces are the same. Plates also ignore every kind of space
-  and dash. If an old database has one plate twice, both trucks are kept, and one of them can't be
-  corrected without being given a different plate.
+- Two cities' or two customers' names are compared without their invisible characters (Unicode's
+  category Cf). Then any run of spaces, of any kind, counts as one, and case, outer spaces and how an
+  accent was typed are ignored. Plates also ignore every kind of space and dash. A name or a plate
+  with nothing left to compare gets 400. Each is shown as it was entered, less its outer spaces.
+- Saved records whose names or plates match are all kept. That name or plate stays taken while any
+  of them has it, and each can be given a free one.
 - An entry is at most ₦1 billion, 10,000 km, 200 tonnes or 60 days, and a waiting rate ₦500,000 an
   hour. A price may be 0, but a weight or a distance may not.
 - A trip has at most 1,000 legs, 500 shipments and 2,000 expenses. Its yard moves count. A change

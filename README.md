@@ -51,6 +51,9 @@ The last call shows the lane. `empty_kobo` and `gate_kobo` are parts of `cost_ko
 the saved logs before it listens, and carries on from where it was if it's interrupted. The old one
 won't start on that database again.
 
+**To upgrade from a version that told names apart by their spacing,** stop every old copy first too.
+All its records are kept, even if their names now match, and it won't start on that database again.
+
 A version that adds a rule to the database checks every saved trip against it before it listens.
 Writes wait for that, so on a large database, start it at a quiet time.
 
@@ -85,6 +88,11 @@ managers get 403 for that, but may add drivers, issue drivers' tokens and replac
 the new token away. They may have kept drivers' tokens, or anyone's from a version in which every
 manager could issue every token. Those go on working, and must be replaced one by one in the same
 way. `GET /accounts` lists every account, including any that they added.
+
+A city's or a customer's name gets 409 if it differs from another's only in case, invisible
+characters, or the kind or number of spaces between or around its words. Plates ignore dashes and
+spaces altogether. **Other spellings, such as "Port-Harcourt", are different names, and records can't
+be merged.** So a city that was registered twice keeps two sets of lanes.
 
 Amounts are whole kobo, km, kg and minutes. A list has up to 100 `items`, and a `next` to pass as
 `?after=` if there are more. Send an `idempotency-key` header with a write, and a retry within a day
@@ -129,6 +137,8 @@ The database refuses a commit, from any route or program, unless:
 - Each shipment of a finished trip has one charge, on that trip and to its customer, and the trip has
   none for any other shipment.
 - On a finished trip, each customer's gate charges equal the waits at their gate.
+- A new or changed name or plate has a key that no other in its list has. The server works that key
+  out, and the database takes it on trust.
 
 It doesn't check how legs are grouped, whether a trip is rightly called finished, or the size of each
 share. So if another program changes a leg's cities or distance, or a shipment's weight, the old
@@ -145,5 +155,6 @@ figures stay until that trip is next changed through a route.
   trip's limits, whose refusal does depend on others' legs. Besides, src/access.stet gives a driver's
   request only a view of shipments that has no price, and `stet test` refuses a statement that asks
   that view for one.
-- **The rest:** who may do what, ending a token, paging while figures change, the limits on an entry,
-  upgrading old data, races, crashes, two copies of the server at once, and a trip at every limit.
+- **The rest:** who may do what, ending a token, shutting a manager out, which names match, paging
+  while figures change, the limits on an entry, upgrading old data, races, crashes, two copies of the
+  server at once, and a trip at every limit.

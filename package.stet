@@ -8,4 +8,5 @@ limits src/main.stet
   // One file says which rows a statement can reach. Plain SQL can reach any.
   only src/access may use server/tables
   only src/settling may use src/access.books
+  only src/directory may use src/access.directory
   nobody may use db.unchecked

@@ -150,6 +150,17 @@ pub Trucks is row_ids.Table {
 pub fn trucks() -> sql.Rows<Trucks> { Trucks.rows().read_only() }
 pub fn trucks_to_edit(_: Manager) -> sql.Writable<Trucks, sql.Everyone> { Trucks.rows() }
 
+// For work that has no caller. package.stet lets only directory.stet have these.
+pub data Directory {
+  cities: sql.Writable<Cities, sql.Everyone>,
+  customers: sql.Writable<Customers, sql.Everyone>,
+  trucks: sql.Writable<Trucks, sql.Everyone>,
+}
+
+pub fn directory() -> Directory {
+  Directory { cities: Cities.rows(), customers: Customers.rows(), trucks: Trucks.rows() }
+}
+
 // ## Drivers' logs
 
 pub type Legs {}

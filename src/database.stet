@@ -260,5 +260,74 @@ pub Migrations is db.Schema {
         where rekeyed.id = truck.id and new_key not in (select plate_key from truck)
         """,
     ).ignorable(),
+    // Names and plates that were saved as different may now match, so their keys can't be unique.
+    // These rules let such a record keep what it has, and give no other a key that's taken. An
+    // older build would save keys of the old kind, and let any manager issue any token.
+    db.step(
+      "let_old_city_keys_match",
+      """
+        alter table city drop constraint city_name_key_key;
+        create index city_by_key on city (name_key)
+        """,
+    ).block_rollback(),
+    db_rules.on_insert(
+      "new_city_has_a_free_name",
+      "city",
+      "not exists (select 1 from city where name_key = new.name_key and id <> new.id)",
+      message: "That city is already registered.",
+    ),
+    db_rules.on_update(
+      "city_changes_to_a_free_name",
+      "city",
+      """
+        new.name = old.name
+          or not exists (select 1 from city where name_key = new.name_key and id <> new.id)
+        """,
+      message: "That city is already registered.",
+    ),
+    db.step(
+      "let_old_customer_keys_match",
+      """
+        alter table customer drop constraint customer_name_key_key;
+        create index customer_by_key on customer (name_key)
+        """,
+    ).block_rollback(),
+    db_rules.on_insert(
+      "new_customer_has_a_free_name",
+      "customer",
+      "not exists (select 1 from customer where name_key = new.name_key and id <> new.id)",
+      message: "That name is already registered.",
+    ),
+    db_rules.on_update(
+      "customer_changes_to_a_free_name",
+      "customer",
+      """
+        new.name = old.name
+          or not exists (select 1 from customer where name_key = new.name_key and id <> new.id)
+        """,
+      message: "That name is already registered.",
+    ),
+    db.step(
+      "let_old_truck_keys_match",
+      """
+        alter table truck drop constraint truck_plate_key_key;
+        create index truck_by_key on truck (plate_key)
+        """,
+    ).block_rollback(),
+    db_rules.on_insert(
+      "new_truck_has_a_free_plate",
+      "truck",
+      "not exists (select 1 from truck where plate_key = new.plate_key and id <> new.id)",
+      message: "That truck is already registered.",
+    ),
+    db_rules.on_update(
+      "truck_changes_to_a_free_plate",
+      "truck",
+      """
+        new.plate = old.plate
+          or not exists (select 1 from truck where plate_key = new.plate_key and id <> new.id)
+        """,
+      message: "That truck is already registered.",
+    ),
   ]
 }

@@ -6,9 +6,10 @@ import sql { Row }
 import unicode
 import server/db { Page, Tx }
 import server/http { Created, SignedIn }
+import server/row
 import server/row_ids { Id }
 import server/verbs { Verbs }
-import ./access { Bearer, Cities, Customers, Dispatcher, Manager, Trucks }
+import ./access { Bearer, Cities, Customers, Directory, Dispatcher, Manager, Trucks }
 import ./inputs { Name, Paging }
 import ./units { KoboPerHour }
 
@@ -24,7 +25,60 @@ pub fn add_routes(edit router: http.Router<Bearer>) {
   router.change("PUT /trucks/:id", correct_truck)
 }
 
-data Named is Json { name: Name }
+// ## Names and plates
+// Two are the same if they have the same key. The database refuses with 409 to give a record a name
+// or a plate whose key another has.
+
+fn name_key(name: Str) -> Text {
+  // These go first, since one could hide an outer space, or part a letter from its accent.
+  visible = unicode.split_where(name, c => unicode.category(c) == :format).join("")
+  unicode.words(unicode.name_key(visible)).join(" ")
+}
+
+// People write one plate as "KJA-123-XA", "KJA 123XA" and "kja123xa".
+fn plate_key(plate: Str) -> Text {
+  key = name_key(plate)
+  unicode.split_where(key, c => c.is_space() or unicode.category(c) == :dash_punctuation).join("")
+}
+
+type VisibleName = Name
+  where not name_key(it).is_empty(), "must have more than spaces and invisible characters"
+
+type Plate = Name
+  where not plate_key(it).is_empty(), "must have more than spaces, dashes and invisible characters"
+
+data Named is Json { name: VisibleName }
+
+data Keyed is Row { id: Int, name: Text, key: Text }
+
+// Mends any key that another version worked out differently. A migration can't, since Postgres has
+// its own version of Unicode. This can be stopped, or run while other copies rename records.
+pub fn refresh_keys() {
+  Directory { cities, customers, trucks } = access.directory()
+  for city in db.all<Keyed>("select id, name, name_key as key from {cities}") {
+    key = name_key(city.name)
+    if key == city.key { continue }
+    _ = db.execute(
+      "update {cities} set name_key = {key} where id = {city.id} and name = {city.name}"
+    )
+  }
+
+  for customer in db.all<Keyed>("select id, name, name_key as key from {customers}") {
+    key = name_key(customer.name)
+    if key == customer.key { continue }
+    _ = db.execute(
+      "update {customers} set name_key = {key} where id = {customer.id} and name = {customer.name}"
+    )
+  }
+
+  for truck in db.all<Keyed>("select id, plate as name, plate_key as key from {trucks}") {
+    key = plate_key(truck.name)
+    if key == truck.key { continue }
+    _ = db.execute(
+      "update {trucks} set plate_key = {key} where id = {truck.id} and plate = {truck.name}"
+    )
+  }
+}
 
 // ## Cities
 
@@ -35,19 +89,21 @@ fn list_cities(_: SignedIn<Bearer>, paging: Paging) -> Page<City> {
 }
 
 fn add_city(dispatcher: Dispatcher, edit tx: Tx, new: Named) -> Created<City> {
-  added = tx.execute_one<City>("""
+  key = name_key(new.name)
+  if tx.one<Int>("select id from {access.cities()} where name_key = {key} limit 1") is not none {
+    fail error.conflict("That city is already registered.", code: "name_taken")
+  }
+
+  Created(row.required(tx.execute_one<City>("""
     insert into {access.cities_to_edit(dispatcher)} (name, name_key)
-    values ({unicode.trim(new.name)}, {unicode.name_key(new.name)})
-    on conflict (name_key) do nothing returning *
-    """)
-  Created(added else fail error.conflict("That city is already registered.", code: "name_taken"))
+    values ({unicode.trim(new.name)}, {key}) returning *
+    """)))
 }
 
-// If another has that name, the unique key refuses it with 409.
 fn rename_city(dispatcher: Dispatcher, edit tx: Tx, id: Int, new: Named) -> City {
   error.found(tx.execute_one<City>("""
     update {access.cities_to_edit(dispatcher)}
-    set name = {unicode.trim(new.name)}, name_key = {unicode.name_key(new.name)}
+    set name = {unicode.trim(new.name)}, name_key = {name_key(new.name)}
     where id = {id} returning *
     """))
 }
@@ -66,18 +122,21 @@ fn list_customers(_: SignedIn<Bearer>, paging: Paging) -> Page<Customer> {
 }
 
 fn add_customer(dispatcher: Dispatcher, edit tx: Tx, new: Named) -> Created<Customer> {
-  added = tx.execute_one<Customer>("""
+  key = name_key(new.name)
+  if tx.one<Int>("select id from {access.customers()} where name_key = {key} limit 1") is not none {
+    fail error.conflict("That name is already registered.", code: "name_taken")
+  }
+
+  Created(row.required(tx.execute_one<Customer>("""
     insert into {access.customers_to_edit(dispatcher)} (name, name_key)
-    values ({unicode.trim(new.name)}, {unicode.name_key(new.name)})
-    on conflict (name_key) do nothing returning *
-    """)
-  Created(added else fail error.conflict("That name is already registered.", code: "name_taken"))
+    values ({unicode.trim(new.name)}, {key}) returning *
+    """)))
 }
 
 fn rename_customer(dispatcher: Dispatcher, edit tx: Tx, id: Int, new: Named) -> Customer {
   error.found(tx.execute_one<Customer>("""
     update {access.customers_to_edit(dispatcher)}
-    set name = {unicode.trim(new.name)}, name_key = {unicode.name_key(new.name)}
+    set name = {unicode.trim(new.name)}, name_key = {name_key(new.name)}
     where id = {id} returning *
     """))
 }
@@ -104,24 +163,21 @@ pub fn check_truck(edit tx: Tx, id: Int) {
   _ = error.check_field("truck_id", tx.find<Truck>(access.trucks(), id), "isn't a registered truck")
 }
 
-data TruckEntry is Json { plate: Name, home_city_id: Int, waiting_kobo_per_hour: KoboPerHour }
+data TruckEntry is Json { plate: Plate, home_city_id: Int, waiting_kobo_per_hour: KoboPerHour }
 
 fn add_truck(manager: Manager, edit tx: Tx, new: TruckEntry) -> Created<Truck> {
   check_city(edit tx, "home_city_id", new.home_city_id)
-  added = tx.execute_one<Truck>("""
+  key = plate_key(new.plate)
+  if tx.one<Int>("select id from {access.trucks()} where plate_key = {key} limit 1") is not none {
+    fail error.conflict("That truck is already registered.", code: "plate_taken")
+  }
+
+  Created(row.required(tx.execute_one<Truck>("""
     insert into {access.trucks_to_edit(manager)}
       (plate, plate_key, home_city_id, waiting_kobo_per_hour)
-    values ({unicode.trim(new.plate)}, {plate_key(new.plate)}, {new.home_city_id},
-      {new.waiting_kobo_per_hour})
-    on conflict (plate_key) do nothing returning *
-    """)
-  Created(added else fail error.conflict("That truck is already registered.", code: "plate_taken"))
-}
-
-// People write one plate as "KJA-123-XA", "KJA 123XA" and "kja123xa".
-fn plate_key(plate: Str) -> Text {
-  key = unicode.name_key(plate)
-  unicode.split_where(key, c => c.is_space() or unicode.category(c) == :dash_punctuation).join("")
+    values ({unicode.trim(new.plate)}, {key}, {new.home_city_id}, {new.waiting_kobo_per_hour})
+    returning *
+    """)))
 }
 
 // Waits that are already logged keep their cost. The database refuses a new home once there are

@@ -43,6 +43,16 @@ test "a plate ignores every space, dash and invisible character, and no other" {
   }
 }
 
+test "a name ignores every invisible character and extra space, and nothing else" {
+  (invisible, spaces) = (Set.of(chars_with(["Cf"])), Set.of(chars_with(["White_Space"])))
+  for code in 0..0x11_0000 {
+    c = Char.of(u32(code)) else continue
+    key = name_key("{c}A{c}{c}B{c}")
+    expect (key == "ab") == invisible.has(c)
+    expect (key == "a b") == spaces.has(c)
+  }
+}
+
 test "a name that's pasted with other spaces or invisible characters is the same name" {
   path = each("/cities", "/customers")
   with_server(() => {

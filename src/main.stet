@@ -54,7 +54,10 @@ pub fn main() {
   // one again. With the usual 16 attempts, a few in a thousand would then get 503.
   opened.max_attempts = 50
   opened.migrate<database.Migrations>()
-  with Db = opened { settling.catch_up() }
+  with Db = opened {
+    directory.refresh_keys()
+    settling.catch_up()
+  }
 
   // Up to four cores serve requests. They share what's created above, and the database's
   // connections. Each has its own copy of anything that's created inside this call.

@@ -1,4 +1,5 @@
 // Starts the server on rows from the first version, in which each yard move was a finished trip.
+import error
 import keys { KeyChecks }
 import sql
 import tasks
@@ -126,9 +127,11 @@ test "a long log is regrouped from end to end" {
 
 test "several copies may upgrade at once" {
   with_old_log(long_logs, () => {
+    for listing in Listing.all { expect add_old(listing, "On\u{200b}ne") is not none }
     var opened = test_db.of_scene()
     opened.migrate<database.Migrations>()
     _ = tasks.map_index(3, _ => with db.Pool = db.new_pool(), db.Db = test_db.of_scene() {
+      directory.refresh_keys()
       settling.catch_up()
     })
 
@@ -224,7 +227,7 @@ test "an old truck can't be registered again, whichever ignored character its pl
     }
 
     expect register("T\u{a0}1") == 409 and register("Q1") == 409
-    expect admin().get("/trucks").int_at("items.size") == 2 + ignored.size + 3
+    expect test_db.rows("select count(*) from truck") == [[some("{2 + ignored.size + 3}")]]
   })
 }
 
@@ -264,6 +267,25 @@ test "an old city that was registered twice keeps both lanes, and its name until
     expect admin().post("/cities", named("Port Harcourt")).status() == 409
     expect admin().put("/cities/{second}", named("Eleme")).status() == 200
     expect admin().post("/cities", named("Port Harcourt")).status() == 201
+  })
+}
+
+test "whatever fails while old keys are mended, the next start mends the rest" {
+  with_old_log("select 1", () => {
+    for listing in Listing.all { expect add_old(listing, "On\u{200b}ne") is not none }
+    var opened = test_db.of_scene()
+    opened.migrate<database.Migrations>()
+    simulate(() => start([]))
+    wait_until_serving()
+    for listing in Listing.all { expect listing.send("Onne").status() == 409 }
+  })
+}
+
+test "the database refuses a taken key from any program" {
+  listing = each(Listing.all)
+  scenes.with_fleet(() => {
+    _ = created_id(listing.send("Onne"))
+    expect add_old(listing, "ONNE") fails error.Error { status: 409, .. }
   })
 }
 

@@ -39,15 +39,19 @@ test "a leg has to be one that could have been driven" {
   })
 }
 
-fn log_times(departed_at: Str, arrived_at: Str) -> Int {
-  body = json.object()
+pub fn timed_body(departed_at: Str, arrived_at: Str, km: Int = 1) -> Text {
+  json.object()
     .put("truck_id", 1)
     .put("from_city_id", lagos)
     .put("to_city_id", kano)
-    .put("km", 1)
+    .put("km", km)
     .put("departed_at", departed_at)
     .put("arrived_at", arrived_at)
-  admin().post("/legs", body.finish()).status()
+    .finish()
+}
+
+fn log_times(departed_at: Str, arrived_at: Str) -> Int {
+  admin().post("/legs", timed_body(departed_at, arrived_at)).status()
 }
 
 test "a leg's times are taken up to their limits, in any zone and however fine" {
@@ -62,6 +66,19 @@ test "a leg's times are taken up to their limits, in any zone and however fine" 
     expect log_times("2027-01-01T00:00:00.000001Z", "2027-01-01T00:00:00.000002Z") == 201
     expect log_times("2027-01-01T00:00:00.000002Z", "2027-01-01T00:00:00.000003Z") == 201
     expect admin().get("/trips").int_at("items.size") == 4
+  })
+}
+
+test "a leg with a mistyped year is refused, as is any of over 60 days" {
+  with_fleet(() => {
+    expect log_times("2025-12-01T06:00:00+01:00", "2026-12-02T18:00:00+01:00") == 400
+    too_long = timed_body("2026-01-01T06:00:00+01:00", "2026-03-02T05:00:01Z")
+    expect admin().post("/legs", too_long).status() == 400
+    expect log_times("2026-01-01T06:00:00+01:00", "2026-03-02T05:00:00Z") == 201
+
+    saved = admin().get("/legs")
+    expect admin().put("/legs/{saved.int_at("items.0.id")}", too_long).status() == 400
+    expect admin().get("/legs").body == saved.body
   })
 }
 

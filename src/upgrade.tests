@@ -9,6 +9,7 @@ import server/scenarios { start, wait_for }
 import server/test_db
 import ./database
 import ./directory { Listing, spellings }
+import ./legs { timed_body }
 import ./main
 import ./settling
 import ./scenes {
@@ -355,4 +356,48 @@ fn try_renaming(
   is_refused = is_taken and name != records[at].name
   expect listing.send(name, id).status() == if is_refused { 409 } else { 200 }
   if not is_refused { records[at] = Record { id, name, family } }
+}
+
+// A loaded leg to Kano whose year is mistyped, and the empty leg home.
+const old_long_leg: Sql = """
+  do $$ begin
+  insert into leg (truck_id, logged_by, from_city_id, to_city_id, km, departed_at, arrived_at, trip_id)
+  values (1, 1, 1, 2, 1000, '2025-12-01 06:00+01', '2026-12-02 18:00+01', 1),
+    (1, 1, 2, 1, 1000, '2026-12-03 06:00+01', '2026-12-03 22:00+01', 1);
+  insert into shipment (customer_id, first_leg_id, last_leg_id, weight_kg, price_kobo)
+  values (1, 1, 1, 30000, 120000000);
+  insert into trip (id, truck_id, started_at, ended_at, is_finished, km, empty_km, cost_kobo)
+  values (1, 1, '2025-12-01 06:00+01', '2026-12-03 22:00+01', true, 2000, 1000, 0);
+  insert into charge (trip_id, shipment_id, customer_id, road_kobo, empty_kobo, gate_kobo)
+  values (1, 1, 1, 0, 0, 0);
+  end $$
+  """
+
+fn lane_profit() -> Int { admin().get("/reports/lanes").int_at("items.0.profit_kobo") }
+
+test "an old leg of over 60 days takes expenses, and a correction has to shorten it" {
+  with_old_log(old_long_leg, () => {
+    start([])
+    wait_until_serving()
+    _ = scenes.buy_fuel(admin(), 1, 80_000_000)
+    expect lane_profit() == 40_000_000
+
+    arrived_at = "2026-12-02T18:00:00+01:00"
+    further = timed_body("2025-12-01T06:00:00+01:00", arrived_at, km: 1100)
+    expect admin().put("/legs/1", further).status() == 400
+    shorter = timed_body("2026-12-01T06:00:00+01:00", arrived_at, km: 1000)
+    expect admin().put("/legs/1", shorter).status() == 200
+    expect lane_profit() == 40_000_000
+  })
+}
+
+test "an old leg of over 60 days takes shipments, and can be deleted" {
+  with_old_log(old_long_leg, () => {
+    start([])
+    wait_until_serving()
+    added = ship(admin(), cement_co, 1, 1, price: 5)
+    expect lane_profit() == 120_000_005
+    for id in [1, added] { expect admin().delete("/shipments/{id}").status() == 204 }
+    expect admin().delete("/legs/1").status() == 204
+  })
 }

@@ -82,6 +82,27 @@ test "a leg with a mistyped year is refused, as is any of over 60 days" {
   })
 }
 
+test "an entry or a correction is saved just when the leg lasts up to 60 days" {
+  length = 24h * each(1, 59, 60, 61, 365, 36_500) + 1us * each(-1, 0, 1)
+  with_fleet(() => {
+    // Either time may be the mistyped one, even if that puts it before 1970 or in the future.
+    right = scenes.at_hour(-24 * 100)
+    for (departed_at, arrived_at) in [(right - length, right), (right, right + length)] {
+      body = timed_body("{departed_at}", "{arrived_at}")
+      id = drive(admin(), lagos, kano, hour: -24 * 100)
+      corrected = admin().put("/legs/{id}", body)
+      expect admin().delete("/legs/{id}").status() == 204
+      logged = admin().post("/legs", body)
+      if length <= 1440h {
+        expect corrected.status() == 200
+        expect admin().delete("/legs/{created_id(logged)}").status() == 204
+      } else {
+        expect [corrected, logged].all(reply => reply.status() == 400 and reply.contains("60 days"))
+      }
+    }
+  })
+}
+
 test "a leg can be corrected, but keeps its place in its truck's log" {
   with_fleet(() => {
     id = drive(admin(), lagos, kano, hour: 10)

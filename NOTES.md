@@ -2,10 +2,7 @@
 
 ## Open questions about the spec
 
-1. **Does the limit of 60 days apply to a leg?** For now it only applies to a wait, so a leg whose
-   year is mistyped is accepted if the truck has no other in that time. Other drivers' legs in that
-   time are then refused, until its driver or a dispatcher corrects it.
-2. **May a record whose saved name or plate matches another's be corrected without changing it?**
+1. **May a record whose saved name or plate matches another's be corrected without changing it?**
    For now it may, if that's sent just as it's shown, so either of two such trucks can get a new
    waiting rate. Any other spelling of it gets 409. The alternative is to insist on a free one.
 
@@ -47,6 +44,8 @@
   trip, or be one by itself.
 - A trip's id is that of its earliest logged leg, so it can change when trips join or split.
 - A leg is logged after it's driven: it can't arrive over 10 minutes from now, or depart before 1970.
+- A leg lasts at most 60 days of 24 hours. A longer one that's already saved stays, and can take
+  expenses and shipments or be deleted, but a correction has to bring it within the limit.
 - Any driver may log a leg on any truck, but a truck's legs can't overlap in time. So one driver's
   leg can leave a gap in another's finished trip, which is then out of the reports until it's mended.
 - Apart from rule 10, a request that began just before its token was replaced may still succeed.

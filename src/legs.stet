@@ -55,8 +55,13 @@ data Entry is Json {
 // How far ahead of ours a phone's clock may be.
 const clock_skew: Duration = 10m
 
+// Without a limit, a mistyped year would block the truck's other legs. It's not a constraint,
+// because older legs may be longer, and settling has to update them.
+const max_days = 60
+
 fn Entry.check(self, edit tx: Tx) {
   error.check(@departed_at < @arrived_at, "A leg has to arrive after it departs.")
+  error.check(@arrived_at - @departed_at <= 24h * max_days, "A leg may last up to {max_days} days.")
   error.check(@departed_at >= Moment.epoch(), "A leg can't depart before 1970.")
 
   // Otherwise a planned return could finish a trip that's still on the road.

@@ -30,14 +30,14 @@ fn Bearer.name(self) -> Text { "{@account_id}" }
 
 // A handler takes one of these, or a SignedIn if drivers may call it too.
 pub check Dispatcher { pub caller: SignedIn<Bearer> }
-pub check Manager { account_id: Int }
+pub check Manager { caller: Staff<Bearer> }
 
 pub Dispatcher is verbs.Caller<Bearer> {
   checks = ["current token"]
   role = Int(Role.dispatcher)
 
   fn admit(take by: SignedIn<Bearer>, _: (), edit tx: Tx) -> Dispatcher {
-    by.id.check_is_current(edit tx)
+    check_token(by, edit tx)
     Dispatcher { caller: by }
   }
 }
@@ -46,16 +46,17 @@ pub Manager is verbs.Caller<Bearer> {
   checks = ["current token"]
 
   fn admit(take by: Staff<Bearer>, _: (), edit tx: Tx) -> Manager {
-    by.id.check_is_current(edit tx)
-    Manager { account_id: by.id.account_id }
+    check_token(http.caller_of_staff(by), edit tx)
+    Manager { caller: by }
   }
 }
 
 // A request is signed in before its body arrives, which the caller can delay until their token has
 // been replaced. So it's tested again, or they could still read prices or issue themselves another.
-fn Bearer.check_is_current(self, edit tx: Tx) {
-  if @token_hash is some(hash)
-      and tx.one<Int>("select id from {Accounts.rows()} where token_hash = {hash}") is none {
+fn check_token(user: SignedIn<Bearer>, edit tx: Tx) {
+  hash = user.id.token_hash else return
+  own = Accounts.readable(user.owner())
+  if tx.one<Int>("select id from {own} where token_hash = {hash}") is none {
     fail error.new(401, "That token has been replaced.")
   }
 }
@@ -89,9 +90,15 @@ pub fn account_id(user: SignedIn<Bearer>) -> Int { user.id.account_id }
 // ## Accounts
 
 pub type Accounts {}
-Accounts is tables.Shared { name = "account" }
 
-pub fn accounts(_: Manager) -> sql.Rows<Accounts> { Accounts.rows().read_only() }
+Accounts is tables.OfMember {
+  name = "account"
+  member_column = "id"
+}
+
+pub fn accounts(manager: Manager) -> sql.Rows<Accounts> {
+  Accounts.whole().for_staff(manager.caller).read_only()
+}
 
 // For a write to an account with this role, and this id unless it's new. Any manager but the admin
 // is kept to drivers' accounts and their own, so that only one of their tokens can see a price.
@@ -100,7 +107,7 @@ pub fn accounts_to_edit(
   role: Role,
   id: Int?,
 ) -> sql.Writable<Accounts, sql.Everyone> {
-  own_id = manager.account_id
+  own_id = manager.caller.id.account_id
   if own_id != admin_id and role != :driver and id != own_id {
     fail error.forbidden(
       "Only the admin may add a manager or a dispatcher, or issue one's token.",
@@ -108,7 +115,7 @@ pub fn accounts_to_edit(
     )
   }
 
-  Accounts.rows()
+  Accounts.whole().for_staff(manager.caller)
 }
 
 // ## The directory

@@ -87,7 +87,8 @@ managers get 403 for that, but may add drivers, issue drivers' tokens and replac
 **To shut a manager out,** the admin calls `POST /accounts/:id/token` for their account, and throws
 the new token away. They may have kept drivers' tokens, or anyone's from a version in which every
 manager could issue every token. Those go on working, and must be replaced one by one in the same
-way. `GET /accounts` lists every account, including any that they added.
+way. Do the managers' first, since one of those could issue drivers' tokens again. `GET /accounts`
+lists every account, including any that they added.
 
 A city's or a customer's name gets 409 if it differs from another's only in case, invisible
 characters, or the kind or number of spaces between or around its words. Plates ignore dashes and

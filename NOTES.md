@@ -2,9 +2,7 @@
 
 ## Open questions about the spec
 
-1. **May a record whose saved name or plate matches another's be corrected without changing it?**
-   For now it may, if that's sent just as it's shown, so either of two such trucks can get a new
-   waiting rate. Any other spelling of it gets 409. The alternative is to insist on a free one.
+None.
 
 ## Rules that must always hold
 
@@ -17,7 +15,8 @@
 5. The figures follow from what's in the log now, whatever order it was entered or corrected in,
    apart from which of two equal shares gets an odd kobo. Two shares count as equal if they lose the
    same by rounding down, so 102 kobo shared 1 to 3 is 26 and 76, or 25 and 77.
-6. A lane doesn't lose money at its break-even price, and would at one kobo less.
+6. A lane doesn't lose money at its break-even price, and would at one kobo less, unless that's a
+   round-trip price of 0.
 7. A driver sees no prices or profits, and can't see or change another driver's log.
 8. A yard move's costs are charged exactly once, with the trip that follows it. A yard move is a leg
    that begins and ends in the truck's home city with no shipment aboard.
@@ -30,6 +29,11 @@
 12. No entry or correction gives a city, customer or truck a name or plate that matches another's,
     even when two requests arrive together.
 13. Saved data opens with every trip and report as it was, unless it's from before yard moves.
+14. For any dates, the round-trip report's profits add up to exactly the lane report's, and the own
+    costs of the return and round-trip reports together add up to its costs.
+15. `is_return` and `detour_km` never change a trip's legs or charges, the lane, customer or totals
+    report, or anything that a driver sees.
+16. Rule 5 holds for own costs and gains too, including those of trips saved before there were any.
 
 ## Other rules
 
@@ -66,7 +70,19 @@
   attached first.
 - `empty_kobo` is a shipment's share of the shared costs, times the part of its trip's distance that
   was driven empty. It doesn't matter on which leg the fuel was bought.
-- Ranks go by total profit, and equal profits share a rank, as in 1, 1, 3.
+- A shipment's `is_return` is true, false or unset, which is shown as null. Its `detour_km` is 0 to
+  10,000. Left out or null, even in a correction, they're unset and 0.
+- A shipment is a return load if `is_return` is true, or if that's unset and it goes from another
+  city to the truck's home. The others are main loads. If that leaves a trip no main load, all its
+  shipments are main loads.
+- A return load pays the trip's shared costs times its detour, over the trip's km or the sum of the
+  return loads' detours, whichever is more, rounded down. The main loads share the rest by weight
+  times distance, and their detours are ignored. A shipment's own cost is that plus its gate waits.
+- A return load's gain is its price less its own cost. The sum of a trip's gains is shared among its
+  main loads by weight times distance. A negative sum is shared as if positive, and then negated.
+- A lane's floor is its own cost over its shipments, rounded up. Its round-trip profit is its revenue,
+  less its own cost, plus its gain, and its round-trip break-even price is never below 0.
+- Ranks go by total profit, or by gain for return loads, and equal ones share a rank, as in 1, 1, 3.
 - Each page of a ranking shows the figures as they then are. A row whose own profit changes between
   two pages may be on both or on neither, and every other row is on just one.
 - Break-even prices are averages over the lane's shipments, rounded up. They include gate waits.
@@ -79,7 +95,8 @@
   accent was typed are ignored. Plates also ignore every kind of space and dash. A name or a plate
   with nothing left to compare gets 400. Each is shown as it was entered, less its outer spaces.
 - Saved records whose names or plates match are all kept. That name or plate stays taken while any
-  of them has it, and each can be given a free one.
+  of them has it, and each can be given a free one. Each can also be corrected if its name or plate
+  is sent just as it's shown. Any other spelling of it gets 409.
 - An entry is at most ₦1 billion, 10,000 km, 200 tonnes or 60 days, and a waiting rate ₦500,000 an
   hour. A price may be 0, but a weight or a distance may not.
 - A trip has at most 1,000 legs, 500 shipments and 2,000 expenses. Its yard moves count. A change

@@ -5,7 +5,7 @@ import sql
 import tasks
 import unicode
 import server/db { Schema }
-import server/scenarios { start, wait_for }
+import server/scenarios { checkpoint, program_is_running, start, wait_for }
 import server/test_db
 import ./database
 import ./directory { Listing, spellings }
@@ -62,8 +62,20 @@ fn with_old_log(log: Sql, scene: fn()) {
   )
 }
 
-fn wait_until_serving() {
-  wait_for(1m, () => admin().get("/healthz").end is :status(200))
+fn is_serving() -> Bool { admin().get("/healthz").end is :status(200) }
+fn wait_until_serving() { wait_for(1m, is_serving) }
+
+// A server that loses its database as it starts exits. If that's just as `simulate` returns,
+// `simulate` doesn't start it again.
+fn start_through_faults() {
+  since = checkpoint()
+  simulate(() => start([]))
+  wait_for(1m, () => is_serving() or not program_is_running())
+  if not program_is_running() {
+    expect since.exit_codes() == [1] and since.was_logged("postgres can't be used")
+    start([])
+    wait_until_serving()
+  }
 }
 
 // A yard move, a haul to Kano and back, and another yard move.
@@ -100,8 +112,7 @@ test "an old log gives the new figures, with nothing entered again" {
 
 test "whatever fails during the upgrade, the next start finishes it" {
   with_old_log(old_haul, () => {
-    simulate(() => start([]))
-    wait_until_serving()
+    start_through_faults()
     expect trips() == "2025/1025 10/10?"
     expect_haul_is_charged()
   })
@@ -276,8 +287,7 @@ test "whatever fails while old keys are mended, the next start mends the rest" {
     for listing in Listing.all { expect add_old(listing, "On\u{200b}ne") is not none }
     var opened = test_db.of_scene()
     opened.migrate<database.Migrations>()
-    simulate(() => start([]))
-    wait_until_serving()
+    start_through_faults()
     for listing in Listing.all { expect listing.send("Onne").status() == 409 }
   })
 }

@@ -329,5 +329,12 @@ pub Migrations is db.Schema {
         """,
       message: "That truck is already registered.",
     ),
+    db.step(
+      "add_shipment_return_fields",
+      """
+        alter table shipment add is_return boolean,
+          add detour_km integer not null default 0 check (detour_km >= 0)
+        """,
+    ),
   ]
 }

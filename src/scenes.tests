@@ -119,6 +119,11 @@ pub fn shipment_body(customer: Int, first: Int, last: Int, price: Int, kg: Int =
     .finish()
 }
 
+// Adds `is_return` and `detour_km` to a shipment's body. Each is given as JSON.
+pub fn marked(shipment: Str, is_return: Str = "null", detour_km: Str = "null") -> Text {
+  shipment.trim_suffix("}") + ",\"is_return\":{is_return},\"detour_km\":{detour_km}}"
+}
+
 pub fn ship(
   client: TestClient,
   customer: Int,

@@ -12,7 +12,7 @@ import ./directory
 import ./inputs { Paging }
 import ./legs { Leg }
 import ./settling { Stretch }
-import ./units { Kg, Kobo }
+import ./units { DetourKm, Kg, Kobo }
 
 pub fn add_routes(edit router: http.Router<Bearer>) {
   router.read("GET /shipments", list_shipments)
@@ -21,14 +21,18 @@ pub fn add_routes(edit router: http.Router<Bearer>) {
   router.change("DELETE /shipments/:id", delete_shipment)
 }
 
-pub data Shipment is Json, Row {
+pub data Shipment is Row {
   id: Int,
   customer_id: Int,
   first_leg_id: Int,
   last_leg_id: Int,
   weight_kg: Kg,
   price_kobo: Kobo,
+  is_return: Bool?,     // If it's unset, the shipment's lane decides.
+  detour_km: DetourKm,  // the extra distance that was driven because of it
 }
+
+pub Shipment is Json { writes_null = true }
 
 fn Shipment.ride(self, dispatcher: Dispatcher, edit tx: Tx) -> Stretch {
   first = row.required(tx.find<Leg>(access.legs(dispatcher.caller), @first_leg_id))
@@ -50,6 +54,8 @@ data Entry is Json {
   last_leg_id: Int,
   weight_kg: Kg,
   price_kobo: Kobo,
+  is_return: Bool? = none,
+  detour_km: DetourKm? = none,
 }
 
 fn Entry.check(self, dispatcher: Dispatcher, edit tx: Tx) {
@@ -68,9 +74,9 @@ fn attach_shipment(dispatcher: Dispatcher, edit tx: Tx, entry: Entry) -> Created
   entry.check(dispatcher, edit tx)
   shipment = row.required(tx.execute_one<Shipment>("""
     insert into {access.shipments(dispatcher)}
-      (customer_id, first_leg_id, last_leg_id, weight_kg, price_kobo)
+      (customer_id, first_leg_id, last_leg_id, weight_kg, price_kobo, is_return, detour_km)
     values ({entry.customer_id}, {entry.first_leg_id}, {entry.last_leg_id}, {entry.weight_kg},
-      {entry.price_kobo})
+      {entry.price_kobo}, {entry.is_return}, {entry.detour_km else 0})
     returning *
     """))
   settling.around(edit tx, shipment.ride(dispatcher, edit tx))
@@ -81,8 +87,19 @@ fn attach_shipment(dispatcher: Dispatcher, edit tx: Tx, entry: Entry) -> Created
 fn correct_shipment(dispatcher: Dispatcher, edit tx: Tx, id: Int, entry: Entry) -> Shipment {
   was = error.found(tx.find<Shipment>(access.shipments(dispatcher), id))
   entry.check(dispatcher, edit tx)
-  Entry { customer_id, first_leg_id, last_leg_id, weight_kg, price_kobo } = entry
-  shipment = Shipment { id, customer_id, first_leg_id, last_leg_id, weight_kg, price_kobo }
+  Entry { customer_id, first_leg_id, last_leg_id, weight_kg, price_kobo, is_return, detour_km } =
+    entry
+  shipment = Shipment {
+    id,
+    customer_id,
+    first_leg_id,
+    last_leg_id,
+    weight_kg,
+    price_kobo,
+    is_return,
+    detour_km: detour_km else 0,
+  }
+
   tx.save(access.shipments(dispatcher), was, shipment)
   settling.around_move(edit tx, was.ride(dispatcher, edit tx), shipment.ride(dispatcher, edit tx))
   shipment

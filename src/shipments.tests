@@ -1,7 +1,8 @@
 import keys { KeyChecks }
-import server/scenarios
+import server/scenarios { Reply }
 import ./scenes {
-  add_account, admin, cement_co, drive, flour_co, kano, lagos, ship, shipment_body, with_fleet,
+  add_account, admin, cement_co, drive, flour_co, kano, lagos, marked, ship, shipment_body,
+  with_fleet,
 }
 
 with scenarios
@@ -35,5 +36,43 @@ test "a shipment has some weight, and rides forward on one truck" {
 
     expect admin().post("/shipments", shipment_body(cement_co, out, out, 1, kg: 0)).status() == 400
     expect admin().post("/shipments", shipment_body(99, out, out, 1)).status() == 400
+  })
+}
+
+// Returns the `is_return` and `detour_km` of the only shipment, given the reply that saved it.
+fn shown(saved: Reply) -> Text {
+  expect admin().get("/shipments").json_at("items") == "[{saved.body}]"
+  expect admin().get("/trips/1").json_at("shipments") == "[{saved.body}]"
+  "{saved.json_at("is_return")} {saved.json_at("detour_km")}"
+}
+
+test "a shipment shows is_return and detour_km, which a correction that leaves them out clears" {
+  with_fleet(() => {
+    leg = drive(admin(), lagos, kano, hour: 0)
+    plain = shipment_body(cement_co, leg, leg, price: 900)
+    expect shown(admin().post("/shipments", plain)) == "null 0"
+    for cleared in [plain, marked(plain, "null", "null")] {
+      expect shown(admin().put("/shipments/1", marked(plain, "false", "7"))) == "false 7"
+      expect shown(admin().put("/shipments/1", cleared)) == "null 0"
+    }
+
+    expect admin().delete("/shipments/1").status() == 204
+    expect shown(admin().post("/shipments", marked(plain, "true", "10000"))) == "true 10000"
+  })
+}
+
+test "any other is_return or detour_km is refused, and changes nothing" {
+  with_fleet(() => {
+    leg = drive(admin(), lagos, kano, hour: 0)
+    plain = shipment_body(cement_co, leg, leg, price: 900)
+    saved = admin().post("/shipments", marked(plain, "true", "0"))
+    bodies = ["-1", "1.5", "10001", `"5"`, "true"].map(km => marked(plain, detour_km: km))
+      + [`"yes"`, `"true"`, "1"].map(flag => marked(plain, is_return: flag))
+    for body in bodies {
+      expect admin().post("/shipments", body).status() == 400
+      expect admin().put("/shipments/1", body).status() == 400
+    }
+
+    expect shown(saved) == "true 0"
   })
 }

@@ -2,10 +2,17 @@
 import json { Json }
 import sql { Row }
 import ./grouping { Leg, Span }
-import ./units { Kg, Kobo }
+import ./units { DetourKm, Kg, Kobo }
 
-// A shipment, and the legs that it rode on.
-pub data Load { shipment_id: Int, customer_id: Int, kg: Kg, ride: Span }
+// A shipment, and the legs that it rode on. Only return_loads.stet reads the last two fields.
+pub data Load {
+  shipment_id: Int,
+  customer_id: Int,
+  kg: Kg,
+  ride: Span,
+  is_return: Bool? = none,
+  detour_km: DetourKm = 0,
+}
 
 // Fuel, a toll or a wait. Only a wait at a customer's gate has a customer.
 pub data Expense { leg: Size, kobo: Kobo, customer_id: Int? = none }
@@ -82,7 +89,7 @@ pub fn Trip.charges(self) -> List<Charge> {
 
   if not @is_finished() { return [] }
 
-  road_kobo = @expenses.sum(expense => if expense.customer_id is none { expense.kobo } else { 0 })
+  road_kobo = @road_kobo()
   hauls = @loads.map(load => @kg_km(load))
   var charges = @road_charges(hauls, road_kobo)
   spec shared = charges
@@ -234,7 +241,14 @@ fn Trip.charge_wait(
   }
 }
 
-fn Trip.kg_km(self, load: Load) -> Int {
+// The costs that are shared, which are all but the gate waits.
+pub fn Trip.road_kobo(self) -> Int {
+  claim result == road_costs(@expenses)
+
+  @expenses.sum(expense => if expense.customer_id is none { expense.kobo } else { 0 })
+}
+
+pub fn Trip.kg_km(self, load: Load) -> Int {
   claim result == haul(@legs, load) and result > 0
 
   load.kg * @legs[load.ride.first..load.ride.last + 1].sum(leg => Int(leg.km))
@@ -274,7 +288,7 @@ type Naira = Decimal(2)
 
 // Returns shares in proportion to the weights, or none if those are all 0. Odd kobo go to the
 // shares that rounding down cost the most, and then to the earliest.
-fn split(kobo: Int, weights: [Int]) -> List<Int>? {
+pub fn split(kobo: Int, weights: [Int]) -> List<Int>? {
   claim (result is not none) == (weights.all(weight => weight >= 0) and weights.sum() > 0)
   claim if result is some(shares) { shares.size == weights.size and shares.sum() == kobo }
   claim if result is some(shares) and kobo >= 0 {
@@ -303,11 +317,11 @@ spec fn gate_waits(expenses: [Expense], customer: Int) -> Int {
   expenses.sum(expense => if expense.customer_id == some(customer) { expense.kobo } else { 0 })
 }
 
-spec fn road_costs(expenses: [Expense]) -> Int {
+pub spec fn road_costs(expenses: [Expense]) -> Int {
   expenses.sum(expense => if expense.customer_id is none { expense.kobo } else { 0 })
 }
 
-spec fn distance(legs: [Leg]) -> Int {
+pub spec fn distance(legs: [Leg]) -> Int {
   claim result >= legs.size
 
   legs.sum(leg => leg.km)
@@ -332,7 +346,7 @@ spec fn has_empty_part(charge: Charge, empty_km: Int, km: Int) -> Bool {
 }
 
 // A load's weight times the distance that it was carried.
-spec fn haul(legs: [Leg], load: Load) -> Int {
+pub spec fn haul(legs: [Leg], load: Load) -> Int {
   if load.ride.last >= legs.size { return 0 }
   load.kg * legs[load.ride.first..load.ride.last + 1].sum(leg => leg.km)
 }
@@ -385,7 +399,7 @@ spec fn is_unshipped(charge: Charge, loads: [Load]) -> Bool {
 }
 
 // The share is less than a kobo away from `kobo * weight / whole`.
-spec fn is_fair(share: Int, kobo: Int, weight: Int, whole: Int) -> Bool {
+pub spec fn is_fair(share: Int, kobo: Int, weight: Int, whole: Int) -> Bool {
   (share - 1) * whole < kobo * weight < (share + 1) * whole
 }
 

@@ -12,7 +12,7 @@ import server/row
 import server/row_ids
 import server/tables
 import server/verbs
-import ./units { Kg }
+import ./units { DetourKm, Kg }
 
 // ## Callers
 
@@ -216,11 +216,16 @@ pub data Cargo is Row {
   weight_kg: Kg,
   first_leg_id: Int,
   last_leg_id: Int,
+  is_return: Bool?,
+  detour_km: DetourKm,
 }
 
 // All that a driver's request can read of shipments, so that no reply can depend on a price.
 fn cargo() -> sql.Rows<Cargo> {
-  "select id, customer_id, weight_kg, first_leg_id, last_leg_id from {Shipments.rows()}"
+  """
+    select id, customer_id, weight_kg, first_leg_id, last_leg_id, is_return, detour_km
+    from {Shipments.rows()}
+    """
 }
 
 pub fn is_leg_in_use(edit tx: Tx, leg_id: Int) -> Bool {

@@ -336,5 +336,25 @@ pub Migrations is db.Schema {
           add detour_km integer not null default 0 check (detour_km >= 0)
         """,
     ),
+    // Saved charges get their own shares from settling.catch_up, before the server listens. The
+    // columns keep no default, so an older build that's still running can't save a charge without
+    // one.
+    db.step(
+      "add_own_shares",
+      """
+        alter table charge add is_return boolean not null default false,
+          add own_road_kobo bigint not null default 0 check (own_road_kobo >= 0),
+          add main_kg_km bigint not null default 0;
+        alter table charge alter is_return drop default, alter own_road_kobo drop default,
+          alter main_kg_km drop default;
+        insert into stale_stretch (truck_id, started_at, ended_at)
+        select truck_id, min(departed_at), max(arrived_at)
+        from (
+          select *, row_number() over (partition by truck_id order by departed_at) / 200 as batch
+          from leg) leg
+        where exists (select 1 from shipment where first_leg_id = leg.id)
+        group by truck_id, batch order by truck_id, batch
+        """,
+    ).block_rollback(),
   ]
 }

@@ -9,6 +9,7 @@ import ./access { Books, Cargo }
 import ./costing { Charge, Expense, Load, Trip }
 import ./cutting { Log }
 import ./grouping { Leg, Span }
+import ./return_loads { OwnShare }
 import ./units { Km, Kobo }
 
 // A trip is read whole at each change, so these bound the work of a request.
@@ -158,6 +159,8 @@ fn read_log(edit tx: Tx, books: Books, truck: Truck, window: Stretch) -> (Log, L
         first: position(positions, shipment.first_leg_id),
         last: position(positions, shipment.last_leg_id),
       },
+      is_return: shipment.is_return,
+      detour_km: shipment.detour_km,
     }),
     expenses: expenses.map(expense => Expense {
       leg: position(positions, expense.leg_id),
@@ -175,7 +178,10 @@ fn position(positions: Map<Int, Size>, leg_id: Int) -> Size {
 
 // ## Saving a trip
 
-data ChargeRow is Row { trip_id: Int, charge: Charge }
+data ChargeRow is Row { trip_id: Int, charge: Charge, own: OwnShare }
+
+// For a charge that has no shipment.
+const no_share = OwnShare { is_return: false, own_road_kobo: 0, main_kg_km: 0 }
 
 fn save(edit tx: Tx, books: Books, truck_id: Int, rows: [LegRow], trip: Trip) {
   // A trip takes the id of its earliest logged leg, so it keeps it as more legs are logged.
@@ -190,5 +196,18 @@ fn save(edit tx: Tx, books: Books, truck_id: Int, rows: [LegRow], trip: Trip) {
   tx.execute(
     "update {books.legs} set trip_id = {id} where id = any({leg_ids}) and trip_id is distinct from {id}"
   )
-  _ = tx.insert_all(books.charges, trip.charges().map(charge => ChargeRow { trip_id: id, charge }))
+  _ = tx.insert_all(books.charges, charge_rows(id, trip))
+}
+
+fn charge_rows(trip_id: Int, trip: Trip) -> List<ChargeRow> {
+  charges = trip.charges()
+  if charges.is_empty() { return [] }
+
+  // The loads' charges come first, in the same order as their shares.
+  shares = return_loads.own_shares(trip)
+  List.filled_by(charges.size, i => ChargeRow {
+    trip_id,
+    charge: charges[i],
+    own: if charges[i].shipment_id is none { no_share } else { shares[i] },
+  })
 }

@@ -8,6 +8,7 @@ import server/verbs { Verbs }
 import ./access { Bearer, Dispatcher }
 import ./costing { Charge }
 import ./expenses { Expense }
+import ./gains { Gain }
 import ./inputs { Paging }
 import ./legs { Leg }
 import ./shipments { Shipment }
@@ -38,13 +39,14 @@ fn list_trips(dispatcher: Dispatcher, filter: Filter, paging: Paging) -> Page<Tr
   db.page<Trip>(rows, "started_at desc, id desc", paging.page())
 }
 
-// All that was logged on a trip, and who pays for it. An unfinished trip has no charges.
+// All that was logged on a trip, and who pays for it. An unfinished trip has no charges or loads.
 data Statement is Json {
   trip: Trip,
   legs: List<Leg>,
   expenses: List<Expense>,
   shipments: List<Shipment>,
   charges: List<Charge>,
+  loads: List<Gain>,
 }
 
 fn show_trip(dispatcher: Dispatcher, edit tx: Tx, id: Int) -> Statement {
@@ -53,6 +55,11 @@ fn show_trip(dispatcher: Dispatcher, edit tx: Tx, id: Int) -> Statement {
     "select * from {access.legs(dispatcher.caller)} where trip_id = {id} order by departed_at"
   )
   ids = legs.map(leg => leg.id)
+  loads = gains.on_trips(
+    access.trips(dispatcher).where("id = {id}"),
+    access.charges(dispatcher),
+    access.shipments(dispatcher).read_only(),
+  )
   Statement {
     trip,
     legs,
@@ -65,5 +72,6 @@ fn show_trip(dispatcher: Dispatcher, edit tx: Tx, id: Int) -> Statement {
     charges: tx.all<Charge>(
       "select * from {access.charges(dispatcher)} where trip_id = {id} order by id"
     ),
+    loads: tx.all<Gain>("select * from {loads} gain order by shipment_id"),
   }
 }

@@ -9,6 +9,7 @@ import server/scenarios { checkpoint, program_is_running, start, wait_for }
 import server/test_db
 import ./database
 import ./directory { Listing, spellings }
+import ./gains { expect_plain_return }
 import ./legs { timed_body }
 import ./main
 import ./settling
@@ -409,5 +410,58 @@ test "an old leg of over 60 days takes shipments, and can be deleted" {
     expect lane_profit() == 120_000_005
     for id in [1, added] { expect admin().delete("/shipments/{id}").status() == 204 }
     expect admin().delete("/legs/1").status() == 204
+  })
+}
+
+// Cement to Kano, and a load home, as every version before return loads saved them.
+const old_return: Sql = """
+  do $$ begin
+  insert into leg (truck_id, logged_by, from_city_id, to_city_id, km, departed_at, arrived_at, trip_id)
+  values (1, 1, 1, 2, 1000, '2027-02-01 00:00Z', '2027-02-01 02:00Z', 1),
+    (1, 1, 2, 1, 1000, '2027-02-01 10:00Z', '2027-02-01 12:00Z', 1);
+  insert into expense (leg_id, kind, kobo) values (1, 'fuel', 80000000);
+  insert into shipment (customer_id, first_leg_id, last_leg_id, weight_kg, price_kobo)
+  values (1, 1, 1, 30000, 120000000), (1, 2, 2, 30000, 30000000);
+  insert into trip (id, truck_id, started_at, ended_at, is_finished, km, empty_km, cost_kobo)
+  values (1, 1, '2027-02-01 00:00Z', '2027-02-01 12:00Z', true, 2000, 0, 80000000);
+  insert into charge (trip_id, shipment_id, customer_id, road_kobo, empty_kobo, gate_kobo)
+  values (1, 1, 1, 40000000, 0, 0), (1, 2, 1, 40000000, 0, 0);
+  end $$
+  """
+
+const steps_before_return_loads = 30
+
+test "a trip from before return loads gets their figures, whatever fails during the upgrade" {
+  steps = database.Migrations.steps[..steps_before_return_loads]
+  test_db.run(main.main, steps, autostart: false, inserts: [old_fleet, old_return], scene: () => {
+    start_through_faults()
+    expect_plain_return()
+    shipments = admin().get("/shipments")
+    expect shipments.json_at("items.0.is_return") == "null"
+    expect shipments.int_at("items.0.detour_km") == 0
+  })
+}
+
+// Each trip is a yard move, a loaded leg out and a loaded leg home, at 1 kobo each.
+const long_loaded_logs: Sql = """
+  do $$ begin
+  perform add_old_log(1, 210, 1, 1), add_old_log(2, 5, 1, 1);
+  insert into shipment (customer_id, first_leg_id, last_leg_id, weight_kg, price_kobo)
+  select 1, id, id, 1, 10 from leg where from_city_id <> to_city_id order by id;
+  delete from charge where road_kobo = 2;
+  insert into charge (trip_id, shipment_id, customer_id, road_kobo, empty_kobo, gate_kobo)
+  select trip_id, shipment.id, 1, 1, 0, 0 from shipment join leg on leg.id = first_leg_id;
+  end $$
+  """
+
+test "each load of a long log gets its own share, even if its trip also gains a yard move" {
+  with_old_log(long_loaded_logs, () => {
+    start([])
+    wait_until_serving()
+    shares = test_db.rows("""
+      select concat_ws(' ', count(*), is_return::text, 'pay', own_road_kobo) from charge
+      group by is_return, own_road_kobo order by is_return
+      """)
+    expect shares == [[some("215 false pay 3")], [some("215 true pay 0")]]
   })
 }

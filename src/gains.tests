@@ -1,0 +1,146 @@
+// The cases of the ticket on return loads.
+import keys { KeyChecks }
+import server/scenarios
+import ./scenes {
+  abuja, add_account, admin, buy_fuel, cement_co, created_id, drive, flour_co, kano, lagos,
+  leg_body, marked, named, queue, shipment_body, truck_body, with_fleet,
+}
+
+with scenarios
+with Keys, KeyChecks = scenes.server_keys()
+
+fn load(customer: Int, first: Int, last: Int, price: Int) -> Text {
+  shipment_body(customer, first, last, price, kg: 30_000)
+}
+
+fn cement(leg: Int = 1) -> Text { load(cement_co, leg, leg, 120_000_000) }
+fn flour() -> Text { load(flour_co, 2, 2, 30_000_000) }
+
+fn attach(body: Str) { _ = created_id(admin().post("/shipments", body)) }
+fn correct(id: Int, body: Str) { expect admin().put("/shipments/{id}", body).status() == 200 }
+
+// Drives 1,000 km to Kano and then home, and returns the first leg.
+fn drive_to_kano(fuel: Int = 80_000_000, km_home: Int = 1000, hour: Int = 0) -> Int {
+  out = drive(admin(), lagos, kano, hour)
+  _ = drive(admin(), kano, lagos, hour + 10, km_home)
+  _ = buy_fuel(admin(), out, fuel)
+  out
+}
+
+// Whether each of the first trip's loads is a return load, and its own cost and gain.
+pub fn loads() -> List<(Bool, Int, Int)> {
+  listed = json.decode_strict<List<Gain>>(admin().get("/trips/1").json_at("loads"))
+  expect listed.map(each => each.shipment_id).is_sorted()
+  listed.map(each => (each.is_return, each.own_cost_kobo, each.gain_kobo))
+}
+
+fn log_plain_return() {
+  _ = drive_to_kano()
+  attach(cement())
+  attach(flour())
+}
+
+pub fn expect_plain_return() {
+  expect loads() == [(false, 80_000_000, 30_000_000), (true, 0, 30_000_000)]
+}
+
+test "a load home that caused nothing is all gain" {
+  with_fleet(() => {
+    log_plain_return()
+    expect_plain_return()
+    expect add_account("ada", "dispatcher").get("/trips/1").body == admin().get("/trips/1").body
+  })
+}
+
+fn log_return_with_detour() {
+  expect admin().put("/trucks/1", truck_body("T1", lagos, rate: 500_000)).status() == 200
+  _ = drive_to_kano(fuel: 84_000_000, km_home: 1100)
+  _ = queue(admin(), leg: 2, minutes: 600, customer: flour_co)
+  attach(cement())
+  attach(marked(flour(), detour_km: "100"))
+}
+
+test "a return load pays for its detour and its gate, and follows late entries" {
+  with_fleet(() => {
+    log_return_with_detour()
+    expect loads() == [(false, 80_000_000, 21_000_000), (true, 9_000_000, 21_000_000)]
+
+    _ = created_id(admin().post("/legs/1/tolls", `{"kobo":2100000}`))
+    expect loads() == [(false, 82_000_000, 20_900_000), (true, 9_100_000, 20_900_000)]
+
+    expect admin().put("/legs/2", leg_body(abuja, lagos, hour: 10, km: 1100)).status() == 200
+    expect loads().is_empty()
+  })
+}
+
+test "a dispatcher's mark decides which load is the return load, while there's a main one" {
+  with_fleet(() => {
+    log_plain_return()
+    correct(2, marked(flour(), "false"))
+    expect loads() == [(false, 40_000_000, 0), (false, 40_000_000, 0)]
+
+    correct(1, marked(cement(), "true"))
+    expect loads() == [(true, 0, 120_000_000), (false, 80_000_000, 120_000_000)]
+
+    expect admin().delete("/shipments/2").status() == 204
+    expect admin().get("/shipments").json_at("items.0.is_return") == "true"
+    expect loads() == [(false, 80_000_000, 0)]
+  })
+}
+
+test "a return load's loss is shared among the main loads" {
+  with_fleet(() => {
+    ibadan = created_id(admin().post("/cities", named("Ibadan")))
+    _ = buy_fuel(admin(), drive(admin(), lagos, ibadan, hour: 0, km: 100), 1000)
+    _ = drive(admin(), ibadan, kano, hour: 10, km: 200)
+    _ = drive(admin(), kano, lagos, hour: 20, km: 400)
+    attach(load(cement_co, 1, 1, price: 500))
+    attach(load(cement_co, 1, 2, price: 900))
+    attach(marked(load(flour_co, 3, 3, price: 35), detour_km: "100"))
+    expect loads() == [(false, 215, -27), (false, 643, -80), (true, 142, -107)]
+  })
+}
+
+test "detours that add up to more than the trip share its costs" {
+  with_fleet(() => {
+    _ = drive_to_kano()
+    attach(marked(cement(), detour_km: "500"))
+    attach(marked(flour(), detour_km: "1000"))
+    attach(marked(load(flour_co, 2, 2, price: 10_000_000), detour_km: "2000"))
+    expect loads().map(each => each.1) == [1, 26_666_666, 53_333_333]
+  })
+}
+
+test "a load that gets off before home is a return load only while it's marked" {
+  with_fleet(() => {
+    ibadan = created_id(admin().post("/cities", named("Ibadan")))
+    _ = buy_fuel(admin(), drive(admin(), lagos, kano, hour: 0), 80_000_000)
+    _ = drive(admin(), kano, ibadan, hour: 10, km: 870)
+    _ = drive(admin(), ibadan, lagos, hour: 20, km: 130)
+    attach(cement())
+    attach(flour())
+    expect_two_main_loads()
+
+    correct(2, marked(flour(), "true"))
+    expect loads()[1] == (true, 0, 30_000_000)
+
+    correct(2, flour())
+    expect_two_main_loads()
+  })
+}
+
+fn expect_two_main_loads() {
+  expect loads() == [(false, 42_780_749, 0), (false, 37_219_251, 0)]
+}
+
+test "an odd kobo of a gain or a loss goes to the earlier of two shares that rounding cost the same" {
+  // The return load's own cost is 500, so the exact shares are 25.5 and 76.5.
+  sign = each(1, -1)
+  (weights, shares) = each(([1, 3], [26, 76]), ([3, 1], [77, 25]))
+  with_fleet(() => {
+    _ = drive_to_kano(fuel: 1000)
+    attach(marked(load(flour_co, 2, 2, price: 500 + sign * 102), detour_km: "1000"))
+    for kg in weights { attach(shipment_body(cement_co, 1, 1, 0, kg)) }
+    expect loads().map(each => sign * each.2) == [102, shares[0], shares[1]]
+  })
+}

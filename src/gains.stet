@@ -7,9 +7,16 @@ import ./access { Charges, Shipments, Trips }
 
 pub data Gain is Json, Row { shipment_id: Int, is_return: Bool, own_cost_kobo: Int, gain_kobo: Int }
 
-// Returns a row for each shipment of those trips that are finished. Besides a Gain's columns, it
-// has the shipment's price and legs, and `has_return`, which says whether its trip had a return
-// load.
+// `has_return` says whether the shipment's trip had a return load.
+pub data GainRow is Row {
+  gain: Gain,
+  price_kobo: Int,
+  first_leg_id: Int,
+  last_leg_id: Int,
+  has_return: Bool,
+}
+
+// Returns a row for each shipment of those trips that are finished.
 //
 // The sum of a trip's gains is its `pool`. The main loads share that as costing.split would: each
 // share is rounded toward 0, and the odd kobo go to those that lost the most, and then the
@@ -18,7 +25,7 @@ pub fn on_trips(
   trips: sql.Rows<Trips>,
   charges: sql.Rows<Charges>,
   shipments: sql.Rows<Shipments>,
-) -> sql.Rows<Gain> {
+) -> sql.Rows<GainRow> {
   """
     select shipment_id, is_return, own_cost_kobo, price_kobo, first_leg_id, last_leg_id, has_return,
       (case when is_return then price_kobo - own_cost_kobo

@@ -34,6 +34,23 @@ pub fn loads() -> List<(Bool, Int, Int)> {
   listed.map(each => (each.is_return, each.own_cost_kobo, each.gain_kobo))
 }
 
+// Returns each row's rank and lane, and then those of its fields.
+fn report(name: Str, fields: Str) -> List<Text> {
+  page = admin().get("/reports/{name}")
+  List.filled_by(page.int_at("items.size"), i => {
+    names = "rank from_city to_city {fields}"
+    names.words().map(field => page.text_at("items.{i}.{field}")).join(" ")
+  })
+}
+
+const own_figures: Str = "shipments revenue_kobo own_cost_kobo gain_kobo floor_kobo_per_shipment"
+
+fn returns() -> List<Text> { report("returns", own_figures) }
+
+fn round_trips() -> List<Text> {
+  report("round-trips", "with_return profit_kobo break_even_kobo_per_shipment")
+}
+
 fn log_plain_return() {
   _ = drive_to_kano()
   attach(cement())
@@ -42,6 +59,11 @@ fn log_plain_return() {
 
 pub fn expect_plain_return() {
   expect loads() == [(false, 80_000_000, 30_000_000), (true, 0, 30_000_000)]
+  expect returns() == ["1 Kano Lagos 1 30000000 0 30000000 0"]
+  expect report("round-trips", own_figures)
+    == ["1 Lagos Kano 1 120000000 80000000 30000000 80000000"]
+  expect round_trips() == ["1 Lagos Kano 1 70000000 50000000"]
+  expect report("lanes", "profit_kobo") == ["1 Lagos Kano 80000000", "2 Kano Lagos -10000000"]
 }
 
 test "a load home that caused nothing is all gain" {
@@ -64,12 +86,25 @@ test "a return load pays for its detour and its gate, and follows late entries" 
   with_fleet(() => {
     log_return_with_detour()
     expect loads() == [(false, 80_000_000, 21_000_000), (true, 9_000_000, 21_000_000)]
+    expect round_trips() == ["1 Lagos Kano 1 61000000 59000000"]
 
     _ = created_id(admin().post("/legs/1/tolls", `{"kobo":2100000}`))
     expect loads() == [(false, 82_000_000, 20_900_000), (true, 9_100_000, 20_900_000)]
+    expect round_trips() == ["1 Lagos Kano 1 58900000 61100000"]
 
     expect admin().put("/legs/2", leg_body(abuja, lagos, hour: 10, km: 1100)).status() == 200
-    expect loads().is_empty()
+    expect loads().is_empty() and returns().is_empty() and round_trips().is_empty()
+  })
+}
+
+test "a lane's round trips include those that came home empty" {
+  with_fleet(() => {
+    log_return_with_detour()
+    attach(cement(drive_to_kano(fuel: 80_000_000, hour: 20)))
+    attach(cement(drive_to_kano(fuel: 80_000_001, hour: 40)))
+    expect report("round-trips", own_figures)
+      == ["1 Lagos Kano 3 360000000 240000001 21000000 80000001"]
+    expect round_trips() == ["1 Lagos Kano 1 140999999 73000001"]
   })
 }
 
@@ -78,13 +113,19 @@ test "a dispatcher's mark decides which load is the return load, while there's a
     log_plain_return()
     correct(2, marked(flour(), "false"))
     expect loads() == [(false, 40_000_000, 0), (false, 40_000_000, 0)]
+    expect returns().is_empty()
+    expect round_trips()
+      == ["1 Lagos Kano 0 80000000 40000000", "2 Kano Lagos 0 -10000000 40000000"]
 
     correct(1, marked(cement(), "true"))
     expect loads() == [(true, 0, 120_000_000), (false, 80_000_000, 120_000_000)]
+    expect returns() == ["1 Lagos Kano 1 120000000 0 120000000 0"]
+    expect round_trips() == ["1 Kano Lagos 1 70000000 0"]
 
     expect admin().delete("/shipments/2").status() == 204
     expect admin().get("/shipments").json_at("items.0.is_return") == "true"
     expect loads() == [(false, 80_000_000, 0)]
+    expect returns().is_empty() and round_trips() == ["1 Lagos Kano 0 40000000 80000000"]
   })
 }
 
@@ -98,6 +139,7 @@ test "a return load's loss is shared among the main loads" {
     attach(load(cement_co, 1, 2, price: 900))
     attach(marked(load(flour_co, 3, 3, price: 35), detour_km: "100"))
     expect loads() == [(false, 215, -27), (false, 643, -80), (true, 142, -107)]
+    expect round_trips() == ["1 Lagos Ibadan 1 258 242", "2 Lagos Kano 1 177 723"]
   })
 }
 
@@ -108,6 +150,8 @@ test "detours that add up to more than the trip share its costs" {
     attach(marked(flour(), detour_km: "1000"))
     attach(marked(load(flour_co, 2, 2, price: 10_000_000), detour_km: "2000"))
     expect loads().map(each => each.1) == [1, 26_666_666, 53_333_333]
+    expect returns() == ["1 Kano Lagos 2 40000000 79999999 -39999999 40000000"]
+    expect round_trips() == ["1 Lagos Kano 1 80000000 40000000"]
   })
 }
 
@@ -123,6 +167,7 @@ test "a load that gets off before home is a return load only while it's marked" 
 
     correct(2, marked(flour(), "true"))
     expect loads()[1] == (true, 0, 30_000_000)
+    expect returns() == ["1 Kano Ibadan 1 30000000 0 30000000 0"]
 
     correct(2, flour())
     expect_two_main_loads()
@@ -131,6 +176,7 @@ test "a load that gets off before home is a return load only while it's marked" 
 
 fn expect_two_main_loads() {
   expect loads() == [(false, 42_780_749, 0), (false, 37_219_251, 0)]
+  expect returns().is_empty()
 }
 
 test "an odd kobo of a gain or a loss goes to the earlier of two shares that rounding cost the same" {
@@ -142,5 +188,37 @@ test "an odd kobo of a gain or a loss goes to the earlier of two shares that rou
     attach(marked(load(flour_co, 2, 2, price: 500 + sign * 102), detour_km: "1000"))
     for kg in weights { attach(shipment_body(cement_co, 1, 1, 0, kg)) }
     expect loads().map(each => sign * each.2) == [102, shares[0], shares[1]]
+  })
+}
+
+test "both reports are for managers, and refuse dates that are out of order" {
+  path = each("/reports/returns", "/reports/round-trips")
+  with_fleet(() => {
+    for role in ["dispatcher", "driver"] {
+      expect add_account(role, role).get(path).status() == 403
+    }
+
+    manager = add_account("ada", "manager")
+    expect manager.get(path).status() == 200
+    expect manager.get("{path}?from=2026-12-02&to=2026-12-01").status() == 400
+  })
+}
+
+test "in both reports, lanes that tie share a rank, which paging doesn't change" {
+  (name, city) = each(("returns", "from_city_id"), ("round-trips", "to_city_id"))
+  with_fleet(() => {
+    jos = created_id(admin().post("/cities", named("Jos")))
+    for n, (to, price) in [(abuja, 200), (jos, 100), (kano, 200)] {
+      for leg in [drive(admin(), lagos, to, 20 * n), drive(admin(), to, lagos, 20 * n + 10)] {
+        attach(load(cement_co, leg, leg, price))
+      }
+    }
+
+    var after = ""
+    for (rank, id) in [(1, kano), (1, abuja), (3, jos)] {
+      page = admin().get("/reports/{name}?limit=1&after={after}")
+      expect page.int_at("items.0.rank") == rank and page.int_at("items.0.{city}") == id
+      if id == jos { expect not page.contains(`"next":"`) } else { after = page.text_at("next") }
+    }
   })
 }

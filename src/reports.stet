@@ -9,10 +9,13 @@ import server/http
 import server/row
 import server/verbs { Verbs }
 import ./access { Bearer, Manager }
+import ./gains
 import ./inputs { Paging }
 
 pub fn add_routes(edit router: http.Router<Bearer>) {
   router.read("GET /reports/lanes", rank_lanes)
+  router.read("GET /reports/returns", rank_returns)
+  router.read("GET /reports/round-trips", rank_round_trips)
   router.read("GET /reports/customers", rank_customers)
   router.read("GET /reports/totals", show_totals)
 }
@@ -136,6 +139,125 @@ fn break_even(cost_kobo: Int, quantity: Int, per: Int) -> Int {
 
   cost_kobo.mul_div(per, quantity, :ceiling)
     else panic("a trip's limits bound what a shipment costs")
+}
+
+// ## Return loads and round trips
+
+data Ends is Json, Row { from_city_id: Int, from_city: Text, to_city_id: Int, to_city: Text }
+
+data OwnFigures is Json, Row {
+  shipments: Size,
+  revenue_kobo: Int,
+  own_cost_kobo: Int,
+  gain_kobo: Int,
+}
+
+// The sums for a lane's return loads, or for its main loads.
+data OwnLane is Row { ends: Ends, figures: OwnFigures, with_return: Int }
+
+fn own_lanes(manager: Manager, period: Period, is_return: Bool) -> sql.Rows<OwnLane> {
+  (books, shipments) = (access.books_for_reports(manager), access.shipments_for_reports(manager))
+  loads = gains.on_trips(period.trips(manager), books.charges.read_only(), shipments)
+  """
+    select lane.*, origin.name as from_city, destination.name as to_city
+    from (
+      select first_leg.from_city_id, last_leg.to_city_id, count(*) as shipments,
+        count(*) filter (where has_return) as with_return,
+        sum(price_kobo)::bigint as revenue_kobo,
+        sum(own_cost_kobo)::bigint as own_cost_kobo,
+        sum(gain_kobo)::bigint as gain_kobo
+      from {loads} gain
+        join {books.legs} first_leg on first_leg.id = gain.first_leg_id
+        join {books.legs} last_leg on last_leg.id = gain.last_leg_id
+      where is_return = {is_return}
+      group by first_leg.from_city_id, last_leg.to_city_id
+    ) lane
+      join {access.cities()} origin on origin.id = lane.from_city_id
+      join {access.cities()} destination on destination.id = lane.to_city_id
+    """
+}
+
+data ReturnRow is Row { rank: Int, loss_kobo: Int, lane: OwnLane }
+
+data ReturnLane is Json {
+  rank: Int,
+  ends: format.Flat<Ends>,
+  figures: format.Flat<OwnFigures>,
+  floor_kobo_per_shipment: Int,
+}
+
+fn rank_returns(manager: Manager, period: Period, paging: Paging) -> Page<ReturnLane> {
+  sums = own_lanes(manager, period, is_return: true)
+  rows: sql.Rows<ReturnRow> =
+    "select {place}, * from (select *, gain_kobo as profit_kobo from {sums} lane) lane"
+  page = db.page<ReturnRow>(rows, "loss_kobo, from_city_id, to_city_id", paging.page())
+  Page { items: page.items.map(lane => lane.with_floor()), next: page.next }
+}
+
+fn ReturnRow.with_floor(self) -> ReturnLane {
+  claim result.figures.value == @lane.figures
+  claim is_floor(result.floor_kobo_per_shipment, @lane.figures)
+
+  sums = @lane.figures
+  ReturnLane {
+    rank: @rank,
+    ends: format.Flat(@lane.ends),
+    figures: format.Flat(sums),
+    floor_kobo_per_shipment: break_even(sums.own_cost_kobo, sums.shipments, per: 1),
+  }
+}
+
+// The price covers the lane's own cost, and one kobo less wouldn't.
+spec fn is_floor(price: Int, sums: OwnFigures) -> Bool {
+  (price - 1) * sums.shipments < sums.own_cost_kobo <= price * sums.shipments
+}
+
+data RoundTripRow is Row { rank: Int, loss_kobo: Int, lane: OwnLane, profit_kobo: Int }
+
+data RoundTripLane is Json {
+  rank: Int,
+  ends: format.Flat<Ends>,
+  figures: format.Flat<OwnFigures>,
+  with_return: Int,
+  profit_kobo: Int,
+  floor_kobo_per_shipment: Int,
+  break_even_kobo_per_shipment: Int,
+}
+
+fn rank_round_trips(manager: Manager, period: Period, paging: Paging) -> Page<RoundTripLane> {
+  sums = own_lanes(manager, period, is_return: false)
+  rows: sql.Rows<RoundTripRow> = """
+    select {place}, *
+    from (select *, revenue_kobo - own_cost_kobo + gain_kobo as profit_kobo from {sums} lane) lane
+    """
+  page = db.page<RoundTripRow>(rows, "loss_kobo, from_city_id, to_city_id", paging.page())
+  Page { items: page.items.map(lane => lane.with_prices()), next: page.next }
+}
+
+fn RoundTripRow.with_prices(self) -> RoundTripLane {
+  claim result.figures.value == @lane.figures
+  claim is_floor(result.floor_kobo_per_shipment, @lane.figures)
+
+  // It's the lowest price of 0 or more at which the round trips don't lose money.
+  spec price = result.break_even_kobo_per_shipment
+  claim price >= 0 and profit_at(price, @lane.figures) >= 0
+  claim price == 0 or profit_at(price - 1, @lane.figures) < 0
+
+  sums = @lane.figures
+  uncovered_kobo = max(sums.own_cost_kobo - sums.gain_kobo, 0)
+  RoundTripLane {
+    rank: @rank,
+    ends: format.Flat(@lane.ends),
+    figures: format.Flat(sums),
+    with_return: @lane.with_return,
+    profit_kobo: @profit_kobo,
+    floor_kobo_per_shipment: break_even(sums.own_cost_kobo, sums.shipments, per: 1),
+    break_even_kobo_per_shipment: break_even(uncovered_kobo, sums.shipments, per: 1),
+  }
+}
+
+spec fn profit_at(price: Int, sums: OwnFigures) -> Int {
+  price * sums.shipments - sums.own_cost_kobo + sums.gain_kobo
 }
 
 // ## Customers

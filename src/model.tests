@@ -4,14 +4,25 @@ import json { Json }
 import keys { KeyChecks }
 import random { Rng }
 import server/scenarios { Reply }
-import ./scenes { admin, at_hour, created_id, lagos, leg_body, shipment_body, with_fleet }
+import ./scenes { admin, at_hour, created_id, lagos, leg_body, marked, shipment_body, with_fleet }
 
 with scenarios
 with Keys, KeyChecks = scenes.server_keys()
 
 // A leg is driven from `hour` to `end_hour`.
 data Leg { id: Int, truck: Int, hour: Int, end_hour: Int, from: Int, to: Int, km: Int }
-data Shipment { id: Int, customer: Int, first: Int, last: Int, kg: Int, price: Int }
+
+data Shipment {
+  id: Int,
+  customer: Int,
+  first: Int,
+  last: Int,
+  kg: Int,
+  price: Int,
+  is_return: Bool?,
+  detour: Int,
+}
+
 data Expense { id: Int, leg: Int, kobo: Int, gate: Int? }
 
 // Legs are kept in order of truck and time, and the others in order of id.
@@ -145,9 +156,52 @@ fn shares(kobo: Int, weights: [Int]) -> List<Int> {
   given
 }
 
+data Load is Json { shipment_id: Int, is_return: Bool, own_cost_kobo: Int, gain_kobo: Int }
+
+fn Log.return_loads(self, trip: [Leg]) -> List<Shipment> {
+  found = @carried(trip).filter(each => {
+    route = @route(each)
+    is_homeward = route[0].from != lagos and route[route.size - 1].to == lagos
+    each.is_return == some(true) or (each.is_return is none and is_homeward)
+  })
+
+  if found == @carried(trip) { [] } else { found }
+}
+
+fn Log.gate_kobo(self, trip: [Leg], shipment: Shipment) -> Int {
+  @charges(trip).filter(each => each.shipment_id == shipment.id).sum(each => each.gate_kobo)
+}
+
+fn Log.loads(self, trip: [Leg]) -> List<Load> {
+  if not @is_finished(trip) or @carried(trip).is_empty() { return [] }
+
+  returns = @return_loads(trip)
+  road = @spent(trip).filter(each => each.gate is none).sum(each => each.kobo)
+  km = max(trip.sum(leg => leg.km), returns.sum(each => each.detour))
+  var loads = List<Load>(), left = road
+  for shipment in returns {
+    paid = road * shipment.detour / km
+    left -= paid
+    own_cost_kobo = paid + @gate_kobo(trip, shipment)
+    gain_kobo = shipment.price - own_cost_kobo
+    loads.push(Load { shipment_id: shipment.id, is_return: true, own_cost_kobo, gain_kobo })
+  }
+
+  mains = @carried(trip).filter(each => not returns.has(each))
+  hauls = mains.map(each => each.kg * @route(each).sum(leg => leg.km))
+  gained = loads.sum(each => each.gain_kobo)
+  for i, shipment in mains {
+    own_cost_kobo = shares(left, hauls)[i] + @gate_kobo(trip, shipment)
+    gain_kobo = gained.sign() * shares(gained.abs(), hauls)[i]
+    loads.push(Load { shipment_id: shipment.id, is_return: false, own_cost_kobo, gain_kobo })
+  }
+
+  loads.sorted_by(each => each.shipment_id)
+}
+
 // ## The model's reports
 
-// A row of either ranking, or the totals. Each leaves out the fields that are the others'.
+// A row of any ranking, or the totals. Each leaves out the fields that are the others'.
 data Row is Json {
   rank: Int = 0,
   from_city_id: Int = 0,
@@ -168,6 +222,10 @@ data Row is Json {
   break_even_kobo_per_tonne: Int = 0,
   overhead_kobo: Int = 0,
   unshipped_gate_kobo: Int = 0,
+  own_cost_kobo: Int = 0,
+  gain_kobo: Int = 0,
+  floor_kobo_per_shipment: Int = 0,
+  with_return: Int = 0,
 }
 
 const city_names: List<Text> = ["Lagos", "Kano", "Abuja"]
@@ -198,32 +256,70 @@ fn Log.ranking(self, charges: [Charge], row_of: fn(Charge) -> Row?) -> List<Row>
     @add_to(edit rows.get_or_insert(key, key), charge)
   }
 
-  all_rows = rows.values()
-  all_rows
-    .map(row => Row {
-      ..row,
-      rank: 1 + all_rows.count(other => other.profit_kobo > row.profit_kobo),
-    })
+  ranked(rows.values(), row => row.profit_kobo)
+}
+
+fn ranked(rows: [Row], score: fn(Row) -> Int) -> List<Row> {
+  rows
+    .map(row => Row { ..row, rank: 1 + rows.count(other => score(other) > score(row)) })
     .sorted_by(row => (row.rank, row.from_city_id, row.to_city_id, row.customer_id))
 }
 
-fn Log.lanes(self, charges: [Charge]) -> List<Row> {
-  rows = @ranking(charges, charge => {
-    route = @route(try @shipment(charge))
-    (from, to) = (route[0].from, route[route.size - 1].to)
-    Row {
-      from_city_id: from,
-      from_city: city_names[from - 1],
-      to_city_id: to,
-      to_city: city_names[to - 1],
-    }
-  })
+fn Log.lane(self, shipment: Shipment) -> Row {
+  route = @route(shipment)
+  (from, to) = (route[0].from, route[route.size - 1].to)
+  Row {
+    from_city_id: from,
+    from_city: city_names[from - 1],
+    to_city_id: to,
+    to_city: city_names[to - 1],
+  }
+}
 
+fn Log.lanes(self, charges: [Charge]) -> List<Row> {
+  rows = @ranking(charges, charge => @shipment(charge).map(each => @lane(each)))
   rows.map(row => Row {
     ..row,
     break_even_kobo_per_shipment: row.cost_kobo.ceil_div(row.shipments),
     break_even_kobo_per_tonne: (1000 * row.cost_kobo).ceil_div(row.weight_kg),
   })
+}
+
+fn Log.own_lanes(self, trips: [List<Leg>], is_return: Bool) -> List<Row> {
+  var rows = Map<Row, Row>()
+  for trip in trips {
+    loads = @loads(trip)
+    for i, shipment in @carried(trip) {
+      if loads[i].is_return != is_return { continue }
+
+      edit row = rows.get_or_insert(@lane(shipment), @lane(shipment))
+      row.shipments += 1
+      row.revenue_kobo += shipment.price
+      row.own_cost_kobo += loads[i].own_cost_kobo
+      row.gain_kobo += loads[i].gain_kobo
+      row.floor_kobo_per_shipment = row.own_cost_kobo.ceil_div(row.shipments)
+      if not is_return and loads.any(each => each.is_return) { row.with_return += 1 }
+    }
+  }
+
+  rows.values()
+}
+
+fn Log.returns(self, trips: [List<Leg>]) -> List<Row> {
+  ranked(@own_lanes(trips, is_return: true), row => row.gain_kobo)
+}
+
+fn Log.round_trips(self, trips: [List<Leg>]) -> List<Row> {
+  rows = @own_lanes(trips, is_return: false).map(row => Row {
+    ..row,
+    profit_kobo: row.revenue_kobo - row.own_cost_kobo + row.gain_kobo,
+    break_even_kobo_per_shipment: max(
+      (row.own_cost_kobo - row.gain_kobo).ceil_div(row.shipments),
+      0,
+    ),
+  })
+
+  ranked(rows, row => row.profit_kobo)
 }
 
 fn Log.customers(self, charges: [Charge]) -> List<Row> {
@@ -265,10 +361,20 @@ fn Log.compare_reports(self, from: Int? = none, to: Int? = none) {
   })
 
   charges = trips.flat_map(trip => @charges(trip))
-  expect items<Row>("/reports/lanes{query}") == @lanes(charges)
+  lanes = items<Row>("/reports/lanes{query}")
+  expect lanes == @lanes(charges)
   expect items<Row>("/reports/customers{query}") == @customers(charges)
   expect json.decode_strict<Row>(admin().get("/reports/totals{query}").body)
     == @totals(trips.size, charges)
+
+  returns = items<Row>("/reports/returns{query}")
+  round_trips = items<Row>("/reports/round-trips{query}")
+  expect returns == @returns(trips)
+  expect round_trips == @round_trips(trips)
+
+  // These don't rely on the model: the two views have to account for the same money.
+  expect round_trips.sum(row => row.profit_kobo) == lanes.sum(row => row.profit_kobo)
+  expect (returns + round_trips).sum(row => row.own_cost_kobo) == lanes.sum(row => row.cost_kobo)
 }
 
 fn ids_in(statement: Reply, list: Str) -> List<Int> {
@@ -282,6 +388,7 @@ fn Log.compare_statement(self, trip: [Leg]) {
   expect ids_in(statement, "expenses") == @spent(trip).map(each => each.id)
   expect ids_in(statement, "shipments") == @carried(trip).map(each => each.id)
   expect json.decode_strict<List<Charge>>(statement.json_at("charges")) == @charges(trip)
+  expect json.decode_strict<List<Load>>(statement.json_at("loads")) == @loads(trip)
 }
 
 // Compares every trip's row, one trip's statement, and the reports for all time and for some days.
@@ -371,8 +478,21 @@ fn Log.enter_shipment(edit self, edit rng: Rng) {
   onward = @legs.filter(leg => leg.truck == first.truck and leg.hour >= first.hour)
   last = onward[rng.below(min(onward.size, 3))]
   (customer, kg, price) = (1 + rng.below(2), amount(edit rng, 30_000), amount(edit rng, 9000) - 1)
-  body = shipment_body(customer, first.id, last.id, price, kg)
-  shipment = Shipment { id: 0, customer, first: first.id, last: last.id, kg, price }
+  is_return = [none, none, some(true), some(false)][rng.below(4)]
+  detour = [0, amount(edit rng, 300), amount(edit rng, 10_000)][rng.below(3)]
+  plain = shipment_body(customer, first.id, last.id, price, kg)
+  body = marked(plain, json.encode(is_return), "{detour}")
+  shipment = Shipment {
+    id: 0,
+    customer,
+    first: first.id,
+    last: last.id,
+    kg,
+    price,
+    is_return,
+    detour,
+  }
+
   if not @shipments.is_empty() and rng.below(3) == 0 {
     edit was = @shipments[rng.below(@shipments.size)]
     expect admin().put("/shipments/{was.id}", body).status() == 200
@@ -431,6 +551,24 @@ test "the reports agree with a plain model after every entry" (seed: u64) {
     for _ in 0..rng.below(25) { log.enter_leg(edit rng) }
     for _ in 0..60 {
       log.take_step(edit rng)
+      log.compare(edit rng)
+    }
+  })
+}
+
+// Few of the trips above have a return load and several main loads to share its gain.
+test "the reports agree with the model when trips are crowded with loads" (seed: u64) {
+  set_time_limit(5m)
+  with_fleet(() => {
+    var rng = random.new(seed), log = Log {}
+    for tick in 0..6 {
+      drawn = log.draw_leg(edit rng, id: 0, truck: 1, tick: 2 * tick)
+      leg = Leg { ..drawn, from: 1 + tick % 3, to: 1 + (tick + 1) % 3 }
+      log.legs.push(Leg { ..leg, id: created_id(admin().post("/legs", leg.body())) })
+    }
+
+    for _ in 0..25 {
+      if rng.below(3) == 0 { log.enter_expense(edit rng) } else { log.enter_shipment(edit rng) }
       log.compare(edit rng)
     }
   })

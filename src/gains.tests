@@ -1,5 +1,6 @@
 // The cases of the ticket on return loads.
 import keys { KeyChecks }
+import tasks
 import server/scenarios
 import ./scenes {
   abuja, add_account, admin, buy_fuel, cement_co, created_id, drive, flour_co, kano, lagos,
@@ -94,6 +95,26 @@ test "a return load pays for its detour and its gate, and follows late entries" 
 
     expect admin().put("/legs/2", leg_body(abuja, lagos, hour: 10, km: 1100)).status() == 200
     expect loads().is_empty() and returns().is_empty() and round_trips().is_empty()
+  })
+}
+
+test "corrections and a driver's entries that are made at once all count" {
+  with_fleet(() => {
+    (musa, ada) = (add_account("musa", "driver"), add_account("ada", "dispatcher"))
+    (out, back) = (drive(musa, lagos, kano, hour: 0), drive(musa, abuja, lagos, hour: 10))
+    attach(load(cement_co, out, out, price: 1))
+    attach(load(flour_co, back, back, price: 1))
+    replies = tasks.map_index(5, i => match i {
+      0 => musa.put("/legs/{back}", leg_body(kano, lagos, hour: 10, km: 1100))
+      1 => musa.post("/legs/{out}/fuel", `{"kobo":84000000}`)
+      2 => musa.post("/legs/{back}/waits", `{"minutes":50000,"customer_id":2}`)
+      3 => ada.put("/shipments/1", cement())
+      else => ada.put("/shipments/2", marked(flour(), detour_km: "100"))
+    })
+
+    expect replies.map(reply => reply.status()) == [200, 201, 201, 200, 200]
+    expect loads() == [(false, 80_000_000, 21_000_000), (true, 9_000_000, 21_000_000)]
+    expect round_trips() == ["1 Lagos Kano 1 61000000 59000000"]
   })
 }
 

@@ -5,8 +5,8 @@ import keys { KeyChecks }
 import server/scenarios { TestClient }
 import server/two_worlds
 import ./scenes {
-  abuja, add_account, admin, buy_fuel, cement_co, drive, flour_co, kano, lagos, leg_body, queue,
-  ship, shipment_body, with_fleet,
+  abuja, add_account, admin, buy_fuel, cement_co, drive, flour_co, kano, lagos, leg_body, marked,
+  queue, ship, shipment_body, with_fleet,
 }
 
 with scenarios
@@ -45,6 +45,25 @@ test "no reply to a driver depends on a price" {
 
     // Only the shipment keeps this leg from being deleted.
     expect musa.delete("/legs/{back}").text_at("code") == "leg_in_use"
+    correct_log(musa, out, back)
+  })
+}
+
+test "no reply to a driver depends on a shipment's is_return or detour_km" {
+  set_time_limit(5m)
+  two_worlds.run(with_fleet, worlds => {
+    (musa, ada) = (add_account("musa", "driver"), add_account("ada", "dispatcher"))
+    (out, back) = (drive(musa, lagos, kano, hour: 0), drive(musa, kano, lagos, hour: 10))
+    _ = buy_fuel(musa, out, 800)
+    _ = ship(ada, cement_co, out, out, price: 900)
+    flour = shipment_body(flour_co, back, back, price: 300)
+    _ = worlds.secretly_either(
+      owner: ada,
+      outsiders: [musa],
+      () => ada.post("/shipments", marked(flour, "false", "0")),
+      () => ada.post("/shipments", marked(flour, "true", "10000")),
+    )
+
     correct_log(musa, out, back)
   })
 }

@@ -46,3 +46,25 @@ with running() as client:
     [town, lane] = client.call("GET", "/reports/lanes")["items"]
     assert town["profit_kobo"] == 1, town
     assert lane["profit_kobo"] == SHIPMENTS * PRICE - EXPENSES * WAIT_COST, lane
+
+    # Half of the shipments become return loads, whose detours are a quarter of the trip. A gain
+    # times a load's weight and distance is then far too large for 64 bits.
+    client.call("DELETE", f"/expenses/{statement['expenses'][0]['id']}", expect=204)
+    client.add(f"/legs/{legs[0]}/fuel", kobo=PRICE)
+    half = SHIPMENTS // 2
+    for each in statement["shipments"][:half]:
+        client.call("PUT", f"/shipments/{each['id']}",
+                    dict(shipment, is_return=True, detour_km=10_000))
+
+    gate = (EXPENSES - 1) * WAIT_COST // SHIPMENTS
+    return_cost, main_cost = gate + PRICE // 4 // half, gate + 3 * PRICE // 4 // half
+    gain = PRICE - return_cost
+    loads = [(load["is_return"], load["own_cost_kobo"], load["gain_kobo"])
+             for load in client.call("GET", f"/trips/{legs[0]}")["loads"]]
+    assert loads == [(True, return_cost, gain)] * half + [(False, main_cost, gain)] * half
+    [returns] = client.call("GET", "/reports/returns")["items"]
+    assert (returns["gain_kobo"], returns["floor_kobo_per_shipment"]) == (half * gain, return_cost)
+    [_, lane] = client.call("GET", "/reports/lanes")["items"]
+    [_, round_trip] = client.call("GET", "/reports/round-trips")["items"]
+    assert (round_trip["profit_kobo"], round_trip["with_return"]) == (lane["profit_kobo"], half)
+    assert round_trip["break_even_kobo_per_shipment"] == main_cost - gain, round_trip

@@ -20,8 +20,9 @@ with running() as client:
             for n in range(LEGS - 1)]
     shipment = dict(customer_id=customer, first_leg_id=legs[0], last_leg_id=legs[-1],
                     weight_kg=200_000, price_kobo=PRICE)
-    for _ in range(SHIPMENTS):
-        client.add("/shipments", **shipment)
+    half = SHIPMENTS // 2
+    for n in range(SHIPMENTS):
+        last_id = client.add("/shipments", **shipment, is_return=n < half, detour_km=10_000)
     for n in range(EXPENSES):
         client.add(f"/legs/{legs[n % len(legs)]}/waits", minutes=86_400, customer_id=customer)
     client.add("/legs", **leg(truck, kano, lagos, 2 * LEGS, km=10_000))
@@ -47,14 +48,11 @@ with running() as client:
     assert town["profit_kobo"] == 1, town
     assert lane["profit_kobo"] == SHIPMENTS * PRICE - EXPENSES * WAIT_COST, lane
 
-    # Half of the shipments become return loads, whose detours are a quarter of the trip. A gain
-    # times a load's weight and distance is then far too large for 64 bits.
+    # The return loads' detours are a quarter of the trip, so they pay a quarter of this fuel. Their
+    # gain times a main load's weight and distance is far too large for 64 bits.
     client.call("DELETE", f"/expenses/{statement['expenses'][0]['id']}", expect=204)
     client.add(f"/legs/{legs[0]}/fuel", kobo=PRICE)
-    half = SHIPMENTS // 2
-    for each in statement["shipments"][:half]:
-        client.call("PUT", f"/shipments/{each['id']}",
-                    dict(shipment, is_return=True, detour_km=10_000))
+    client.call("PUT", f"/shipments/{last_id}", shipment)
 
     gate = (EXPENSES - 1) * WAIT_COST // SHIPMENTS
     return_cost, main_cost = gate + PRICE // 4 // half, gate + 3 * PRICE // 4 // half

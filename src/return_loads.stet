@@ -56,7 +56,13 @@ pub fn own_shares(trip: Trip) -> List<OwnShare> {
   detours = List.filled_by(count, i => if is_return[i] { Int(trip.loads[i].detour_km) } else { 0 })
   hauls = List.filled_by(count, i => if is_return[i] { 0 } else { trip.kg_km(trip.loads[i]) })
   road_kobo = trip.road_kobo()
+  prove detours == trip.loads.map(load => detour(trip, load))
+  prove detours.sum() == trip.loads.sum(load => detour(trip, load))
+  prove hauls == trip.loads.map(load => main_haul(trip, load))
+  prove hauls.sum() == trip.loads.sum(load => main_haul(trip, load))
   for_detours = price_detours(road_kobo, trip.km(), detours)
+  prove for_detours == trip.loads.map(load => detour_cost(trip, load))
+  prove for_detours.sum() == trip.loads.sum(load => detour_cost(trip, load))
   rest = split(road_kobo - for_detours.sum(), hauls) else panic("some load is a main load")
   List.filled_by(count, i => OwnShare {
     is_return: is_return[i],
@@ -81,8 +87,20 @@ fn seems_return(trip: Trip, load: Load) -> Bool {
 
 // Detours are typed in, so they may add up to more than was driven.
 fn price_detours(kobo: Int, km: Int, detours: [Int]) -> List<Int> {
+  proved require kobo >= 0 and km > 0 and every each in detours { each >= 0 }
+  claim result == detours.map(each => (kobo * each).floor_div(max(km, detours.sum())))
+  claim result.sum() <= kobo and every price in result { price >= 0 }
+
   whole = max(km, detours.sum())
+  proof rounding_down_never_adds(kobo, detours, whole)
   detours.map(each => kobo.mul_div(each, whole, :floor) else panic("it's a part of the whole"))
+}
+
+proof fn rounding_down_never_adds(kobo: Int, parts: [Int], whole: Int) {
+  require whole > 0
+  claim parts.sum(each => (kobo * each).floor_div(whole)) * whole <= kobo * parts.sum()
+
+  if not parts.is_empty() { rounding_down_never_adds(kobo, parts[..parts.size - 1], whole) }
 }
 
 // ## Terms for the claims

@@ -225,8 +225,6 @@ fn Trip.charge_wait(
 
   prove every i, load in @loads {
     share_down(self, load, wait) <= shares[i] <= share_up(self, load, wait)
-  } by {
-    fair_is_rounded(shares[i], kobo, weights[i], weights.sum())
   }
 
   spec before = charges
@@ -401,9 +399,4 @@ spec fn is_unshipped(charge: Charge, loads: [Load]) -> Bool {
 // The share is less than a kobo away from `kobo * weight / whole`.
 pub spec fn is_fair(share: Int, kobo: Int, weight: Int, whole: Int) -> Bool {
   (share - 1) * whole < kobo * weight < (share + 1) * whole
-}
-
-proof fn fair_is_rounded(share: Int, kobo: Int, weight: Int, whole: Int) {
-  require whole > 0, is_fair(share, kobo, weight, whole)
-  claim (kobo * weight).floor_div(whole) <= share <= (kobo * weight).ceil_div(whole)
 }

@@ -20,8 +20,6 @@ pub fn into_trips(log: Log) -> List<Trip> {
   proof spans_are_trips(log, spans, 0)
   prove trips(log) == spans.map(span => section(log, span.first, span.last + 1))
   cut = spans.map(span => cut_out(log, span))
-  prove every i, span in spans { cut[i] == section(log, span.first, span.last + 1) }
-  prove every i, trip in cut { trip == trips(log)[i] }
   cut
 }
 

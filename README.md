@@ -54,8 +54,60 @@ won't start on that database again.
 **To upgrade from a version that told names apart by their spacing,** stop every old copy first too.
 All its records are kept, even if their names now match, and it won't start on that database again.
 
+**To upgrade from a version without return loads,** also stop every old copy first. The new version
+works out the saved trips' own costs before it listens, which takes about 90 s for 100,000 trips, and
+carries on if it's interrupted. The old one won't start on that database again.
+
 A version that adds a rule to the database checks every saved trip against it before it listens.
 Writes wait for that, so on a large database, start it at a quiet time.
+
+## Which report answers which question
+
+| Question | Report |
+|-|-|
+| Which lanes, or customers, pay for their share of all the driving? | `/reports/lanes`, `/reports/customers` |
+| The truck is coming home anyway. What is a load worth, and how low may its price go? | `/reports/returns` |
+| Is it worth sending a truck there, counting what it brings home, and at what price? | `/reports/round-trips` |
+| What did the fleet earn, after overhead? | `/reports/totals` |
+
+A *return load* is a shipment from another city to the truck's home, and the rest are *main loads*.
+A dispatcher can overrule that with a shipment's `is_return`, but if that leaves a trip no main load,
+all its shipments are main loads. A return load pays only for its gate waits and its `detour_km`, the
+extra distance driven because of it. The main loads pay their own gate waits, and all the rest of the
+shared costs. What a load pays in this way is its *own cost*. A return load's price less that is its
+*gain*, which is also credited to the trip's main loads.
+
+Add a ₦300,000 load home to the trip above, which lifts its profit from ₦350,000 to ₦650,000:
+
+    api /customers '{"name": "Grain Co"}'
+    api /shipments '{"customer_id": 2, "first_leg_id": 2, "last_leg_id": 2,
+      "weight_kg": 30000, "price_kobo": 30000000}'
+    api /reports/returns
+    api /reports/round-trips
+
+The lane report charges that load half the fuel, and shows Kano to Lagos losing ₦100,000. **Don't drop
+a return load on that figure.** The returns report shows that its whole price is gain. Any price
+above the floor adds to the profit:
+
+    {"items":[{"rank":1,"from_city_id":2,"from_city":"Kano","to_city_id":1,"to_city":"Lagos",
+      "shipments":1,"revenue_kobo":30000000,"own_cost_kobo":0,"gain_kobo":30000000,
+      "floor_kobo_per_shipment":0}]}
+
+The round-trip report shows what going to Kano earns. The load out needs ₦850,000 to cover its own
+cost, and ₦550,000 to break even while such loads come home. `with_return` counts the shipments that
+had one.
+
+    {"items":[{"rank":1,"from_city_id":1,"from_city":"Lagos","to_city_id":2,"to_city":"Kano",
+      "shipments":1,"revenue_kobo":120000000,"own_cost_kobo":85000000,"gain_kobo":30000000,
+      "with_return":1,"profit_kobo":65000000,"floor_kobo_per_shipment":85000000,
+      "break_even_kobo_per_shipment":55000000}]}
+
+Its profits include the gains, and add up to the lane report's. Overhead, and the gate waits of
+customers with no shipment on the trip, are in neither of these two reports.
+
+The service can't tell why a truck went somewhere. So **a detour that nobody entered falls on the
+main loads, as does the extra fuel that a return load's weight burns.** Either makes a return load
+look better than it is.
 
 ## Routes
 
@@ -72,10 +124,10 @@ token as a bearer token. A driver reaches only the legs that they logged, and th
 | | `GET /legs/:id/expenses`, `DELETE /expenses/:id` | |
 | Dispatcher | `POST /cities`, `/customers`, `PUT /cities/:id`, `/customers/:id` | `name` |
 | | `GET /shipments` | `?customer_id=` |
-| | `POST /shipments`, `PUT` or `DELETE /shipments/:id` | As above |
+| | `POST /shipments`, `PUT` or `DELETE /shipments/:id` | As above, and optionally `is_return` and `detour_km`. A `PUT` without them clears them |
 | | `GET /trips` | `?truck_id=&is_finished=` |
-| | `GET /trips/:id`, with its legs, expenses, shipments and charges | |
-| Manager | `GET /reports/lanes`, `/reports/customers`, `/reports/totals` | `?from=2026-12-01&to=2026-12-31`, both optional |
+| | `GET /trips/:id`, with its legs, expenses, shipments, charges, and `loads` with their own costs and gains | |
+| Manager | `GET /reports/lanes`, `/reports/returns`, `/reports/round-trips`, `/reports/customers`, `/reports/totals` | `?from=2026-12-01&to=2026-12-31`, both optional |
 | | `POST /trucks`, `PUT /trucks/:id` | As above |
 | | `GET` or `POST /accounts` | `name`, and a `role` of `driver`, `dispatcher` or `manager` |
 | | `POST /accounts/:id/token`, which also ends that account's last token | |
@@ -131,6 +183,15 @@ Amounts:
 - A wait is priced to the nearest kobo. Each of a lane's two break-even prices is the lowest that
   covers the cost in its row.
 
+Return loads:
+- A load counts as a return load just as described above, and a trip with any load has a main one.
+- A return load pays the shared costs times its detour, over the trip's km or all the return loads'
+  detours if those are more, rounded down. So it never pays more for a km than the trip did.
+- The main loads share the rest by weight times distance, to within a kobo. Together, a trip's loads
+  pay its shared costs exactly, and none pays less than nothing.
+- A floor is the lowest price that covers the own cost in its row. A round trip's break-even is the
+  lowest price of 0 or more that covers the own cost less the gain in its row.
+
 ### Checked as it runs
 The database refuses a commit, from any route or program, unless:
 - A truck's legs don't overlap, each leg is in a trip, and a trip's cost is the sum of its expenses.
@@ -141,21 +202,25 @@ The database refuses a commit, from any route or program, unless:
 - A new or changed name or plate has a key that no other in its list has. The server works that key
   out, and the database takes it on trust.
 
-It doesn't check how legs are grouped, whether a trip is rightly called finished, or the size of each
-share. So if another program changes a leg's cities or distance, or a shipment's weight, the old
-figures stay until that trip is next changed through a route.
+It doesn't check how legs are grouped, whether a trip is rightly called finished, the size of each
+share, or own costs. So if another program changes a leg's cities or distance, or a shipment's weight,
+`is_return` or detour, the old figures stay until that trip is next changed through a route.
 
 ### Only tested
 - **Finding a window, reading it and saving its trips, who gets an odd kobo, and the reports' sums,
   ranks and dates.** After each of many random entries, corrections and deletions, the trips and the
   reports are compared, figure for figure, with a plain model that works from the whole log. The
   corrections move legs in time, and shipments between trips.
-- **That no reply to a driver depends on a price,** or on where another driver went and what they
-  spent. A scene is played twice with just that changed, and all of the driver's replies, refusals
-  included, have to be the same. How long a reply takes isn't compared, and the scene stays within a
-  trip's limits, whose refusal does depend on others' legs. Besides, src/access.stet gives a driver's
-  request only a view of shipments that has no price, and `stet test` refuses a statement that asks
-  that view for one.
+- **Gains, their sharing among the main loads, and adding gate waits to an own cost,** which are done
+  in SQL. The same model covers them, and its charges and three other reports ignore `is_return` and
+  `detour_km`. After each entry, the round-trip profits, and the two reports' own costs, also have to
+  add up to the lane report's profits and costs.
+- **That no reply to a driver depends on a price,** on `is_return` or `detour_km`, or on where
+  another driver went and what they spent. A scene is played twice with just that changed, and all
+  of the driver's replies, refusals included, have to be the same. How long a reply takes isn't
+  compared, and the scene stays within a trip's limits, whose refusal does depend on others' legs.
+  Besides, src/access.stet gives a driver's request only a view of shipments that has no price, and
+  `stet test` refuses a statement that asks that view for one.
 - **The rest:** who may do what, ending a token, shutting a manager out, which names match, paging
   while figures change, the limits on an entry, upgrading old data, races, crashes, two copies of the
   server at once, and a trip at every limit.

@@ -100,7 +100,9 @@ proof fn rounding_down_never_adds(kobo: Int, parts: [Int], whole: Int) {
   require whole > 0
   claim parts.sum(each => (kobo * each).floor_div(whole)) * whole <= kobo * parts.sum()
 
-  if not parts.is_empty() { rounding_down_never_adds(kobo, parts[..parts.size - 1], whole) }
+  if not parts.is_empty() {
+    rounding_down_never_adds(kobo, parts[..parts.size - 1], whole)
+  }
 }
 
 // ## Terms for the claims

@@ -2,7 +2,10 @@
 
 ## Open questions about the spec
 
-None.
+- Should a driver see a gap that's next to another driver's leg? The ticket for `/gaps` wants a driver
+  to find the leg that they forgot, but such a gap, even with its fields hidden, tells where the other
+  driver went, which rule 7 forbids. For now rule 7 wins, so a leg that's forgotten just before or
+  after a handover is shown only to dispatchers and managers.
 
 ## Rules that must always hold
 
@@ -34,6 +37,9 @@ None.
 15. `is_return` and `detour_km` never change a trip's legs or charges, the lane, customer or totals
     report, or anything that a driver sees.
 16. Rule 5 holds for own costs and gains too, including those of trips saved before there were any.
+17. A truck for which a dispatcher sees no gap has no unfinished trip, except perhaps its latest.
+18. The list of gaps follows from the legs as they're logged now, whenever they were saved, and
+    whatever the order of entries, corrections and deletions.
 
 ## Other rules
 
@@ -44,6 +50,12 @@ None.
   or a shipment stays aboard. So a load that passes through home joins two round trips into one.
 - A trip with a gap, where a leg doesn't begin in the city that the last one reached, is unfinished
   until the missing leg is logged.
+- `/gaps` lists a gap before each leg that doesn't begin where its truck's previous leg ended, or at
+  home if it's the first. That includes yard moves, legs of different trips, and gaps of no time. The
+  latest `latest_arrival` comes first, and then the higher `next_leg_id`.
+- A driver sees a gap only if they logged the legs on both sides of it, or it's before a truck's first
+  leg and they logged that. A stretch in which someone else logged a leg is never a gap of theirs, so
+  their list, like a refusal, can tell them that a truck was busy, but not where it went.
 - A leg may begin and end in one city. Within the home city, one with a shipment aboard can end a
   trip, or be one by itself.
 - A trip's id is that of its earliest logged leg, so it can change when trips join or split.

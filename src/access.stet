@@ -194,6 +194,41 @@ pub fn is_driving(edit tx: Tx, truck_id: Int, from: Moment, until: Moment, excep
   latest is some(arrived_at) and arrived_at > from
 }
 
+// A drive that's missing from a truck's log. Before its first leg, there's no previous one.
+pub data Gap is Row {
+  truck_id: Int,
+  from_city_id: Int,
+  to_city_id: Int,
+  earliest_departure: Moment?,
+  latest_arrival: Moment,
+  previous_leg_id: Int?,
+  next_leg_id: Int,
+}
+
+pub Gap is Json { writes_null = true }
+
+// Gaps are found in the whole log, or another driver's leg would seem to be missing. The caller has
+// only those whose legs are all within their reach, since even that there is a gap tells where the
+// legs beside it went.
+pub fn gaps(user: SignedIn<Bearer>) -> sql.Rows<Gap> {
+  """
+    select truck_id, from_city_id, to_city_id, earliest_departure, latest_arrival, previous_leg_id,
+      next_leg_id
+    from (
+      select truck_id, lag(to_city_id, 1, home_city_id) over its_log as from_city_id,
+        from_city_id as to_city_id, lag(arrived_at) over its_log as earliest_departure,
+        departed_at as latest_arrival, lag(leg.id) over its_log as previous_leg_id,
+        leg.id as next_leg_id
+      from {Legs.rows()} join {trucks()} on truck.id = leg.truck_id
+      window its_log as (partition by truck_id order by departed_at)
+    ) gap
+    where from_city_id <> to_city_id
+      and exists (select 1 from {legs(user)} where leg.id = gap.next_leg_id)
+      and (previous_leg_id is null
+        or exists (select 1 from {legs(user)} where leg.id = gap.previous_leg_id))
+    """
+}
+
 pub type Expenses {}
 Expenses is tables.Shared { name = "expense" }
 

@@ -7,7 +7,7 @@ import server/db { Page, Tx }
 import server/http { Created, SignedIn }
 import server/row
 import server/verbs { Verbs }
-import ./access { Bearer }
+import ./access { Bearer, Gap }
 import ./directory
 import ./inputs { Paging }
 import ./settling { Stretch }
@@ -18,6 +18,7 @@ pub fn add_routes(edit router: http.Router<Bearer>) {
   router.change("POST /legs", log_leg)
   router.change("PUT /legs/:id", correct_leg)
   router.change("DELETE /legs/:id", delete_leg)
+  router.read("GET /gaps", list_gaps)
 }
 
 pub data Leg is Json, Row {
@@ -41,6 +42,12 @@ fn list_legs(user: SignedIn<Bearer>, filter: Filter, paging: Paging) -> Page<Leg
   var rows = access.legs(user).read_only()
   if filter.truck_id is some(truck_id) { rows = rows.where("truck_id = {truck_id}") }
   db.page<Leg>(rows, "departed_at desc, id desc", paging.page())
+}
+
+fn list_gaps(user: SignedIn<Bearer>, filter: Filter, paging: Paging) -> Page<Gap> {
+  var rows = access.gaps(user)
+  if filter.truck_id is some(truck_id) { rows = rows.where("truck_id = {truck_id}") }
+  db.page<Gap>(rows, "latest_arrival desc, next_leg_id desc", paging.page())
 }
 
 data Entry is Json {

@@ -28,9 +28,20 @@ pub type Bearer { account_id: Int, token_hash: [u8; 32]? }
 
 fn Bearer.name(self) -> Text { "{@account_id}" }
 
-// A handler takes one of these, or a SignedIn if drivers may call it too.
+// A handler takes one of these. A plain SignedIn admits the same roles as a Driver, but its token
+// isn't tested again.
+pub check Driver { caller: SignedIn<Bearer> }
 pub check Dispatcher { pub caller: SignedIn<Bearer> }
 pub check Manager { caller: Staff<Bearer> }
+
+pub Driver is verbs.Caller<Bearer> {
+  checks = ["current token"]
+
+  fn admit(take by: SignedIn<Bearer>, _: (), edit tx: Tx) -> Driver {
+    check_token(by, edit tx)
+    Driver { caller: by }
+  }
+}
 
 pub Dispatcher is verbs.Caller<Bearer> {
   checks = ["current token"]
@@ -210,7 +221,8 @@ pub Gap is Json { writes_null = true }
 // Gaps are found in the whole log, or another driver's leg would seem to be missing. The caller has
 // only those whose legs are all within their reach, since even that there is a gap tells where the
 // legs beside it went.
-pub fn gaps(user: SignedIn<Bearer>) -> sql.Rows<Gap> {
+pub fn gaps(driver: Driver) -> sql.Rows<Gap> {
+  in_reach = legs(driver.caller)
   """
     select truck_id, from_city_id, to_city_id, earliest_departure, latest_arrival, previous_leg_id,
       next_leg_id
@@ -223,9 +235,9 @@ pub fn gaps(user: SignedIn<Bearer>) -> sql.Rows<Gap> {
       window its_log as (partition by truck_id order by departed_at)
     ) gap
     where from_city_id <> to_city_id
-      and exists (select 1 from {legs(user)} where leg.id = gap.next_leg_id)
+      and exists (select 1 from {in_reach} where leg.id = gap.next_leg_id)
       and (previous_leg_id is null
-        or exists (select 1 from {legs(user)} where leg.id = gap.previous_leg_id))
+        or exists (select 1 from {in_reach} where leg.id = gap.previous_leg_id))
     """
 }
 

@@ -7,7 +7,7 @@ import server/db { Page, Tx }
 import server/http { Created, SignedIn }
 import server/row
 import server/verbs { Verbs }
-import ./access { Bearer, Gap }
+import ./access { Bearer, Driver, Gap }
 import ./directory
 import ./inputs { Paging }
 import ./settling { Stretch }
@@ -44,8 +44,8 @@ fn list_legs(user: SignedIn<Bearer>, filter: Filter, paging: Paging) -> Page<Leg
   db.page<Leg>(rows, "departed_at desc, id desc", paging.page())
 }
 
-fn list_gaps(user: SignedIn<Bearer>, filter: Filter, paging: Paging) -> Page<Gap> {
-  var rows = access.gaps(user)
+fn list_gaps(driver: Driver, filter: Filter, paging: Paging) -> Page<Gap> {
+  var rows = access.gaps(driver)
   if filter.truck_id is some(truck_id) { rows = rows.where("truck_id = {truck_id}") }
   db.page<Gap>(rows, "latest_arrival desc, next_leg_id desc", paging.page())
 }

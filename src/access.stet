@@ -224,20 +224,18 @@ pub Gap is Json { writes_null = true }
 pub fn gaps(driver: Driver) -> sql.Rows<Gap> {
   in_reach = legs(driver.caller)
   """
-    select truck_id, from_city_id, to_city_id, earliest_departure, latest_arrival, previous_leg_id,
-      next_leg_id
-    from (
-      select truck_id, lag(to_city_id, 1, home_city_id) over its_log as from_city_id,
-        from_city_id as to_city_id, lag(arrived_at) over its_log as earliest_departure,
-        departed_at as latest_arrival, lag(leg.id) over its_log as previous_leg_id,
-        leg.id as next_leg_id
-      from {Legs.rows()} join {trucks()} on truck.id = leg.truck_id
-      window its_log as (partition by truck_id order by departed_at)
-    ) gap
-    where from_city_id <> to_city_id
-      and exists (select 1 from {in_reach} where leg.id = gap.next_leg_id)
-      and (previous_leg_id is null
-        or exists (select 1 from {in_reach} where leg.id = gap.previous_leg_id))
+    select next.truck_id, coalesce(previous.to_city_id, home_city_id) as from_city_id,
+      next.from_city_id as to_city_id, previous.arrived_at as earliest_departure,
+      next.departed_at as latest_arrival, previous.id as previous_leg_id, next.id as next_leg_id
+    from {in_reach} next
+      join {trucks()} on truck.id = next.truck_id
+      left join lateral (
+        select id, to_city_id, arrived_at from {Legs.rows()}
+        where leg.truck_id = next.truck_id and leg.departed_at < next.departed_at
+        order by leg.departed_at desc limit 1
+      ) previous on true
+    where next.from_city_id <> coalesce(previous.to_city_id, home_city_id)
+      and (previous.id is null or exists (select 1 from {in_reach} where leg.id = previous.id))
     """
 }
 

@@ -3,7 +3,7 @@
 import json { Json }
 import keys { KeyChecks }
 import random { Rng }
-import server/scenarios { Reply }
+import server/scenarios { Reply, TestClient }
 import ./scenes { admin, at_hour, created_id, lagos, leg_body, marked, shipment_body, with_fleet }
 
 with scenarios
@@ -199,6 +199,37 @@ fn Log.loads(self, trip: [Leg]) -> List<Load> {
   loads.sorted_by(each => each.shipment_id)
 }
 
+data Gap is Json {
+  truck_id: Int,
+  from_city_id: Int,
+  to_city_id: Int,
+  earliest_departure: Moment?,
+  latest_arrival: Moment,
+  previous_leg_id: Int?,
+  next_leg_id: Int,
+}
+
+fn Log.gaps(self) -> List<Gap> {
+  var gaps = List<Gap>()
+  for at, leg in @legs {
+    previous = @legs[..at].last_where(other => other.truck == leg.truck)
+    left_in = previous?.to else lagos
+    if leg.from == left_in { continue }
+
+    gaps.push(Gap {
+      truck_id: leg.truck,
+      from_city_id: left_in,
+      to_city_id: leg.from,
+      earliest_departure: previous.map(each => at_hour(each.end_hour)),
+      latest_arrival: at_hour(leg.hour),
+      previous_leg_id: previous?.id,
+      next_leg_id: leg.id,
+    })
+  }
+
+  gaps.sorted_by(gap => (gap.latest_arrival, gap.next_leg_id)).reversed()
+}
+
 // ## The model's reports
 
 // A row of any ranking, or the totals. Each leaves out the fields that are the others'.
@@ -391,11 +422,26 @@ fn Log.compare_statement(self, trip: [Leg]) {
   expect json.decode_strict<List<Load>>(statement.json_at("loads")) == @loads(trip)
 }
 
-// Compares every trip's row, one trip's statement, and the reports for all time and for some days.
+fn Log.compare_gaps(self, listed: [Listed]) {
+  gaps = items<Gap>("/gaps")
+  expect gaps == @gaps()
+
+  // This doesn't rely on the model: only a gap keeps a trip unfinished once another has begun.
+  for trip in listed.filter(each => not each.is_finished) {
+    if listed.any(later => later.truck_id == trip.truck_id and later.started_at > trip.started_at) {
+      expect gaps.any(gap => gap.truck_id == trip.truck_id)
+    }
+  }
+}
+
+// Compares every trip's row, the gaps, one trip's statement, and the reports for all time and for
+// some days.
 fn Log.compare(self, edit rng: Rng) {
   trips = @trips()
-  expect items<Listed>("/trips").sorted_by(trip => trip.id)
+  listed = items<Listed>("/trips")
+  expect listed.sorted_by(trip => trip.id)
     == trips.map(trip => @listed(trip)).sorted_by(trip => trip.id)
+  @compare_gaps(listed)
   if rng.choice(trips) is some(trip) { @compare_statement(trip) }
 
   @compare_reports()
@@ -443,17 +489,22 @@ fn amount(edit rng: Rng, most: Int) -> Int {
   if rng.below(2) == 0 { 100 } else { 1 + rng.below(most) }
 }
 
-fn Log.enter_leg(edit self, edit rng: Rng) {
+fn Log.enter_leg(edit self, edit rng: Rng) { _ = @enter_leg_as(admin(), edit rng) }
+
+// Returns the leg's id, unless it was refused.
+fn Log.enter_leg_as(edit self, client: TestClient, edit rng: Rng) -> Int? {
   (truck, tick) = (1 + rng.below(4) / 3, rng.below(4 * days))
   leg = @draw_leg(edit rng, id: 0, truck: truck, tick: tick)
-  reply = admin().post("/legs", leg.body())
+  reply = client.post("/legs", leg.body())
   if @is_driving(leg, leg.hour, leg.end_hour) {
     expect reply.text_at("code") == "overlap"
-    return
+    return none
   }
 
-  @legs.push(Leg { ..leg, id: created_id(reply) })
+  id = created_id(reply)
+  @legs.push(Leg { ..leg, id })
   @legs.sort_by(each => (each.truck, each.hour))
+  id
 }
 
 // The leg often moves in time, which is refused if it would meet or pass another.
@@ -570,6 +621,33 @@ test "the reports agree with the model when trips are crowded with loads" (seed:
     for _ in 0..25 {
       if rng.below(3) == 0 { log.enter_expense(edit rng) } else { log.enter_shipment(edit rng) }
       log.compare(edit rng)
+    }
+  })
+}
+
+test "each driver sees just the model's gaps that touch nobody else's leg" (seed: u64) {
+  set_time_limit(5m)
+  with_fleet(() => {
+    drivers = ["musa", "emeka"].map(name => scenes.add_account(name, "driver"))
+    var rng = random.new(seed), log = Log {}, author_of = Map<Int, Int>()
+    for _ in 0..25 {
+      match rng.below(5) {
+        0 if not log.legs.is_empty() => log.delete_leg(rng.below(log.legs.size))
+        1 if not log.legs.is_empty() => log.correct_leg(edit rng, rng.below(log.legs.size))
+        else => {
+          author = rng.below(drivers.size)
+          if log.enter_leg_as(drivers[author], edit rng) is some(id) { author_of[id] = author }
+        }
+      }
+
+      for me, driver in drivers {
+        others = log.legs.filter(leg => author_of.get(leg.id) != me).map(leg => leg.id)
+        mine = log.gaps().filter(gap => {
+          others.all(id => gap.previous_leg_id != id and gap.next_leg_id != id)
+        })
+
+        expect json.decode_strict<List<Gap>>(driver.get("/gaps").json_at("items")) == mine
+      }
     }
   })
 }

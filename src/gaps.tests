@@ -223,3 +223,25 @@ test "a dispatcher reads the fleet's gaps until their token is replaced, and nev
     expect held.status() == if replaced_after < 2s { 401 } else { 200 }
   })
 }
+
+test "while two people fill parts of a gap at once, the list shows what's left of it" {
+  with_fleet(() => {
+    (musa, ada) = (add_account("musa", "driver"), add_account("ada", "dispatcher"))
+    (out, back) = (drive(musa, lagos, kano, day: 1), drive(musa, abuja, lagos, day: 5))
+    kaduna = add_city("Kaduna")
+    (first, second, seen) = simulate(
+      only: [],
+      () => tasks.all(
+        () => drive(musa, kano, kaduna, day: 2),
+        () => drive(ada, kaduna, abuja, day: 3),
+        () => listed(admin()),
+      ),
+    )
+
+    expect seen.is_empty()
+      or seen == [(kano, abuja, some(out), back)]
+      or seen == [(kaduna, abuja, some(first), back)]
+      or seen == [(kano, kaduna, some(out), second)]
+    for client in [musa, ada] { expect listed(client).is_empty() }
+  })
+}

@@ -5,8 +5,8 @@ import server/request_search
 import server/scenarios { anonymous, start }
 import server/test_db
 import ./scenes {
-  add_account, admin, buy_fuel, cement_co, created_id, drive, flour_co, leg_body, queue, ship, kano,
-  lagos, named, truck_body, with_fleet, with_server,
+  abuja, add_account, admin, buy_fuel, cement_co, created_id, drive, flour_co, leg_body, queue,
+  ship, kano, lagos, named, truck_body, with_fleet, with_server,
 }
 
 with scenarios
@@ -111,7 +111,7 @@ test "whatever fails as a trip finishes, a retry charges it exactly once" {
   })
 }
 
-// Gives a driver a truck with one finished trip, and one that's still out.
+// Gives a driver a truck with one finished trip, and one that's still out and has a gap.
 fn set_up_driver(name: Str) -> Customer {
   (driver, dispatcher) = (add_account(name, "driver"), add_account("desk", "dispatcher"))
   truck = created_id(
@@ -121,6 +121,7 @@ fn set_up_driver(name: Str) -> Customer {
   out = drive(driver, lagos, kano, hour: 0, truck: truck)
   back = drive(driver, kano, lagos, hour: 10, truck: truck)
   _ = drive(driver, lagos, kano, hour: 20, truck: truck)
+  _ = drive(driver, abuja, kano, hour: 30, truck: truck)
   _ = driver.put("/legs/{back}", leg_body(kano, lagos, hour: 11, truck: truck))
   _ = buy_fuel(driver, out, 800)
   _ = queue(driver, out, minutes: 5, customer: cement_co)

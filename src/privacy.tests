@@ -91,6 +91,7 @@ test "no reply to a driver depends on where another drove, or on what they spent
       },
     )
 
+    expect musa.get("/gaps").int_at("items.size") == 0
     expect musa.post("/legs", leg_body(kano, kano, hour: 6)).text_at("code") == "overlap"
     correct_log(musa, out, back)
   })

@@ -10,6 +10,7 @@ import server/test_db
 import ./database
 import ./directory { Listing, spellings }
 import ./gains { expect_plain_return }
+import ./gaps { expect_forgotten_leg }
 import ./legs { timed_body }
 import ./main
 import ./settling
@@ -463,5 +464,32 @@ test "each load of a long log gets its own share, even if its trip also gains a 
       group by is_return, own_road_kobo order by is_return
       """)
     expect shares == [[some("215 false pay 3")], [some("215 true pay 0")]]
+  })
+}
+
+// A driver's haul to Kano and their drive home from Abuja, with nothing logged in between.
+const old_gap: Sql = """
+  do $$ begin
+  insert into city (name, name_key) values ('Abuja', 'abuja');
+  insert into account (name, role) values ('musa', 'driver');
+  insert into leg (truck_id, logged_by, from_city_id, to_city_id, km, departed_at, arrived_at, trip_id)
+  values (1, 2, 1, 2, 1000, '2026-12-01 06:00Z', '2026-12-01 18:00Z', 1),
+    (1, 2, 3, 1, 1000, '2026-12-05 06:00Z', '2026-12-05 18:00Z', 1);
+  insert into shipment (customer_id, first_leg_id, last_leg_id, weight_kg, price_kobo)
+  values (1, 1, 1, 30000, 120000000);
+  insert into trip (id, truck_id, started_at, ended_at, is_finished, km, empty_km, cost_kobo)
+  values (1, 1, '2026-12-01 06:00Z', '2026-12-05 18:00Z', false, 2000, 1000, 0);
+  end $$
+  """
+
+const steps_before_gaps = 32
+
+test "a gap between legs that an earlier version saved is listed" {
+  steps = database.Migrations.steps[..each(old_steps, steps_before_gaps)]
+  test_db.run(main.main, steps, autostart: false, inserts: [old_fleet, old_gap], scene: () => {
+    start([])
+    wait_until_serving()
+    expect_forgotten_leg(with_token("musa", admin().post("/accounts/2/token", "").text_at("token")))
+    expect_forgotten_leg(scenes.add_account("ada", "dispatcher"))
   })
 }

@@ -66,3 +66,9 @@ with running() as client:
     [_, round_trip] = client.call("GET", "/reports/round-trips")["items"]
     assert (round_trip["profit_kobo"], round_trip["with_return"]) == (lane["profit_kobo"], half)
     assert round_trip["break_even_kobo_per_shipment"] == main_cost - gain, round_trip
+
+    # One mistyped city is found among all those legs.
+    assert client.call("GET", "/gaps")["items"] == []
+    client.call("PUT", f"/legs/{legs[1]}", leg(truck, kano, lagos, 2, km=10_000))
+    [gap] = client.call("GET", "/gaps")["items"]
+    assert (gap["previous_leg_id"], gap["next_leg_id"]) == (legs[1], legs[2]), gap

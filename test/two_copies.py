@@ -39,3 +39,4 @@ with running(0) as first, running(1) as second:
     assert (lane["empty_kobo"], lane["gate_kobo"]) == (400 * trips, 100 * trips), lane
     assert lane["break_even_kobo_per_shipment"] == 900, lane
     assert first.call("GET", "/trips?is_finished=false")["items"] == []
+    assert first.call("GET", "/gaps")["items"] == []

@@ -109,6 +109,19 @@ pub proof fn yard_move_changes_no_earlier_trip(
   splits_in_three(now, end, now.legs.size)
 }
 
+// ## Why filling the gaps is enough
+
+// If no leg is missing from a truck's log, only its latest trip can be unfinished.
+pub proof fn no_gap_leaves_trips_finished(log: Log) {
+  require log.legs.is_empty() or log.legs[0].from == log.home
+  require every at in 1..log.legs.size { log.legs[at].from == log.legs[at - 1].to }
+
+  spec all = trips(log)
+  claim every i in 0..all.size - 1 { all[i].is_finished() }
+
+  earlier_trips_finish(log, 0, 0)
+}
+
 // ## Terms for the claims
 
 pub spec fn is_break(log: Log, at: Int) -> Bool {

@@ -179,3 +179,22 @@ proof fn finished_trip_ends_before_yard_move(log: Log, start: Size, end: Size) {
   require every load in log.loads { not load.ride.has(end) }
   claim is_break(log, end - 1)
 }
+
+// ## A log with no gap
+
+proof fn earlier_trips_finish(log: Log, first: Int, at: Int) {
+  require 0 <= first <= at, first >= log.legs.size or log.legs[first].from == log.home
+  require every leg in 1..log.legs.size { log.legs[leg].from == log.legs[leg - 1].to }
+
+  spec rest = trips_from(log, first, at, log.legs.size)
+  claim every i in 0..rest.size - 1 { rest[i].is_finished() }
+
+  decreases log.legs.size - at
+
+  if is_break(log, at) {
+    prove section(log, first, at + 1).is_finished()
+    earlier_trips_finish(log, at + 1, at + 1)
+  } else if at < log.legs.size {
+    earlier_trips_finish(log, first, at + 1)
+  }
+}

@@ -192,7 +192,6 @@ proof fn earlier_trips_finish(log: Log, first: Int, at: Int) {
   decreases log.legs.size - at
 
   if is_break(log, at) {
-    prove section(log, first, at + 1).is_finished()
     earlier_trips_finish(log, at + 1, at + 1)
   } else if at < log.legs.size {
     earlier_trips_finish(log, first, at + 1)

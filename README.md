@@ -109,6 +109,39 @@ The service can't tell why a truck went somewhere. So **a detour that nobody ent
 main loads, as does the extra fuel that a return load's weight burns.** Either makes a return load
 look better than it is.
 
+## Finding and filling a gap
+
+One forgotten leg keeps its whole trip out of the reports. `GET /gaps` lists each leg that's missing,
+latest first. There's a *gap* before a leg that doesn't begin where its truck's previous leg ended,
+or before a truck's first leg if that doesn't begin at home. A truck that's just still on the road has
+none. Say that the truck above goes to Kano again, and is next seen leaving Abuja:
+
+    api /cities '{"name": "Abuja"}'
+    api /legs '{"truck_id": 1, "from_city_id": 1, "to_city_id": 2, "km": 1000,
+      "departed_at": "2026-12-07T06:00:00Z", "arrived_at": "2026-12-08T18:00:00Z"}'
+    api /legs '{"truck_id": 1, "from_city_id": 3, "to_city_id": 1, "km": 750,
+      "departed_at": "2026-12-11T06:00:00Z", "arrived_at": "2026-12-11T18:00:00Z"}'
+    api '/gaps?truck_id=1'
+
+The drive from Kano to Abuja is missing. Before a first leg, `earliest_departure` and
+`previous_leg_id` would be null.
+
+    {"items":[{"truck_id":1,"from_city_id":2,"to_city_id":3,
+      "earliest_departure":"2026-12-08T18:00:00.000Z","latest_arrival":"2026-12-11T06:00:00.000Z",
+      "previous_leg_id":3,"next_leg_id":4}]}
+
+To fill the gap, log that drive, as one leg or several, at or between those two times:
+
+    api /legs '{"truck_id": 1, "from_city_id": 2, "to_city_id": 3, "km": 450,
+      "departed_at": "2026-12-09T06:00:00Z", "arrived_at": "2026-12-09T18:00:00Z"}'
+
+If a city was mistyped, and there was no such drive, correct that leg with `PUT /legs/:id` instead. If
+the two times are equal, no leg fits between them, so first correct the one that's wrong.
+
+Dispatchers and managers see every gap. **A driver sees none that's next to someone else's leg,**
+since it would show where that leg went. So a dispatcher has to find a leg that was forgotten at a
+handover.
+
 ## Routes
 
 A dispatcher may do all that a driver may, and a manager all that a dispatcher may. Each sends their
@@ -117,7 +150,7 @@ token as a bearer token. A driver reaches only the legs that they logged, and th
 | Who | Route | Body or query |
 |-|-|-|
 | Driver | `GET /cities`, `/customers`, `/trucks` | |
-| | `GET /legs` | `?truck_id=` |
+| | `GET /legs`, `/gaps` | `?truck_id=` |
 | | `POST /legs`, `PUT` or `DELETE /legs/:id` | As above |
 | | `POST /legs/:id/fuel`, `/legs/:id/tolls` | `kobo` |
 | | `POST /legs/:id/waits` | `minutes`, and `customer_id` if it was at their gate |
@@ -166,6 +199,8 @@ Trips:
   comes before it in its trip. Logging one after a finished trip leaves that trip as it was.
 - A trip is finished just when its legs lead from home to home with no gap, and the last isn't a
   yard move. Only then is it charged.
+- If a truck's log has no gap, each of its trips is finished, except perhaps the latest. That `/gaps`
+  lists every gap is only tested.
 - After a change, regrouping just the trips around it gives the same trips, with the same shipments
   and expenses, as regrouping the truck's whole log. That needs a window that reaches past the change
   on each side, to a trip's edge or to the end of the log. Finding that window is only tested.
@@ -215,6 +250,9 @@ share, or own costs. So if another program changes a leg's cities or distance, o
   in SQL. The same model covers them, and its charges and three other reports ignore `is_return` and
   `detour_km`. After each entry, the round-trip profits, and the two reports' own costs, also have to
   add up to the lane report's profits and costs.
+- **The list of gaps, and which of them each driver sees,** which are also done in SQL and compared
+  with that model. After each entry, a truck with an unfinished trip before its latest has to have a
+  gap listed.
 - **That no reply to a driver depends on a price,** on `is_return` or `detour_km`, or on where
   another driver went and what they spent. A scene is played twice with just that changed, and all
   of the driver's replies, refusals included, have to be the same. How long a reply takes isn't

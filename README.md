@@ -187,39 +187,42 @@ won't enter it twice. `GET /healthz` needs no token.
 ## How sure it is
 
 ### Proved
-These are about the functions that group legs and work out amounts, whenever they return. No proof
-covers SQL, so each is true of the log or the sums that the function is given.
+The proofs cover how legs are grouped into trips, and how amounts are worked out. Reading the log,
+saving the results, working out gains and adding up the reports are only tested. So is whether a
+request gets an answer at all.
 
 Trips:
 - Each leg is in exactly one trip, along with all that was logged on it. No shipment is split between
   two trips, and no kobo is lost between them or counted in both.
 - A trip ends just when the truck reaches home or is next seen leaving it, unless that leg is a yard
   move or a shipment stays aboard. The last trip ends with the log.
-- A yard move is in the same trip as the next leg, if there is one, and no leg but another yard move
-  comes before it in its trip. Logging one after a finished trip leaves that trip as it was.
+- Yard moves come only at the start of a trip, and each is in the same trip as the next leg, if there
+  is one. Logging one after a finished trip leaves that trip as it was.
 - A trip is finished just when its legs lead from home to home with no gap, and the last isn't a
   yard move. Only then is it charged.
 - If a truck's log has no gap, each of its trips is finished, except perhaps the latest. That `/gaps`
   lists every gap is only tested.
-- After a change, regrouping just the trips around it gives the same trips, with the same shipments
-  and expenses, as regrouping the truck's whole log. That needs a window that reaches past the change
-  on each side, to a trip's edge or to the end of the log. Finding that window is only tested.
+- After a change, regrouping just the trips around it gives the same result as regrouping the truck's
+  whole log. Those trips have to include the unchanged leg on each side, if there is one. Finding
+  them is only tested.
 
-Amounts:
+Charges, as in the lane, customer and totals reports:
 - A finished trip's charges add up to its expenses exactly, and none is negative.
 - Each customer is charged exactly the waiting at their own gate.
-- A wait falls to that customer's shipments that were aboard on its leg, or to all of theirs if none
-  was. Each pays its share by weight times distance, to within a kobo a wait, and the rest pay none.
+- A gate wait is shared among that customer's shipments that were aboard on its leg, or all of theirs
+  on the trip if none was. Each pays by weight times distance, to within a kobo for each wait. No
+  other shipment pays any of it.
 - Each shipment pays its share of the other costs by weight times distance, to within a kobo.
-- The empty part of that share is the part of the trip's distance that was driven empty, to the
-  nearest kobo.
+- A shipment's `empty_kobo` is that share times the fraction of the trip's distance that was driven
+  empty, to the nearest kobo.
 - There's overhead only if the trip carried nothing. The only other charge without a shipment is a
   gate wait for a customer who had none on the trip.
-- A wait is priced to the nearest kobo. Each of a lane's two break-even prices is the lowest that
-  covers the cost in its row.
+- A wait costs its minutes at the hourly rate, to the nearest kobo.
+- Each of a lane's two break-even prices is the lowest that covers the cost in its row.
 
-Return loads:
-- A load counts as a return load just as described above, and a trip with any load has a main one.
+Own costs, as in the returns and round-trip reports:
+- Return loads are told from main loads by the rule under "Which report answers which question". A
+  trip with any load has a main one.
 - A return load pays the shared costs times its detour, over the trip's km or all the return loads'
   detours if those are more, rounded down. So it never pays more for a km than the trip did.
 - The main loads share the rest by weight times distance, to within a kobo. Together, a trip's loads
@@ -242,9 +245,9 @@ share, or own costs. So if another program changes a leg's cities or distance, o
 `is_return` or detour, the old figures stay until that trip is next changed through a route.
 
 ### Only tested
-- **Finding a window, reading it and saving its trips, who gets an odd kobo, and the reports' sums,
-  ranks and dates.** After each of many random entries, corrections and deletions, the trips and the
-  reports are compared, figure for figure, with a plain model that works from the whole log. The
+- **Finding, reading and saving the trips around a change, who gets an odd kobo, and the reports'
+  sums, ranks and dates.** After each of many random entries, corrections and deletions, the trips and
+  the reports are compared, figure for figure, with a plain model that works from the whole log. The
   corrections move legs in time, and shipments between trips.
 - **Gains, their sharing among the main loads, and adding gate waits to an own cost,** which are done
   in SQL. The same model covers them, and its charges and three other reports ignore `is_return` and

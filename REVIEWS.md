@@ -71,3 +71,56 @@ All of it was through the running server, on Postgres.
   writing to different trucks.
 - 600 receipts through two copies, one of them killed five times. None was lost or saved twice.
 - A trip at every limit, and a log of 300,000 legs, where the slowest read took about 2 s.
+
+## 2027-01-07, second review, at bf7e1fd
+
+No new bug was found. The code hasn't changed since the review above, so its two bugs are still open.
+This one looked where that didn't.
+
+### For the owner to decide
+
+Each was tried, and could hurt a user, but none breaks a rule in SPEC.md, README.md or NOTES.md.
+- **A wait can be longer than its whole trip.** A driver logged 60 days at a customer's gate on a
+  trip of six hours. The lane went from a profit of ₦400,000 to a loss of ₦6,800,000.
+- **A wait to unload drops out of its lane if it's logged on a yard move.** Ten hours at the gate of
+  the customer whose load had just come home were in no report until the truck's next trip finished.
+  Then they were `unshipped_gate_kobo`, and the lane's break-even price still left them out.
+- **A trip with no receipts yet is ranked as if it cost nothing.** Its lane came first, with a
+  break-even price of 0 and no warning.
+- **A shipment that's entered twice counts twice,** unless both share an `idempotency-key`. The
+  lane's revenue doubled, and its break-even price fell by a third.
+- **A truck that's away for 1,000 legs can't log its drive home.** That got 409. Once it next left
+  home, `/gaps` listed the drive, and filling that gap got 409 too.
+- **A misspelled filter is ignored,** though a misspelled field in a body gets 400.
+  `/reports/totals?form=2026-01-01` counted a trip from 2020.
+- **`/healthz` says "ok" while the database can't be reached,** and other routes get 503.
+- **Many calls to `/gaps` at once hold up entries on a large log.** With 200,000 legs, all one
+  driver's, a call took about 1 s. Thirty at once took 8 s, and a receipt waited 5 s behind them. With
+  `?truck_id=`, a call took under 10 ms.
+
+### Tried, with nothing wrong
+
+All of it was on the built program and Postgres 15.
+- **Upgrades.** Four earlier versions in turn (347ca94, 30db1e3, 49a99a3, 7b44318) saved 3,120 random
+  legs, with loads and expenses, in one database. Three copies of this one upgraded it at once, and
+  were killed four times. Every statement, report and gap then matched the same entries made afresh,
+  and each old version refused to start. 100,000 trips, loaded in SQL, upgraded in 95 s.
+- **A backup.** That mixed database gave the same answers after `pg_dump` and a restore, and after
+  more entries.
+- **A failing database link.** 1,200 receipts were sent while connections were cut 934 times. Each
+  that got 201 was saved just once, as was each that was retried under a key. Four without a key got
+  503 but were saved. The server recovered from a full outage by itself.
+- **Writes on a large log.** Their speed held as 8,900 trips were entered through the routes. Among
+  100,000 trips, a lone write took 15 ms or less, and reports were about as quick beside eight writers.
+- **Three trips in a row at every limit,** with unequal weights. A change took 0.2 s, or 1.5 s beside
+  other writers, none of whom was refused.
+- **Bursts and races.** Up to 100 receipts, shipments, corrections or deletions at once on one truck,
+  and 100 renames to one name. A shipment against its leg's deletion, and a first leg against a change
+  of home.
+- **Tokens.** Eighteen requests for reports, trips, shipments, gaps, accounts and the directory were
+  held open in three ways while their token was replaced, and all got 401. A manager who replaced their
+  own token from 16 connections was still shut out. A new ADMIN_TOKEN ended the old one. Bodies that
+  came 20 s late under a good token were saved.
+- **What README.md says the database refuses,** by 22 statements sent straight to it.
+- **Input.** Unknown and repeated fields, fractions, exponents, NUL, leap seconds, the years 0 and 9999
+  in a report, and a key that's reused or shared by two drivers. README.md's examples gave its figures.

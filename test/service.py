@@ -15,12 +15,14 @@ class Client:
     def __init__(self, port):
         self.url = f"http://127.0.0.1:{port}"
 
-    def call(self, method, path, body=None, expect=200):
+    def send(self, method, path, body=None, headers={}):
+        """Returns the reply's status and its body."""
         request = urllib.request.Request(
             self.url + path,
             method=method,
             data=None if body is None else json.dumps(body).encode(),
-            headers={"authorization": f"Bearer {TOKEN}", "content-type": "application/json"},
+            headers={"authorization": f"Bearer {TOKEN}", "content-type": "application/json",
+                     **headers},
         )
         try:
             reply = urllib.request.urlopen(request, timeout=60)
@@ -28,20 +30,24 @@ class Client:
             reply = refusal
         with reply:
             text = reply.read()
-        assert reply.status == expect, (method, path, reply.status, text)
-        return json.loads(text) if text else None
+        return reply.status, json.loads(text) if text else None
+
+    def call(self, method, path, body=None, expect=200):
+        status, reply = self.send(method, path, body)
+        assert status == expect, (method, path, status, reply)
+        return reply
 
     def add(self, path, **body):
         return self.call("POST", path, body, expect=201)["id"]
 
 
-def leg(truck, origin, destination, hour, km):
-    """Returns a leg that takes an hour, starting that many hours into 2020."""
-    def at(hours):
-        return (datetime.datetime(2020, 1, 1) + datetime.timedelta(hours=hours)).isoformat() + "Z"
+def leg(truck, origin, destination, hour, km, hours=1):
+    """Returns a leg that departs `hour` hours into 2020, and takes `hours`."""
+    def at(n):
+        return (datetime.datetime(2020, 1, 1) + datetime.timedelta(hours=n)).isoformat() + "Z"
 
     return dict(truck_id=truck, from_city_id=origin, to_city_id=destination, km=km,
-                departed_at=at(hour), arrived_at=at(hour + 1))
+                departed_at=at(hour), arrived_at=at(hour + hours))
 
 
 @contextlib.contextmanager

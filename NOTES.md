@@ -40,6 +40,9 @@
 17. A truck for which a dispatcher sees no gap has no unfinished trip, except perhaps its latest.
 18. The list of gaps follows from the legs as they're logged now, whenever they were saved, and
     whatever the order of entries, corrections and deletions.
+19. Of valid new legs that are sent together, and that all overlap each other but nothing saved,
+    exactly one is saved, and the rest promptly get an overlap's 409. The same goes for a correction
+    among them, whoever sends them, and through any number of copies of the server.
 
 ## Other rules
 

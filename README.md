@@ -262,6 +262,9 @@ share, or own costs. So if another program changes a leg's cities or distance, o
   compared, and the scene stays within a trip's limits, whose refusal does depend on others' legs.
   Besides, src/access.stet gives a driver's request only a view of shipments that has no price, and
   `stet test` refuses a statement that asks that view for one.
+- **That changes which are sent together get prompt answers.** Up to 60 overlapping legs, and random
+  mixes of every kind of change to one truck's log, go at once to one or two copies of the built
+  program. Each burst has 5 seconds, and Postgres must count no deadlock.
 - **The rest:** who may do what, ending a token, shutting a manager out, which names match, paging
   while figures change, the limits on an entry, upgrading old data, races, crashes, two copies of the
   server at once, and a trip at every limit.

@@ -194,6 +194,14 @@ pub fn legs(user: SignedIn<Bearer>) -> sql.Writable<Legs, sql.Everyone> {
   Legs.rows().restrict_to("logged_by = {account_id(user)}")
 }
 
+// A change to these trucks' legs, expenses or shipments calls this before its first write, so that
+// such changes take turns. Otherwise each could wait for a row of the other's, and they'd deadlock.
+pub fn lock_logs(edit tx: Tx, truck_ids: [Int]) {
+  tx.execute(
+    "select id from {Trucks.rows()} where id in ({truck_ids}) order by id for no key update"
+  )
+}
+
 // Whether anyone has logged a leg of this truck's that overlaps these times. A truck's legs never
 // overlap each other, so only the latest that departed in time has to be read.
 pub fn is_driving(edit tx: Tx, truck_id: Int, from: Moment, until: Moment, except: Int?) -> Bool {

@@ -78,6 +78,7 @@ fn add(
   minutes: Minutes? = none,
   customer_id: Int? = none,
 ) -> Created<Expense> {
+  access.lock_logs(edit tx, [leg.truck_id])
   expense = row.required(tx.execute_one<Expense>("""
     insert into {access.expenses(user)} (leg_id, kind, kobo, minutes, customer_id)
     values ({leg.id}, {kind}, {kobo}, {minutes}, {customer_id}) returning *
@@ -88,6 +89,8 @@ fn add(
 
 fn delete_expense(user: SignedIn<Bearer>, edit tx: Tx, id: Int) {
   expense = error.found(tx.find<Expense>(access.expenses(user), id))
+  leg = row.required(tx.find<Leg>(access.legs(user), expense.leg_id))
+  access.lock_logs(edit tx, [leg.truck_id])
   tx.delete(access.expenses(user), expense)
-  row.required(tx.find<Leg>(access.legs(user), expense.leg_id)).settle(edit tx)
+  leg.settle(edit tx)
 }

@@ -78,19 +78,27 @@ fn Entry.check(self, edit tx: Tx) {
   directory.check_city(edit tx, "to_city_id", @to_city_id)
 }
 
+// `is_driving` can't see a leg that was saved after this transaction began, but the constraint can.
+fn is_overlap(e: error.Error) -> Bool { e.cause is :duplicate("one_leg_at_a_time") }
+
 fn log_leg(user: SignedIn<Bearer>, edit tx: Tx, entry: Entry) -> Created<Leg> {
   entry.check(edit tx)
+  overlap = error.conflict("The truck has another leg at that time.", code: "overlap")
   if access.is_driving(edit tx, entry.truck_id, entry.departed_at, entry.arrived_at, except: none) {
-    fail error.conflict("The truck has another leg at that time.", code: "overlap")
+    fail overlap
   }
 
+  access.lock_logs(edit tx, [entry.truck_id])
   leg = row.required(tx.execute_one<Leg>("""
     insert into {access.legs(user)}
       (truck_id, logged_by, from_city_id, to_city_id, km, departed_at, arrived_at)
     values ({entry.truck_id}, {access.account_id(user)}, {entry.from_city_id}, {entry.to_city_id},
       {entry.km}, {entry.departed_at}, {entry.arrived_at})
     returning *
-    """))
+    """)) catch e {
+    fail if is_overlap(e) { overlap } else { e }
+  }
+
   leg.settle(edit tx)
   Created(leg)
 }
@@ -107,18 +115,22 @@ fn correct_leg(user: SignedIn<Bearer>, edit tx: Tx, id: Int, entry: Entry) -> Le
   }
 
   (from, until) = (min(was.departed_at, entry.departed_at), max(was.arrived_at, entry.arrived_at))
-  if access.is_driving(edit tx, was.truck_id, from, until, except: id) {
-    fail error.conflict("That would overlap or pass another of the truck's legs.", code: "overlap")
-  }
+  overlap =
+    error.conflict("That would overlap or pass another of the truck's legs.", code: "overlap")
+  if access.is_driving(edit tx, was.truck_id, from, until, except: id) { fail overlap }
 
-  tx.must_change("""
+  access.lock_logs(edit tx, [was.truck_id])
+  leg = row.required(tx.execute_one<Leg>("""
     update {access.legs(user)}
     set from_city_id = {entry.from_city_id}, to_city_id = {entry.to_city_id}, km = {entry.km},
       departed_at = {entry.departed_at}, arrived_at = {entry.arrived_at}
-    where id = {id}
-    """)
+    where id = {id} returning *
+    """)) catch e {
+    fail if is_overlap(e) { overlap } else { e }
+  }
+
   settling.around(edit tx, Stretch { truck_id: was.truck_id, from, until })
-  row.required(tx.find<Leg>(access.legs(user), id))
+  leg
 }
 
 fn delete_leg(user: SignedIn<Bearer>, edit tx: Tx, id: Int) {
@@ -130,6 +142,7 @@ fn delete_leg(user: SignedIn<Bearer>, edit tx: Tx, id: Int) {
     )
   }
 
+  access.lock_logs(edit tx, [leg.truck_id])
   tx.delete(access.legs(user), leg)
   leg.settle(edit tx)
 }

@@ -58,12 +58,14 @@ data Entry is Json {
   detour_km: DetourKm? = none,
 }
 
-fn Entry.check(self, dispatcher: Dispatcher, edit tx: Tx) {
+// Returns the id of the truck that carried it.
+fn Entry.check(self, dispatcher: Dispatcher, edit tx: Tx) -> Int {
   directory.check_customer(edit tx, @customer_id)
   first = find_leg(dispatcher, edit tx, "first_leg_id", @first_leg_id)
   last = find_leg(dispatcher, edit tx, "last_leg_id", @last_leg_id)
   error.check(first.truck_id == last.truck_id, "A shipment's legs have to be one truck's.")
   error.check(first.departed_at <= last.departed_at, "The last leg was driven before the first.")
+  first.truck_id
 }
 
 fn find_leg(dispatcher: Dispatcher, edit tx: Tx, field: Str, id: Int) -> Leg {
@@ -71,7 +73,8 @@ fn find_leg(dispatcher: Dispatcher, edit tx: Tx, field: Str, id: Int) -> Leg {
 }
 
 fn attach_shipment(dispatcher: Dispatcher, edit tx: Tx, entry: Entry) -> Created<Shipment> {
-  entry.check(dispatcher, edit tx)
+  truck_id = entry.check(dispatcher, edit tx)
+  access.lock_logs(edit tx, [truck_id])
   shipment = row.required(tx.execute_one<Shipment>("""
     insert into {access.shipments(dispatcher)}
       (customer_id, first_leg_id, last_leg_id, weight_kg, price_kobo, is_return, detour_km)
@@ -86,7 +89,7 @@ fn attach_shipment(dispatcher: Dispatcher, edit tx: Tx, entry: Entry) -> Created
 // The shipment may move to any other trip.
 fn correct_shipment(dispatcher: Dispatcher, edit tx: Tx, id: Int, entry: Entry) -> Shipment {
   was = error.found(tx.find<Shipment>(access.shipments(dispatcher), id))
-  entry.check(dispatcher, edit tx)
+  truck_id = entry.check(dispatcher, edit tx)
   Entry { customer_id, first_leg_id, last_leg_id, weight_kg, price_kobo, is_return, detour_km } =
     entry
   shipment = Shipment {
@@ -100,13 +103,17 @@ fn correct_shipment(dispatcher: Dispatcher, edit tx: Tx, id: Int, entry: Entry) 
     detour_km: detour_km else 0,
   }
 
+  old_ride = was.ride(dispatcher, edit tx)
+  access.lock_logs(edit tx, [old_ride.truck_id, truck_id])
   tx.save(access.shipments(dispatcher), was, shipment)
-  settling.around_move(edit tx, was.ride(dispatcher, edit tx), shipment.ride(dispatcher, edit tx))
+  settling.around_move(edit tx, old_ride, shipment.ride(dispatcher, edit tx))
   shipment
 }
 
 fn delete_shipment(dispatcher: Dispatcher, edit tx: Tx, id: Int) {
   shipment = error.found(tx.find<Shipment>(access.shipments(dispatcher), id))
+  ride = shipment.ride(dispatcher, edit tx)
+  access.lock_logs(edit tx, [ride.truck_id])
   tx.delete(access.shipments(dispatcher), shipment)
-  settling.around(edit tx, shipment.ride(dispatcher, edit tx))
+  settling.around(edit tx, ride)
 }

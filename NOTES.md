@@ -2,10 +2,7 @@
 
 ## Open questions about the spec
 
-- Should a driver see a gap that's next to another driver's leg? The ticket for `/gaps` wants a driver
-  to find the leg that they forgot, but such a gap, even with its fields hidden, tells where the other
-  driver went, which rule 7 forbids. For now rule 7 wins, so a leg that's forgotten just before or
-  after a handover is shown only to dispatchers and managers.
+None.
 
 ## Rules that must always hold
 
@@ -20,7 +17,8 @@
    same by rounding down, so 102 kobo shared 1 to 3 is 26 and 76, or 25 and 77.
 6. A lane doesn't lose money at its break-even price, and would at one kobo less, unless that's a
    round-trip price of 0.
-7. A driver sees no prices or profits, and can't see or change another driver's log.
+7. A driver sees no prices or profits, and can't see or change another driver's log. So a gap at a
+   handover, which would tell where the other driver went, is shown only to dispatchers and managers.
 8. A yard move's costs are charged exactly once, with the trip that follows it. A yard move is a leg
    that begins and ends in the truck's home city with no shipment aboard.
 9. Logging a yard move after a finished trip's last leg never changes that trip's figures.

@@ -2,7 +2,7 @@ import keys { KeyChecks }
 import tasks
 import server/scenarios { TestClient, wait }
 import server/test_db
-import ./scenes { admin, created_id, with_server, with_token }
+import ./scenes { admin, created_id, issue_token, with_server, with_token }
 
 with scenarios
 with Keys, KeyChecks = scenes.server_keys()
@@ -89,12 +89,6 @@ test "an idempotency key is its account's, whichever token it's sent with" {
 
 fn account_body(role: Role) -> Text {
   json.object().put("name", "spare").put("role", role.name).finish()
-}
-
-fn issue_token(by: TestClient, id: Int) -> TestClient {
-  reply = by.post("/accounts/{id}/token", "")
-  expect reply.status() == 201
-  with_token("user {id}", reply.text_at("token"))
 }
 
 test "only the admin adds a manager or a dispatcher, or issues one's token" {

@@ -34,6 +34,12 @@ pub fn add_account(name: Str, role: Str) -> TestClient {
   with_token(name, admin().post("/accounts/{id}/token", "").text_at("token"))
 }
 
+pub fn issue_token(by: TestClient, id: Int) -> TestClient {
+  reply = by.post("/accounts/{id}/token", "")
+  expect reply.status() == 201
+  with_token("user {id}", reply.text_at("token"))
+}
+
 pub fn named(name: Str) -> Text { json.object().put("name", name).finish() }
 
 // By default, a truck's waiting costs 100 kobo a minute.
@@ -134,3 +140,12 @@ pub fn ship(
 ) -> Int {
   created_id(client.post("/shipments", shipment_body(customer, first, last, price, kg)))
 }
+
+// A load to Kano at 120,000,000 kobo, and the empty drive home. Returns the two legs.
+pub fn log_haul(driver: TestClient) -> (Int, Int) {
+  (out, home) = (drive(driver, lagos, kano, hour: 0), drive(driver, kano, lagos, hour: 96))
+  _ = ship(admin(), cement_co, out, out, price: 120_000_000, kg: 30_000)
+  (out, home)
+}
+
+pub fn lane_profit() -> Int { admin().get("/reports/lanes").int_at("items.0.profit_kobo") }

@@ -15,8 +15,8 @@ import ./legs { timed_body }
 import ./main
 import ./settling
 import ./scenes {
-  admin, cement_co, created_id, drive, kano, lagos, leg_body, named, ship, shipment_body,
-  truck_body, with_token,
+  admin, cement_co, created_id, drive, kano, lagos, lane_profit, leg_body, named, ship,
+  shipment_body, truck_body, with_token,
 }
 import ./yard_moves { expect_haul_is_charged, trips }
 
@@ -384,8 +384,6 @@ const old_long_leg: Sql = """
   values (1, 1, 1, 0, 0, 0);
   end $$
   """
-
-fn lane_profit() -> Int { admin().get("/reports/lanes").int_at("items.0.profit_kobo") }
 
 test "an old leg of over 60 days takes expenses, and a correction has to shorten it" {
   with_old_log(old_long_leg, () => {

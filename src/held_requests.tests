@@ -58,3 +58,27 @@ test "a held request can't reach a driver's log once its token is replaced" {
     expect ada.call("DELETE", "/expenses/{fuel}", `{  }`).status() == 204
   })
 }
+
+// These show nothing of anyone's log, and are the same for every role.
+const open_to_all: List<Text> = ["GET /cities", "GET /customers", "GET /trucks", "GET /healthz"]
+
+// This finds each route by itself, including any that are added later.
+test "every other route refuses a held request once its token is replaced" {
+  role = each("dispatcher", "manager")
+  with_fleet(() => {
+    (_, musa) = (add_account("ada", role), add_account("musa", "driver"))
+    (out, _) = log_haul(musa)
+    _ = buy_fuel(musa, out, 80_000_000)
+    saved = saved_log()
+    routes = scenarios.served_routes()
+    expect routes.size > open_to_all.size
+
+    let_in = routes.filter(((method, pattern)) => {
+      not open_to_all.has("{method} {pattern}")
+        and send_held(method, pattern.replace(":id", "1"), `{  }`).status() is not 401 | 403
+    })
+
+    expect let_in == []
+    expect saved_log() == saved
+  })
+}

@@ -23,7 +23,8 @@ None.
    that begins and ends in the truck's home city with no shipment aboard.
 9. Logging a yard move after a finished trip's last leg never changes that trip's figures.
 10. An account has at most one token that works. A request that's held open while its token is
-    replaced can't go on to do anything that takes a dispatcher or a manager.
+    replaced can't go on to do anything that takes a dispatcher or a manager, such as reading or
+    changing another person's log. It gets 401.
 11. Once the admin has replaced a manager's token, no token that this manager obtained can read a
     price or a profit, or change an account. That leaves out any from a version in which every
     manager could issue every token.

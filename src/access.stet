@@ -29,9 +29,9 @@ pub type Bearer { account_id: Int, token_hash: [u8; 32]? }
 fn Bearer.name(self) -> Text { "{@account_id}" }
 
 // A handler takes one of these. A plain SignedIn admits the same roles as a Driver, but its token
-// isn't tested again.
+// isn't tested again, so it reaches nobody's log.
 pub check Driver { caller: SignedIn<Bearer> }
-pub check Dispatcher { pub caller: SignedIn<Bearer> }
+pub check Dispatcher { pub as_driver: Driver }
 pub check Manager { caller: Staff<Bearer> }
 
 pub Driver is verbs.Caller<Bearer> {
@@ -49,7 +49,7 @@ pub Dispatcher is verbs.Caller<Bearer> {
 
   fn admit(take by: SignedIn<Bearer>, _: (), edit tx: Tx) -> Dispatcher {
     check_token(by, edit tx)
-    Dispatcher { caller: by }
+    Dispatcher { as_driver: Driver { caller: by } }
   }
 }
 
@@ -67,8 +67,30 @@ pub Manager is verbs.Caller<Bearer> {
 fn check_token(user: SignedIn<Bearer>, edit tx: Tx) {
   hash = user.id.token_hash else return
   own = Accounts.readable(user.owner())
-  if tx.one<Int>("select id from {own} where token_hash = {hash}") is none {
-    fail error.new(401, "That token has been replaced.")
+  if tx.one<Int>("select id from {own} where token_hash = {hash}") is none { fail token_replaced() }
+}
+
+fn token_replaced() -> error.Error { error.new(401, "That token has been replaced.") }
+
+// The usual order of refusals, but for one. If a body takes over 3 s, the library tests the token
+// again itself, and answers one that's been replaced with 503, which tells its caller to retry.
+pub data Refusals {}
+
+pub Refusals is http.Order<Bearer> {
+  fn answer(
+    self,
+    edit arrived: http.Arrived<Bearer>,
+    steps: http.OrderSteps<Bearer>,
+  ) -> http.Response {
+    arrived.require_path()
+    route = arrived.require_route()
+    bearer = arrived.caller()
+    arrived.run(steps, route) catch e {
+      is_replaced = e.cause is :not_started
+        and bearer?.token_hash is some(hash)
+        and find_bearer(hash) is :unknown
+      fail if is_replaced { token_replaced() } else { e }
+    }
   }
 }
 
@@ -96,7 +118,7 @@ fn find_bearer(take hash: [u8; 32]) -> auth.LookupResult<Bearer> {
   :found(Bearer { account_id: owner.id, token_hash: hash }, Int(owner.role))
 }
 
-pub fn account_id(user: SignedIn<Bearer>) -> Int { user.id.account_id }
+pub fn account_id(driver: Driver) -> Int { driver.caller.id.account_id }
 
 // ## Accounts
 
@@ -189,9 +211,9 @@ Legs is tables.Shared {
 }
 
 // A driver has the legs that they logged, and dispatchers and managers have everyone's.
-pub fn legs(user: SignedIn<Bearer>) -> sql.Writable<Legs, sql.Everyone> {
-  if user.role >= Int(Role.dispatcher) { return Legs.rows() }
-  Legs.rows().restrict_to("logged_by = {account_id(user)}")
+pub fn legs(driver: Driver) -> sql.Writable<Legs, sql.Everyone> {
+  if driver.caller.role >= Int(Role.dispatcher) { return Legs.rows() }
+  Legs.rows().restrict_to("logged_by = {account_id(driver)}")
 }
 
 // A change to these trucks' legs, expenses or shipments calls this before its first write, so that
@@ -230,7 +252,7 @@ pub Gap is Json { writes_null = true }
 // only those whose legs are all within their reach, since even that there is a gap tells where the
 // legs beside it went.
 pub fn gaps(driver: Driver) -> sql.Rows<Gap> {
-  in_reach = legs(driver.caller)
+  in_reach = legs(driver)
   """
     select next.truck_id, coalesce(previous.to_city_id, home_city_id) as from_city_id,
       next.from_city_id as to_city_id, previous.arrived_at as earliest_departure,
@@ -251,8 +273,8 @@ pub type Expenses {}
 Expenses is tables.Shared { name = "expense" }
 
 // An expense goes with its leg.
-pub fn expenses(user: SignedIn<Bearer>) -> sql.Writable<Expenses, sql.Everyone> {
-  Expenses.rows().restrict_to("exists (select 1 from {legs(user)} where leg.id = expense.leg_id)")
+pub fn expenses(driver: Driver) -> sql.Writable<Expenses, sql.Everyone> {
+  Expenses.rows().restrict_to("exists (select 1 from {legs(driver)} where leg.id = expense.leg_id)")
 }
 
 // ## Shipments

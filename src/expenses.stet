@@ -3,10 +3,10 @@ import error
 import json { Json }
 import sql { Row }
 import server/db { Page, Tx }
-import server/http { Created, SignedIn }
+import server/http { Created }
 import server/row
 import server/verbs { Verbs }
-import ./access { Bearer }
+import ./access { Bearer, Driver }
 import ./directory { Truck }
 import ./inputs { Paging }
 import ./legs { Leg }
@@ -34,32 +34,32 @@ pub data Expense is Json, Row {
   customer_id: Int?,
 }
 
-fn list_expenses(user: SignedIn<Bearer>, edit tx: Tx, id: Int, paging: Paging) -> Page<Expense> {
-  leg = error.found(tx.find<Leg>(access.legs(user), id))
-  tx.page<Expense>(access.expenses(user).where("leg_id = {leg.id}"), "id", paging.page())
+fn list_expenses(driver: Driver, edit tx: Tx, id: Int, paging: Paging) -> Page<Expense> {
+  leg = error.found(tx.find<Leg>(access.legs(driver), id))
+  tx.page<Expense>(access.expenses(driver).where("leg_id = {leg.id}"), "id", paging.page())
 }
 
 data Receipt is Json { kobo: Kobo }
 
-fn log_fuel(user: SignedIn<Bearer>, edit tx: Tx, id: Int, receipt: Receipt) -> Created<Expense> {
-  leg = error.found(tx.find<Leg>(access.legs(user), id))
-  add(user, edit tx, leg, :fuel, receipt.kobo)
+fn log_fuel(driver: Driver, edit tx: Tx, id: Int, receipt: Receipt) -> Created<Expense> {
+  leg = error.found(tx.find<Leg>(access.legs(driver), id))
+  add(driver, edit tx, leg, :fuel, receipt.kobo)
 }
 
-fn log_toll(user: SignedIn<Bearer>, edit tx: Tx, id: Int, receipt: Receipt) -> Created<Expense> {
-  leg = error.found(tx.find<Leg>(access.legs(user), id))
-  add(user, edit tx, leg, :toll, receipt.kobo)
+fn log_toll(driver: Driver, edit tx: Tx, id: Int, receipt: Receipt) -> Created<Expense> {
+  leg = error.found(tx.find<Leg>(access.legs(driver), id))
+  add(driver, edit tx, leg, :toll, receipt.kobo)
 }
 
 // A wait with no customer, as at a checkpoint or a fuel queue, is one of the trip's shared costs.
 data Wait is Json { minutes: Minutes, customer_id: Int? = none }
 
-fn log_wait(user: SignedIn<Bearer>, edit tx: Tx, id: Int, wait: Wait) -> Created<Expense> {
-  leg = error.found(tx.find<Leg>(access.legs(user), id))
+fn log_wait(driver: Driver, edit tx: Tx, id: Int, wait: Wait) -> Created<Expense> {
+  leg = error.found(tx.find<Leg>(access.legs(driver), id))
   if wait.customer_id is some(customer_id) { directory.check_customer(edit tx, customer_id) }
   truck = row.required(tx.find<Truck>(access.trucks(), leg.truck_id))
   kobo = waiting_cost(wait.minutes, truck.waiting_kobo_per_hour)
-  add(user, edit tx, leg, :wait, kobo, wait.minutes, wait.customer_id)
+  add(driver, edit tx, leg, :wait, kobo, wait.minutes, wait.customer_id)
 }
 
 fn waiting_cost(minutes: Minutes, rate: KoboPerHour) -> Kobo {
@@ -70,7 +70,7 @@ fn waiting_cost(minutes: Minutes, rate: KoboPerHour) -> Kobo {
 }
 
 fn add(
-  user: SignedIn<Bearer>,
+  driver: Driver,
   edit tx: Tx,
   leg: Leg,
   kind: Kind,
@@ -80,17 +80,17 @@ fn add(
 ) -> Created<Expense> {
   access.lock_logs(edit tx, [leg.truck_id])
   expense = row.required(tx.execute_one<Expense>("""
-    insert into {access.expenses(user)} (leg_id, kind, kobo, minutes, customer_id)
+    insert into {access.expenses(driver)} (leg_id, kind, kobo, minutes, customer_id)
     values ({leg.id}, {kind}, {kobo}, {minutes}, {customer_id}) returning *
     """))
   leg.settle(edit tx)
   Created(expense)
 }
 
-fn delete_expense(user: SignedIn<Bearer>, edit tx: Tx, id: Int) {
-  expense = error.found(tx.find<Expense>(access.expenses(user), id))
-  leg = row.required(tx.find<Leg>(access.legs(user), expense.leg_id))
+fn delete_expense(driver: Driver, edit tx: Tx, id: Int) {
+  expense = error.found(tx.find<Expense>(access.expenses(driver), id))
+  leg = row.required(tx.find<Leg>(access.legs(driver), expense.leg_id))
   access.lock_logs(edit tx, [leg.truck_id])
-  tx.delete(access.expenses(user), expense)
+  tx.delete(access.expenses(driver), expense)
   leg.settle(edit tx)
 }

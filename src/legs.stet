@@ -4,7 +4,7 @@ import error
 import json { Json }
 import sql { Row }
 import server/db { Page, Tx }
-import server/http { Created, SignedIn }
+import server/http { Created }
 import server/row
 import server/verbs { Verbs }
 import ./access { Bearer, Driver, Gap }
@@ -38,8 +38,8 @@ pub fn Leg.settle(self, edit tx: Tx) {
 
 data Filter is http.Query { truck_id: Int? = none }
 
-fn list_legs(user: SignedIn<Bearer>, filter: Filter, paging: Paging) -> Page<Leg> {
-  var rows = access.legs(user).read_only()
+fn list_legs(driver: Driver, filter: Filter, paging: Paging) -> Page<Leg> {
+  var rows = access.legs(driver).read_only()
   if filter.truck_id is some(truck_id) { rows = rows.where("truck_id = {truck_id}") }
   db.page<Leg>(rows, "departed_at desc, id desc", paging.page())
 }
@@ -81,7 +81,7 @@ fn Entry.check(self, edit tx: Tx) {
 // `is_driving` can't see a leg that was saved after this transaction began, but the constraint can.
 fn is_overlap(e: error.Error) -> Bool { e.cause is :duplicate("one_leg_at_a_time") }
 
-fn log_leg(user: SignedIn<Bearer>, edit tx: Tx, entry: Entry) -> Created<Leg> {
+fn log_leg(driver: Driver, edit tx: Tx, entry: Entry) -> Created<Leg> {
   entry.check(edit tx)
   overlap = error.conflict("The truck has another leg at that time.", code: "overlap")
   if access.is_driving(edit tx, entry.truck_id, entry.departed_at, entry.arrived_at, except: none) {
@@ -90,9 +90,9 @@ fn log_leg(user: SignedIn<Bearer>, edit tx: Tx, entry: Entry) -> Created<Leg> {
 
   access.lock_logs(edit tx, [entry.truck_id])
   leg = row.required(tx.execute_one<Leg>("""
-    insert into {access.legs(user)}
+    insert into {access.legs(driver)}
       (truck_id, logged_by, from_city_id, to_city_id, km, departed_at, arrived_at)
-    values ({entry.truck_id}, {access.account_id(user)}, {entry.from_city_id}, {entry.to_city_id},
+    values ({entry.truck_id}, {access.account_id(driver)}, {entry.from_city_id}, {entry.to_city_id},
       {entry.km}, {entry.departed_at}, {entry.arrived_at})
     returning *
     """)) catch e {
@@ -104,8 +104,8 @@ fn log_leg(user: SignedIn<Bearer>, edit tx: Tx, entry: Entry) -> Created<Leg> {
 }
 
 // A leg keeps its truck and its place in that truck's log, since shipments depend on both.
-fn correct_leg(user: SignedIn<Bearer>, edit tx: Tx, id: Int, entry: Entry) -> Leg {
-  was = error.found(tx.find<Leg>(access.legs(user), id))
+fn correct_leg(driver: Driver, edit tx: Tx, id: Int, entry: Entry) -> Leg {
+  was = error.found(tx.find<Leg>(access.legs(driver), id))
   entry.check(edit tx)
   if entry.truck_id != was.truck_id {
     fail error.conflict(
@@ -121,7 +121,7 @@ fn correct_leg(user: SignedIn<Bearer>, edit tx: Tx, id: Int, entry: Entry) -> Le
 
   access.lock_logs(edit tx, [was.truck_id])
   leg = row.required(tx.execute_one<Leg>("""
-    update {access.legs(user)}
+    update {access.legs(driver)}
     set from_city_id = {entry.from_city_id}, to_city_id = {entry.to_city_id}, km = {entry.km},
       departed_at = {entry.departed_at}, arrived_at = {entry.arrived_at}
     where id = {id} returning *
@@ -133,8 +133,8 @@ fn correct_leg(user: SignedIn<Bearer>, edit tx: Tx, id: Int, entry: Entry) -> Le
   leg
 }
 
-fn delete_leg(user: SignedIn<Bearer>, edit tx: Tx, id: Int) {
-  leg = error.found(tx.find<Leg>(access.legs(user), id))
+fn delete_leg(driver: Driver, edit tx: Tx, id: Int) {
+  leg = error.found(tx.find<Leg>(access.legs(driver), id))
   if access.is_leg_in_use(edit tx, id) {
     fail error.conflict(
       "The leg has expenses, or a shipment begins or ends on it.",
@@ -143,6 +143,6 @@ fn delete_leg(user: SignedIn<Bearer>, edit tx: Tx, id: Int) {
   }
 
   access.lock_logs(edit tx, [leg.truck_id])
-  tx.delete(access.legs(user), leg)
+  tx.delete(access.legs(driver), leg)
   leg.settle(edit tx)
 }

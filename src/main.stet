@@ -70,6 +70,7 @@ pub fn main() {
         request => access.sign_in(request, admin_token),
         http.json_errors,
         add_routes,
+        order: access.Refusals {},
       )
     }
   })

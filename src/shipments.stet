@@ -35,8 +35,8 @@ pub data Shipment is Row {
 pub Shipment is Json { writes_null = true }
 
 fn Shipment.ride(self, dispatcher: Dispatcher, edit tx: Tx) -> Stretch {
-  first = row.required(tx.find<Leg>(access.legs(dispatcher.caller), @first_leg_id))
-  last = row.required(tx.find<Leg>(access.legs(dispatcher.caller), @last_leg_id))
+  first = row.required(tx.find<Leg>(access.legs(dispatcher.as_driver), @first_leg_id))
+  last = row.required(tx.find<Leg>(access.legs(dispatcher.as_driver), @last_leg_id))
   Stretch { truck_id: first.truck_id, from: first.departed_at, until: last.arrived_at }
 }
 
@@ -69,7 +69,11 @@ fn Entry.check(self, dispatcher: Dispatcher, edit tx: Tx) -> Int {
 }
 
 fn find_leg(dispatcher: Dispatcher, edit tx: Tx, field: Str, id: Int) -> Leg {
-  error.check_field(field, tx.find<Leg>(access.legs(dispatcher.caller), id), "isn't a logged leg")
+  error.check_field(
+    field,
+    tx.find<Leg>(access.legs(dispatcher.as_driver), id),
+    "isn't a logged leg",
+  )
 }
 
 fn attach_shipment(dispatcher: Dispatcher, edit tx: Tx, entry: Entry) -> Created<Shipment> {

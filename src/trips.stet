@@ -52,7 +52,7 @@ data Statement is Json {
 fn show_trip(dispatcher: Dispatcher, edit tx: Tx, id: Int) -> Statement {
   trip = error.found(tx.find<Trip>(access.trips(dispatcher), id))
   legs = tx.all<Leg>(
-    "select * from {access.legs(dispatcher.caller)} where trip_id = {id} order by departed_at"
+    "select * from {access.legs(dispatcher.as_driver)} where trip_id = {id} order by departed_at"
   )
   ids = legs.map(leg => leg.id)
   loads = gains.on_trips(
@@ -64,7 +64,7 @@ fn show_trip(dispatcher: Dispatcher, edit tx: Tx, id: Int) -> Statement {
     trip,
     legs,
     expenses: tx.all<Expense>(
-      "select * from {access.expenses(dispatcher.caller)} where leg_id = any({ids}) order by id"
+      "select * from {access.expenses(dispatcher.as_driver)} where leg_id = any({ids}) order by id"
     ),
     shipments: tx.all<Shipment>(
       "select * from {access.shipments(dispatcher)} where first_leg_id = any({ids}) order by id"

@@ -1,0 +1,50 @@
+import keys { KeyChecks }
+import server/scenarios { anonymous }
+import ./scenes { add_account, admin, log_haul, with_fleet }
+
+with scenarios
+with Keys, KeyChecks = scenes.server_keys()
+
+fn expect_refused(target: Str, name: Str) {
+  reply = admin().get(target)
+  expect reply.status() == 400
+  expect reply.text_at("code") == "unknown_name" and reply.text_at("error").starts_with(name)
+}
+
+test "a report refuses a misspelled filter, and names it" {
+  with_fleet(() => {
+    musa = add_account("musa", "driver")
+    _ = log_haul(musa)
+    for (query, lanes) in [("from=2028-01-01", 0), ("from=", 1), ("to=2027-12-31&limit=1", 1)] {
+      expect admin().get("/reports/lanes?{query}").int_at("items.size") == lanes
+    }
+
+    for report in ["lanes", "returns", "round-trips", "customers", "totals"] {
+      path = "/reports/{report}"
+      expect_refused("{path}?form=2028-01-01", "form")
+      expect_refused("{path}?form=", "form")
+      expect_refused("{path}?From=2028-01-01", "From")
+      expect_refused("{path}?from=2020-01-01&truck_id=1", "truck_id")
+      expect_refused("{path}?from=soon&form=2028-01-01", "form")
+      expect musa.get("{path}?form=2028-01-01").status() == 403
+      expect anonymous().get("{path}?form=2028-01-01").status() == 401
+    }
+  })
+}
+
+test "a list refuses a name that it doesn't take, and other routes ignore one" {
+  with_fleet(() => {
+    (out, _) = log_haul(admin())
+    expect_refused("/legs?truck=1", "truck")
+    expect_refused("/gaps?truck=1", "truck")
+    expect_refused("/trips?finished=false", "finished")
+    expect_refused("/shipments?customer=1", "customer")
+    expect_refused("/cities?name=Lagos", "name")
+    expect_refused("/reports/totals?limit=1", "limit")
+    expect admin().get("/trips?truck_id=1&is_finished=true&limit=1").int_at("items.size") == 1
+    expect admin().get("/trips?&truck%5Fid=2&").int_at("items.size") == 0
+    expect admin().get("/healthz?x=1").status() == 200
+    expect admin().get("/trips/{out}?x=1").status() == 200
+    expect admin().post("/legs/{out}/fuel?x=1", `{"kobo":1}`).status() == 201
+  })
+}

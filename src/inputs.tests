@@ -48,3 +48,40 @@ test "a list refuses a name that it doesn't take, and other routes ignore one" {
     expect admin().post("/legs/{out}/fuel?x=1", `{"kobo":1}`).status() == 201
   })
 }
+
+// This follows README.md's table. A route that's added later counts as a list with no filter.
+table names_taken(pattern: Str) -> List<Text> {
+  "/legs" or "/gaps"                           => ["truck_id", "after", "limit"]
+  "/shipments"                                 => ["customer_id", "after", "limit"]
+  "/trips"                                     => ["truck_id", "is_finished", "after", "limit"]
+  "/reports/lanes" or "/reports/customers"     => ["from", "to", "after", "limit"]
+  "/reports/returns" or "/reports/round-trips" => ["from", "to", "after", "limit"]
+  "/reports/totals"                            => ["from", "to"]
+  else                                         => ["after", "limit"]
+}
+
+const known_names: List<Text> = [
+  "truck_id", "customer_id", "is_finished", "from", "to", "after", "limit",
+]
+
+test "every list and report takes just its own query names" (drawn: Text) {
+  with_fleet(() => {
+    _ = log_haul(admin())
+    lists = scenarios.served_routes().filter(((method, pattern)) => {
+      method == "GET" and pattern is not "/healthz" | "/trips/:id"
+    })
+
+    expect not lists.is_empty()
+    for (_, pattern) in lists {
+      for name in known_names + [drawn] {
+        value = if name == "limit" { "1" } else { "" }  // A limit can't be empty.
+        target = "{pattern.replace(":id", "1")}?{name.percent_encode()}={value}"
+        if names_taken(pattern).has(name) {
+          expect admin().get(target).status() == 200
+        } else {
+          expect_refused(target, name)
+        }
+      }
+    }
+  })
+}

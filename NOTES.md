@@ -99,6 +99,9 @@ None.
 - Ranks go by total profit, or by gain for return loads, and equal ones share a rank, as in 1, 1, 3.
 - Each page of a ranking shows the figures as they then are. A row whose own profit changes between
   two pages may be on both or on neither, and every other row is on just one.
+- A 401 or a 403 comes before the 400 for an unknown query name, whose code is `unknown_name`. A route
+  that isn't a list or a report ignores its query. An empty filter or `after` counts as left out, but
+  an empty `limit` gets 400.
 - Break-even prices are averages over the lane's shipments, rounded up. They include gate waits.
 - The books are never closed. A late receipt or a correction changes a finished trip, and so the
   reports for its dates, however old it is.

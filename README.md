@@ -162,7 +162,8 @@ token as a bearer token. A driver reaches only the legs that they logged, and th
 | | `GET /trips/:id`, with its legs, expenses, shipments, charges, and `loads` with their own costs and gains | |
 | Manager | `GET /reports/lanes`, `/reports/returns`, `/reports/round-trips`, `/reports/customers`, `/reports/totals` | `?from=2026-12-01&to=2026-12-31`, both optional |
 | | `POST /trucks`, `PUT /trucks/:id` | As above |
-| | `GET` or `POST /accounts` | `name`, and a `role` of `driver`, `dispatcher` or `manager` |
+| | `GET /accounts` | |
+| | `POST /accounts` | `name`, and a `role` of `driver`, `dispatcher` or `manager` |
 | | `POST /accounts/:id/token`, which also ends that account's last token | |
 
 Account 1 is the admin's, and its only token is ADMIN_TOKEN. To replace that, change the setting and
@@ -180,9 +181,15 @@ characters, or the kind or number of spaces between or around its words. Plates 
 spaces altogether. **Other spellings, such as "Port-Harcourt", are different names, and records can't
 be merged.** So a city that was registered twice keeps two sets of lanes.
 
-Amounts are whole kobo, km, kg and minutes. A list has up to 100 `items`, and a `next` to pass as
-`?after=` if there are more. Send an `idempotency-key` header with a write, and a retry within a day
-won't enter it twice. `GET /healthz` needs no token.
+Every list, and every report but the totals, has pages, and so also takes `after` and `limit`. A page
+has up to `limit` `items`, which is 1 to 100 and by default 100, and a `next` to pass as `?after=` if
+there are more. **A list or a report answers 400 to any query name that it doesn't take,** even with an
+empty value, and the error gives that name. Case matters.
+
+Amounts are whole kobo, km, kg and minutes. Send an `idempotency-key` header with a write, and a retry
+within a day won't enter it twice.
+
+`GET /healthz` needs no token.
 
 ## How sure it is
 

@@ -8,7 +8,7 @@ import server/http { Created }
 import server/row
 import server/verbs { Verbs }
 import ./access { Bearer, Manager, Role }
-import ./inputs { Name, Paging }
+import ./inputs { Name, OnlyQuery, Paging }
 
 pub fn add_routes(edit router: http.Router<Bearer>) {
   router.read("GET /accounts", list_accounts)
@@ -20,7 +20,7 @@ pub fn add_routes(edit router: http.Router<Bearer>) {
 
 data Account is Json, Row { id: Int, name: Text, role: Role }
 
-fn list_accounts(manager: Manager, paging: Paging) -> Page<Account> {
+fn list_accounts(manager: Manager, _: OnlyQuery<Paging>, paging: Paging) -> Page<Account> {
   db.page<Account>(access.accounts(manager), "id", paging.page())
 }
 

@@ -10,7 +10,7 @@ import server/row
 import server/row_ids { Id }
 import server/verbs { Verbs }
 import ./access { Bearer, Cities, Customers, Directory, Dispatcher, Manager, Trucks }
-import ./inputs { Name, Paging }
+import ./inputs { Name, OnlyQuery, Paging }
 import ./units { KoboPerHour }
 
 pub fn add_routes(edit router: http.Router<Bearer>) {
@@ -84,7 +84,7 @@ pub fn refresh_keys() {
 
 data City is Json, Row { id: Id<Cities>, name: Text }
 
-fn list_cities(_: SignedIn<Bearer>, paging: Paging) -> Page<City> {
+fn list_cities(_: SignedIn<Bearer>, _: OnlyQuery<Paging>, paging: Paging) -> Page<City> {
   db.page<City>(access.cities(), "id", paging.page())
 }
 
@@ -117,7 +117,7 @@ pub fn check_city(edit tx: Tx, field: Str, id: Int) {
 
 data Customer is Json, Row { id: Id<Customers>, name: Text }
 
-fn list_customers(_: SignedIn<Bearer>, paging: Paging) -> Page<Customer> {
+fn list_customers(_: SignedIn<Bearer>, _: OnlyQuery<Paging>, paging: Paging) -> Page<Customer> {
   db.page<Customer>(access.customers(), "id", paging.page())
 }
 
@@ -155,7 +155,7 @@ pub data Truck is Json, Row {
   waiting_kobo_per_hour: KoboPerHour,
 }
 
-fn list_trucks(_: SignedIn<Bearer>, paging: Paging) -> Page<Truck> {
+fn list_trucks(_: SignedIn<Bearer>, _: OnlyQuery<Paging>, paging: Paging) -> Page<Truck> {
   db.page<Truck>(access.trucks(), "id", paging.page())
 }
 

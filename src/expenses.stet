@@ -8,7 +8,7 @@ import server/row
 import server/verbs { Verbs }
 import ./access { Bearer, Driver }
 import ./directory { Truck }
-import ./inputs { Paging }
+import ./inputs { OnlyQuery, Paging }
 import ./legs { Leg }
 import ./units { Kobo, KoboPerHour, Minutes }
 
@@ -34,7 +34,13 @@ pub data Expense is Json, Row {
   customer_id: Int?,
 }
 
-fn list_expenses(driver: Driver, edit tx: Tx, id: Int, paging: Paging) -> Page<Expense> {
+fn list_expenses(
+  driver: Driver,
+  edit tx: Tx,
+  id: Int,
+  _: OnlyQuery<Paging>,
+  paging: Paging,
+) -> Page<Expense> {
   leg = error.found(tx.find<Leg>(access.legs(driver), id))
   tx.page<Expense>(access.expenses(driver).where("leg_id = {leg.id}"), "id", paging.page())
 }

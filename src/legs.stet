@@ -9,7 +9,7 @@ import server/row
 import server/verbs { Verbs }
 import ./access { Bearer, Driver, Gap }
 import ./directory
-import ./inputs { Paging }
+import ./inputs { OnlyQuery, Paging }
 import ./settling { Stretch }
 import ./units { Km }
 
@@ -38,13 +38,23 @@ pub fn Leg.settle(self, edit tx: Tx) {
 
 data Filter is http.Query { truck_id: Int? = none }
 
-fn list_legs(driver: Driver, filter: Filter, paging: Paging) -> Page<Leg> {
+fn list_legs(
+  driver: Driver,
+  _: OnlyQuery<Filter, Paging>,
+  filter: Filter,
+  paging: Paging,
+) -> Page<Leg> {
   var rows = access.legs(driver).read_only()
   if filter.truck_id is some(truck_id) { rows = rows.where("truck_id = {truck_id}") }
   db.page<Leg>(rows, "departed_at desc, id desc", paging.page())
 }
 
-fn list_gaps(driver: Driver, filter: Filter, paging: Paging) -> Page<Gap> {
+fn list_gaps(
+  driver: Driver,
+  _: OnlyQuery<Filter, Paging>,
+  filter: Filter,
+  paging: Paging,
+) -> Page<Gap> {
   var rows = access.gaps(driver)
   if filter.truck_id is some(truck_id) { rows = rows.where("truck_id = {truck_id}") }
   db.page<Gap>(rows, "latest_arrival desc, next_leg_id desc", paging.page())

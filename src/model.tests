@@ -383,7 +383,7 @@ fn items<T: Json + Owned>(path: Str) -> List<T> {
 
 // `from` and `to` are days of February 2027.
 fn Log.compare_reports(self, from: Int? = none, to: Int? = none) {
-  var query = "?limit=100"
+  var query = "?"
   if from is some(day) { query += "&from=2027-02-{day.zero_pad(2)}" }
   if to is some(day) { query += "&to=2027-02-{day.zero_pad(2)}" }
   trips = @trips().filter(trip => {

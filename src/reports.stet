@@ -10,7 +10,7 @@ import server/row
 import server/verbs { Verbs }
 import ./access { Bearer, Manager }
 import ./gains
-import ./inputs { Paging }
+import ./inputs { OnlyQuery, Paging }
 
 pub fn add_routes(edit router: http.Router<Bearer>) {
   router.read("GET /reports/lanes", rank_lanes)
@@ -88,7 +88,12 @@ data Lane is Json {
   break_even_kobo_per_tonne: Int,
 }
 
-fn rank_lanes(manager: Manager, period: Period, paging: Paging) -> Page<Lane> {
+fn rank_lanes(
+  manager: Manager,
+  _: OnlyQuery<Period, Paging>,
+  period: Period,
+  paging: Paging,
+) -> Page<Lane> {
   (books, shipments) = (access.books_for_reports(manager), access.shipments_for_reports(manager))
   rows: sql.Rows<LaneRow> = """
     select {place}, lane.*, origin.name as from_city, destination.name as to_city
@@ -186,7 +191,12 @@ data ReturnLane is Json {
   floor_kobo_per_shipment: Int,
 }
 
-fn rank_returns(manager: Manager, period: Period, paging: Paging) -> Page<ReturnLane> {
+fn rank_returns(
+  manager: Manager,
+  _: OnlyQuery<Period, Paging>,
+  period: Period,
+  paging: Paging,
+) -> Page<ReturnLane> {
   sums = own_lanes(manager, period, is_return: true)
   rows: sql.Rows<ReturnRow> =
     "select {place}, * from (select *, gain_kobo as profit_kobo from {sums} lane) lane"
@@ -224,7 +234,12 @@ data RoundTripLane is Json {
   break_even_kobo_per_shipment: Int,
 }
 
-fn rank_round_trips(manager: Manager, period: Period, paging: Paging) -> Page<RoundTripLane> {
+fn rank_round_trips(
+  manager: Manager,
+  _: OnlyQuery<Period, Paging>,
+  period: Period,
+  paging: Paging,
+) -> Page<RoundTripLane> {
   sums = own_lanes(manager, period, is_return: false)
   rows: sql.Rows<RoundTripRow> = """
     select {place}, *
@@ -273,7 +288,12 @@ data Customer is Row {
 Customer is Json { skip loss_kobo }
 
 // This includes waits at the gate of a customer who had no shipment on that trip.
-fn rank_customers(manager: Manager, period: Period, paging: Paging) -> Page<Customer> {
+fn rank_customers(
+  manager: Manager,
+  _: OnlyQuery<Period, Paging>,
+  period: Period,
+  paging: Paging,
+) -> Page<Customer> {
   (books, shipments) = (access.books_for_reports(manager), access.shipments_for_reports(manager))
   rows: sql.Rows<Customer> = """
     select {place}, payer.*, customer.name
@@ -299,7 +319,7 @@ data Totals is Json, Row {
   unshipped_gate_kobo: Int,
 }
 
-fn show_totals(manager: Manager, period: Period) -> Totals {
+fn show_totals(manager: Manager, _: OnlyQuery<Period>, period: Period) -> Totals {
   (books, shipments) = (access.books_for_reports(manager), access.shipments_for_reports(manager))
   row.required(db.one<Totals>("""
     select count(distinct trip.id) as trips, {figures},

@@ -9,7 +9,7 @@ import server/row
 import server/verbs { Verbs }
 import ./access { Bearer, Dispatcher }
 import ./directory
-import ./inputs { Paging }
+import ./inputs { OnlyQuery, Paging }
 import ./legs { Leg }
 import ./settling { Stretch }
 import ./units { DetourKm, Kg, Kobo }
@@ -42,7 +42,12 @@ fn Shipment.ride(self, dispatcher: Dispatcher, edit tx: Tx) -> Stretch {
 
 data Filter is http.Query { customer_id: Int? = none }
 
-fn list_shipments(dispatcher: Dispatcher, filter: Filter, paging: Paging) -> Page<Shipment> {
+fn list_shipments(
+  dispatcher: Dispatcher,
+  _: OnlyQuery<Filter, Paging>,
+  filter: Filter,
+  paging: Paging,
+) -> Page<Shipment> {
   var rows = access.shipments(dispatcher).read_only()
   if filter.customer_id is some(customer_id) { rows = rows.where("customer_id = {customer_id}") }
   db.page<Shipment>(rows, "id desc", paging.page())

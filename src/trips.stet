@@ -9,7 +9,7 @@ import ./access { Bearer, Dispatcher }
 import ./costing { Charge }
 import ./expenses { Expense }
 import ./gains { Gain }
-import ./inputs { Paging }
+import ./inputs { OnlyQuery, Paging }
 import ./legs { Leg }
 import ./shipments { Shipment }
 
@@ -32,7 +32,12 @@ data Trip is Json, Row {
 
 data Filter is http.Query { truck_id: Int? = none, is_finished: Bool? = none }
 
-fn list_trips(dispatcher: Dispatcher, filter: Filter, paging: Paging) -> Page<Trip> {
+fn list_trips(
+  dispatcher: Dispatcher,
+  _: OnlyQuery<Filter, Paging>,
+  filter: Filter,
+  paging: Paging,
+) -> Page<Trip> {
   var rows = access.trips(dispatcher)
   if filter.truck_id is some(truck_id) { rows = rows.where("truck_id = {truck_id}") }
   if filter.is_finished is some(is_finished) { rows = rows.where("is_finished = {is_finished}") }

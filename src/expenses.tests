@@ -1,6 +1,9 @@
 import keys { KeyChecks }
-import server/scenarios
-import ./scenes { add_account, admin, buy_fuel, cement_co, drive, kano, lagos, queue, with_fleet }
+import server/scenarios { TestClient }
+import ./scenes {
+  add_account, admin, buy_fuel, cement_co, created_id, drive, issue_token, kano, lagos, lane_profit,
+  log_haul, queue, with_fleet,
+}
 
 with scenarios
 with Keys, KeyChecks = scenes.server_keys()
@@ -64,5 +67,33 @@ test "a retry doesn't log a receipt twice, even if a reply is lost" {
     _ = simulate(only: [:lost_reply], () => phone.post("/legs/{leg}/fuel", `{"kobo":500}`))
     _ = buy_fuel(phone, leg, 500)
     expect admin().get("/legs/{leg}/expenses").int_at("items.size") == 1
+  })
+}
+
+fn pay_toll(client: TestClient, leg: Int, kobo: Int) -> Int {
+  created_id(client.post("/legs/{leg}/tolls", json.object().put("kobo", kobo).finish()))
+}
+
+test "a driver sees the office's receipts on their leg, but deletes only their own" {
+  with_fleet(() => {
+    (musa, emeka) = (add_account("musa", "driver"), add_account("emeka", "driver"))
+    (ada, bola) = (add_account("ada", "dispatcher"), add_account("bola", "manager"))
+    (out, _) = log_haul(musa)
+    offices = [buy_fuel(bola, out, 80_000_000), pay_toll(ada, out, 1_000_000)]
+    own = pay_toll(musa, out, 2_000_000)
+    for id in offices { expect musa.delete("/expenses/{id}").status() == 403 }
+    for id in [offices[0], offices[1], own] {
+      expect emeka.delete("/expenses/{id}").status() == 404
+    }
+
+    expect lane_profit() == 37_000_000
+    listed = musa.get("/legs/{out}/expenses")
+    expect listed.int_at("items.size") == 3
+    expect listed.json_at("items.0") == `{"id":1,"leg_id":1,"kind":"fuel","kobo":80000000}`
+
+    expect issue_token(admin(), 2).delete("/expenses/{own}").status() == 204  // Musa's new token
+    expect lane_profit() == 39_000_000
+    expect ada.delete("/expenses/{offices[0]}").status() == 204
+    expect lane_profit() == 119_000_000
   })
 }

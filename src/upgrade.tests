@@ -491,3 +491,39 @@ test "a gap between legs that an earlier version saved is listed" {
     expect_forgotten_leg(scenes.add_account("ada", "dispatcher"))
   })
 }
+
+// A driver's haul, with fuel that a manager entered. Nothing records who that was.
+const old_receipt: Sql = """
+  do $$ begin
+  insert into account (name, role) values ('musa', 'driver');
+  insert into leg (truck_id, logged_by, from_city_id, to_city_id, km, departed_at, arrived_at, trip_id)
+  values (1, 2, 1, 2, 1000, '2026-12-01 06:00Z', '2026-12-01 18:00Z', 1),
+    (1, 2, 2, 1, 1000, '2026-12-05 06:00Z', '2026-12-05 18:00Z', 1);
+  insert into expense (leg_id, kind, kobo) values (1, 'fuel', 80000000);
+  insert into shipment (customer_id, first_leg_id, last_leg_id, weight_kg, price_kobo)
+  values (1, 1, 1, 30000, 120000000);
+  insert into trip (id, truck_id, started_at, ended_at, is_finished, km, empty_km, cost_kobo)
+  values (1, 1, '2026-12-01 06:00Z', '2026-12-05 18:00Z', true, 2000, 1000, 80000000);
+  insert into charge (trip_id, shipment_id, customer_id, road_kobo, empty_kobo, gate_kobo,
+    is_return, own_road_kobo, main_kg_km)
+  values (1, 1, 1, 80000000, 40000000, 0, false, 80000000, 30000000);
+  end $$
+  """
+
+const steps_before_expense_authors = 32
+
+test "an old expense counts as entered by whoever logged its leg" {
+  steps = database.Migrations.steps[..steps_before_expense_authors]
+  test_db.run(main.main, steps, autostart: false, inserts: [old_fleet, old_receipt], scene: () => {
+    start([])
+    wait_until_serving()
+    expect lane_profit() == 40_000_000
+
+    (musa, bola) = (scenes.issue_token(admin(), 2), scenes.add_account("bola", "manager"))
+    toll = created_id(bola.post("/legs/1/tolls", `{"kobo":1000000}`))
+    expect musa.delete("/expenses/{toll}").status() == 403
+    expect scenes.add_account("emeka", "driver").delete("/expenses/1").status() == 404
+    expect musa.delete("/expenses/1").status() == 204
+    expect lane_profit() == 119_000_000
+  })
+}

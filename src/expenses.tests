@@ -97,3 +97,28 @@ test "a driver sees the office's receipts on their leg, but deletes only their o
     expect lane_profit() == 119_000_000
   })
 }
+
+test "a driver deletes just what they entered, and the office anything" {
+  (path, body) = each(("fuel", `{"kobo":1}`), ("tolls", `{"kobo":1}`), ("waits", `{"minutes":1}`))
+  with_fleet(() => {
+    drivers = ["musa", "emeka"].map(name => add_account(name, "driver"))
+    people = drivers + [add_account("ada", "dispatcher"), add_account("bola", "manager"), admin()]
+    for owner in 0..people.size {
+      leg = drive(people[owner], lagos, kano, hour: 10 * owner)
+      for author in 0..people.size {
+        if author < drivers.size and author != owner { continue }
+
+        for deleter in 0..people.size {
+          id = created_id(people[author].post("/legs/{leg}/{path}", body))
+          may_delete = deleter >= drivers.size or deleter == author
+          refusal = if deleter == owner { 403 } else { 404 }
+          expect people[deleter].delete("/expenses/{id}").status()
+            == if may_delete { 204 } else { refusal }
+
+          // It's still there just if that was refused.
+          expect admin().delete("/expenses/{id}").status() == if may_delete { 404 } else { 204 }
+        }
+      }
+    }
+  })
+}

@@ -42,6 +42,8 @@ None.
 19. Of valid new legs that are sent together, and that all overlap each other but nothing saved,
     exactly one is saved, and the rest promptly get an overlap's 409. The same goes for a correction
     among them, whoever sends them, and through any number of copies of the server.
+20. No driver deletes an expense that someone else entered. One that was saved before the service
+    recorded that counts as entered by whoever logged its leg.
 
 ## Other rules
 

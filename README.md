@@ -58,6 +58,10 @@ All its records are kept, even if their names now match, and it won't start on t
 works out the saved trips' own costs before it listens, which takes about 90 s for 100,000 trips, and
 carries on if it's interrupted. The old one won't start on that database again.
 
+**To upgrade from a version that didn't record who entered an expense,** stop every old copy first as
+well, and it won't start on that database again. An expense that's already saved counts as entered by
+whoever logged its leg. So **a driver can still delete one that the office entered before the upgrade.**
+
 A version that adds a rule to the database checks every saved trip against it before it listens.
 Writes wait for that, so on a large database, start it at a quiet time.
 
@@ -146,6 +150,7 @@ handover.
 
 A dispatcher may do all that a driver may, and a manager all that a dispatcher may. Each sends their
 token as a bearer token. A driver reaches only the legs that they logged, and those legs' expenses.
+They see all of those expenses, but get 403 for deleting one that somebody else entered.
 
 | Who | Route | Body or query |
 |-|-|-|

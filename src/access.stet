@@ -210,9 +210,11 @@ Legs is tables.Shared {
   fixed = ["truck_id", "logged_by"]
 }
 
+fn Driver.is_office(self) -> Bool { @caller.role >= Int(Role.dispatcher) }
+
 // A driver has the legs that they logged, and dispatchers and managers have everyone's.
 pub fn legs(driver: Driver) -> sql.Writable<Legs, sql.Everyone> {
-  if driver.caller.role >= Int(Role.dispatcher) { return Legs.rows() }
+  if driver.is_office() { return Legs.rows() }
   Legs.rows().restrict_to("logged_by = {account_id(driver)}")
 }
 
@@ -270,10 +272,26 @@ pub fn gaps(driver: Driver) -> sql.Rows<Gap> {
 }
 
 pub type Expenses {}
-Expenses is tables.Shared { name = "expense" }
 
-// An expense goes with its leg.
-pub fn expenses(driver: Driver) -> sql.Writable<Expenses, sql.Everyone> {
+Expenses is tables.Shared {
+  name = "expense"
+  fixed = ["entered_by"]
+}
+
+// An expense is seen with its leg.
+pub fn expenses(driver: Driver) -> sql.Rows<Expenses> { expenses_on_legs(driver).read_only() }
+
+// A driver has only those that they entered, and a new one has to be in the caller's name. One that
+// was saved before `entered_by` existed has none, and counts as entered by whoever logged its leg.
+pub fn expenses_to_edit(driver: Driver) -> sql.Writable<Expenses, sql.Everyone> {
+  me = account_id(driver)
+  expenses_on_legs(driver).restrict_to(
+    "{driver.is_office()} or entered_by = {me} or entered_by is null",
+    after_write: "entered_by = {me}",
+  )
+}
+
+fn expenses_on_legs(driver: Driver) -> sql.Writable<Expenses, sql.Everyone> {
   Expenses.rows().restrict_to("exists (select 1 from {legs(driver)} where leg.id = expense.leg_id)")
 }
 

@@ -356,5 +356,8 @@ pub Migrations is db.Schema {
         group by truck_id, batch order by truck_id, batch
         """,
     ).block_rollback(),
+    // Saved expenses are left with none. An older build would let a driver delete anyone's.
+    db.step("add_expense_author", "alter table expense add entered_by bigint references account")
+      .block_rollback(),
   ]
 }

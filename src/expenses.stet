@@ -86,8 +86,10 @@ fn add(
 ) -> Created<Expense> {
   access.lock_logs(edit tx, [leg.truck_id])
   expense = row.required(tx.execute_one<Expense>("""
-    insert into {access.expenses(driver)} (leg_id, kind, kobo, minutes, customer_id)
-    values ({leg.id}, {kind}, {kobo}, {minutes}, {customer_id}) returning *
+    insert into {access.expenses_to_edit(driver)}
+      (leg_id, entered_by, kind, kobo, minutes, customer_id)
+    values ({leg.id}, {access.account_id(driver)}, {kind}, {kobo}, {minutes}, {customer_id})
+    returning *
     """))
   leg.settle(edit tx)
   Created(expense)
@@ -95,8 +97,16 @@ fn add(
 
 fn delete_expense(driver: Driver, edit tx: Tx, id: Int) {
   expense = error.found(tx.find<Expense>(access.expenses(driver), id))
+  deletable = access.expenses_to_edit(driver)
+  if tx.find<Expense>(deletable, id) is none {
+    fail error.forbidden(
+      "A driver may delete only the expenses that they entered.",
+      code: "entered_by_another",
+    )
+  }
+
   leg = row.required(tx.find<Leg>(access.legs(driver), expense.leg_id))
   access.lock_logs(edit tx, [leg.truck_id])
-  tx.delete(access.expenses(driver), expense)
+  tx.delete(deletable, expense)
   leg.settle(edit tx)
 }

@@ -122,3 +122,5 @@ None.
   that would pass one of those gets 409, even deleting a shipment, if that makes a yard move. So a
   truck with 1,000 yard moves in a row can log no more until one is deleted or given a shipment.
 - If the upgrade to yard moves took an old trip past a limit, that trip's size is its truck's limit.
+- `/healthz` follows the database's going or coming back within 10 seconds, with no restart. It stays
+  200 if the database can be reached but slow requests hold all of the server's connections.

@@ -194,7 +194,8 @@ empty value, and the error gives that name. Case matters.
 Amounts are whole kobo, km, kg and minutes. Send an `idempotency-key` header with a write, and a retry
 within a day won't enter it twice.
 
-`GET /healthz` needs no token.
+`GET /healthz` needs no token. It answers `ok` while the database can be reached, and otherwise 503,
+with no detail. If the database has gone silent, that answer takes about 4 seconds.
 
 ## How sure it is
 
@@ -282,4 +283,5 @@ share, or own costs. So if another program changes a leg's cities or distance, o
   again once the request's body had arrived.
 - **The rest:** who may do what, ending a token, shutting a manager out, which names match, paging
   while figures change, the limits on an entry, upgrading old data, races, crashes, two copies of the
-  server at once, and a trip at every limit.
+  server at once, a trip at every limit, who may delete an expense, which query names each list takes,
+  and the health check during outages.

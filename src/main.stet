@@ -5,6 +5,7 @@ import cores
 import keys
 import settings
 import system
+import tasks
 import server/config
 import server/db { Db }
 import server/http
@@ -19,7 +20,9 @@ import ./settling
 import ./shipments
 import ./trips
 
-fn add_routes(edit router: http.Router<Bearer>) {
+fn add_routes(edit router: http.Router<Bearer>, opened: db.Database) {
+  from opened
+
   accounts.add_routes(edit router)
   directory.add_routes(edit router)
   legs.add_routes(edit router)
@@ -27,7 +30,18 @@ fn add_routes(edit router: http.Router<Bearer>) {
   shipments.add_routes(edit router)
   trips.add_routes(edit router)
   reports.add_routes(edit router)
-  router.health("/healthz", () => true)
+  router.health("/healthz", () => can_reach_database(opened))
+}
+
+// The usual connections may all be busy, or have gone silent in an outage that's now over. So if
+// they give no answer, a new one is tried.
+fn can_reach_database(opened: db.Database) -> Bool {
+  if database_answers() { return true }
+  with db.Pool = db.new_pool(), Db = opened { database_answers() }
+}
+
+fn database_answers() -> Bool {
+  tasks.limit_waits(2s, () => db.one<Int>("select 1") is not none) catch _ { false }
 }
 
 // HOSTS lists the names that the server answers to, and DATABASE_URL names the database.
@@ -69,7 +83,7 @@ pub fn main() {
         http_config,
         request => access.sign_in(request, admin_token),
         http.json_errors,
-        add_routes,
+        router => add_routes(edit router, opened),
         order: access.Refusals {},
       )
     }

@@ -278,9 +278,10 @@ share, or own costs. So if another program changes a leg's cities or distance, o
 - **That changes which are sent together get prompt answers.** Up to 60 overlapping legs, and random
   mixes of every kind of change to one truck's log, go at once to one or two copies of the built
   program. Each burst has 5 seconds, and Postgres must count no deadlock.
-- **That a replaced token reaches nobody's log.** A request to each route is held open while its token
-  is replaced. Besides, src/access.stet gives legs and expenses only to a caller whose token was tested
-  again once the request's body had arrived.
+- **That a replaced token reaches nobody's log.** A request to each route that needs a token, but for
+  the lists of cities, customers and trucks, is held open while its token is replaced. Besides, a
+  handler gets legs and expenses from src/access.stet only for a caller whose token was tested again
+  once the request's body had arrived.
 - **The rest:** who may do what, ending a token, shutting a manager out, which names match, paging
   while figures change, the limits on an entry, upgrading old data, races, crashes, two copies of the
   server at once, a trip at every limit, who may delete an expense, which query names each list takes,

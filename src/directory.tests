@@ -1,7 +1,10 @@
 import keys { KeyChecks }
 import tasks
 import server/scenarios { Reply }
-import ./scenes { admin, created_id, lagos, named, truck_body, with_fleet, with_server }
+import ./scenes {
+  admin, buy_fuel, created_id, drive, kano, lagos, lane_profit, log_haul, named, truck_body,
+  with_fleet, with_server,
+}
 
 with scenarios
 with Keys, KeyChecks = scenes.server_keys()
@@ -101,6 +104,24 @@ test "a plate that's pasted with an invisible character is the same truck" {
   })
 }
 
+test "a truck moves to another base as a new record, and the old one keeps its trips" {
+  with_fleet(() => {
+    _ = buy_fuel(admin(), log_haul(admin()).0, 80_000_000)
+    expect admin().put("/trucks/1", truck_body("T1", kano)).status() == 409
+    expect admin().put("/trucks/1", truck_body("T1 old", lagos)).status() == 200
+    moved = created_id(admin().post("/trucks", truck_body("T1", kano)))
+    _ = drive(admin(), kano, lagos, hour: 192, truck: moved)
+    _ = drive(admin(), lagos, kano, hour: 216, truck: moved)
+    for truck in [1, moved] {
+      listed = admin().get("/trips?truck_id={truck}")
+      expect listed.int_at("items.size") == 1 and listed.json_at("items.0.is_finished") == "true"
+    }
+
+    expect admin().get("/reports/lanes").int_at("items.0.shipments") == 1
+    expect lane_profit() == 40_000_000
+  })
+}
+
 // ## All three lists
 
 pub table Listing | path: Str    | field: Str {
@@ -144,5 +165,32 @@ test "when several requests want one name at once, just one gets it" {
 
     expect statuses.sorted() is [200 | 201, 409, 409, 409]
     expect admin().get(listing.path).body.lower_ascii().count("port") == 1
+  })
+}
+
+test "a taken name is refused in the same words for a correction, but without a code" {
+  (listing, words, code) = each(
+    (Listing.cities, "That city is already registered.", "name_taken"),
+    (Listing.customers, "That name is already registered.", "name_taken"),
+    (Listing.trucks, "That truck is already registered.", "plate_taken"),
+  )
+  with_fleet(() => {
+    _ = created_id(listing.send("Onne"))
+    eleme = created_id(listing.send("Eleme"))
+    (added, corrected) = (listing.send("ONNE"), listing.send("ONNE", eleme))
+    expect added.status() == 409 and added.text_at("error") == words
+    expect added.text_at("code") == code
+    expect corrected.status() == 409
+    expect corrected.body == json.object().put("error", words).finish()
+    expect listing.send("ONNE", id: 99).status() == 404
+  })
+}
+
+test "an invisible character that's outside category Cf makes a different name" {
+  listing = each(Listing.all)
+  with_fleet(() => {
+    for name in ["Onne", "Onne\u{fe0f}", "Onne\u{34f}"] {
+      expect listing.send(name).status() == 201
+    }
   })
 }

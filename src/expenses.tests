@@ -2,7 +2,7 @@ import keys { KeyChecks }
 import server/scenarios { TestClient }
 import ./scenes {
   add_account, admin, buy_fuel, cement_co, created_id, drive, issue_token, kano, lagos, lane_profit,
-  log_haul, queue, with_fleet,
+  log_haul, queue, set_waiting_rate, with_fleet,
 }
 
 with scenarios
@@ -19,7 +19,7 @@ test "a wait costs what its truck's rate was when it was logged" {
   with_fleet(() => {
     leg = drive(admin(), lagos, kano, hour: 0)
     _ = queue(admin(), leg, minutes: 90, customer: cement_co)
-    expect admin().put("/trucks/1", scenes.truck_body("T1", lagos, rate: 60)).status() == 200
+    set_waiting_rate(60)
     _ = queue(admin(), leg, minutes: 90)
     listed = admin().get("/legs/{leg}/expenses")
     expect listed.int_at("items.0.kobo") == 9000 and listed.int_at("items.1.kobo") == 90

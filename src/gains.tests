@@ -4,7 +4,7 @@ import tasks
 import server/scenarios
 import ./scenes {
   abuja, add_account, admin, buy_fuel, cement_co, created_id, drive, flour_co, kano, lagos,
-  leg_body, marked, named, queue, shipment_body, truck_body, with_fleet,
+  leg_body, marked, named, queue, set_waiting_rate, shipment_body, with_fleet,
 }
 
 with scenarios
@@ -76,7 +76,7 @@ test "a load home that caused nothing is all gain" {
 }
 
 fn log_return_with_detour() {
-  expect admin().put("/trucks/1", truck_body("T1", lagos, rate: 500_000)).status() == 200
+  set_waiting_rate(500_000)
   _ = drive_to_kano(fuel: 84_000_000, km_home: 1100)
   _ = queue(admin(), leg: 2, minutes: 600, customer: flour_co)
   attach(cement())

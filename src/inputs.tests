@@ -49,6 +49,20 @@ test "a list refuses a name that it doesn't take, and other routes ignore one" {
   })
 }
 
+test "a ranking refuses a bad limit, a bad cursor or a repeated filter" {
+  with_fleet(() => {
+    for report in ["lanes", "returns", "round-trips", "customers"] {
+      for query in [
+        "limit=", "limit=0", "limit=101", "after=x", "from=2026-12-01&from=2026-12-02",
+      ] {
+        expect admin().get("/reports/{report}?{query}").status() == 400
+      }
+
+      expect admin().get("/reports/{report}?limit=100&after=").status() == 200
+    }
+  })
+}
+
 // This follows README.md's table. A route that's added later counts as a list with no filter.
 table names_taken(pattern: Str) -> List<Text> {
   "/legs" or "/gaps"                           => ["truck_id", "after", "limit"]

@@ -1,6 +1,8 @@
 import keys { KeyChecks }
 import server/scenarios { wait }
-import ./scenes { add_account, admin, created_id, drive, kano, lagos, leg_body, with_fleet }
+import ./scenes {
+  add_account, admin, at_hour, created_id, drive, kano, lagos, leg_body, log_haul, with_fleet,
+}
 
 with scenarios
 with Keys, KeyChecks = scenes.server_keys()
@@ -86,7 +88,7 @@ test "an entry or a correction is saved just when the leg lasts up to 60 days" {
   length = 24h * each(1, 59, 60, 61, 365, 36_500) + 1us * each(-1, 0, 1)
   with_fleet(() => {
     // Either time may be the mistyped one, even if that puts it before 1970 or in the future.
-    right = scenes.at_hour(-24 * 100)
+    right = at_hour(-24 * 100)
     for (departed_at, arrived_at) in [(right - length, right), (right, right + length)] {
       body = timed_body("{departed_at}", "{arrived_at}")
       id = drive(admin(), lagos, kano, hour: -24 * 100)
@@ -111,6 +113,24 @@ test "a leg can be corrected, but keeps its place in its truck's log" {
     expect admin().put("/legs/{id}", leg_body(lagos, kano, hour: 19)).text_at("code") == "overlap"
     expect admin().put("/legs/{id}", leg_body(lagos, kano, hour: 30)).text_at("code") == "overlap"
     expect admin().put("/legs/{id}", leg_body(lagos, kano, 11, truck: 2)).status() == 409
+  })
+}
+
+test "an overlap has its own words for a correction, whose other faults are refused first" {
+  with_fleet(() => {
+    (_, home) = log_haul(admin())
+    logged = admin().post("/legs", leg_body(kano, lagos, hour: 0))
+    expect logged.status() == 409 and logged.text_at("code") == "overlap"
+    expect logged.text_at("error") == "The truck has another leg at that time."
+
+    moved = admin().put("/legs/{home}", leg_body(kano, lagos, hour: 0))
+    expect moved.status() == 409 and moved.text_at("code") == "overlap"
+    expect moved.text_at("error") == "That would overlap or pass another of the truck's legs."
+
+    other_truck = admin().put("/legs/{home}", leg_body(kano, lagos, hour: 0, truck: 2))
+    expect other_truck.status() == 409 and other_truck.text_at("code") == "other_truck"
+    nowhere = admin().put("/legs/{home}", leg_body(kano, 99, hour: 0))
+    expect nowhere.status() == 400 and nowhere.text_at("field") == "to_city_id"
   })
 }
 

@@ -46,6 +46,10 @@ test "a manager registers each truck once, and sets its waiting rate" {
     id = created_id(admin().post("/trucks", truck_body("KJA-123-XA", home)))
     expect admin().post("/trucks", truck_body("kja 123xa", home)).text_at("code") == "plate_taken"
 
+    // An unregistered home is refused ahead of a taken plate.
+    both = admin().post("/trucks", truck_body("KJA-123-XA", 99))
+    expect both.status() == 400 and both.text_at("field") == "home_city_id"
+
     rate = truck_body("KJA-123-XA", home, rate: 9000)
     expect ada.put("/trucks/{id}", rate).status() == 403
     expect admin().put("/trucks/{id}", rate).status() == 200

@@ -1,8 +1,8 @@
 import keys { KeyChecks }
 import server/scenarios { Reply }
 import ./scenes {
-  abuja, add_account, admin, buy_fuel, cement_co, created_id, drive, flour_co, kano, lagos, named,
-  queue, ship, shipment_body, with_fleet,
+  abuja, add_account, admin, buy_fuel, cement_co, created_id, drive, flour_co, kano, lagos,
+  log_haul, named, queue, set_waiting_rate, ship, shipment_body, with_fleet,
 }
 
 with scenarios
@@ -155,5 +155,38 @@ test "a customer who keeps a truck waiting for nothing pays, and the totals add 
     expect totals.int_at("trips") == 2 and totals.int_at("cost_kobo") == 8800
     expect totals.int_at("overhead_kobo") == 300 and totals.int_at("unshipped_gate_kobo") == 500
     expect totals.int_at("profit_kobo") == 200
+  })
+}
+
+fn expect_top_lane(shipments: Int, profit: Int, price: Int) {
+  report = admin().get("/reports/lanes")
+  expect report.int_at("items.0.shipments") == shipments
+  expect report.int_at("items.0.profit_kobo") == profit
+  expect report.int_at("items.0.break_even_kobo_per_shipment") == price
+}
+
+test "a trip with no receipts costs nothing, and a wait may be longer than its trip" {
+  with_fleet(() => {
+    set_waiting_rate(500_000)
+    (out, _) = log_haul(admin())
+    expect_top_lane(shipments: 1, profit: 120_000_000, price: 0)
+    _ = queue(admin(), out, minutes: 86_400, customer: cement_co)
+    expect_top_lane(shipments: 1, profit: -600_000_000, price: 720_000_000)
+  })
+}
+
+test "a shipment that's sent twice counts twice, unless both requests share an idempotency key" {
+  with_fleet(() => {
+    out = drive(admin(), lagos, kano, hour: 0)
+    _ = buy_fuel(admin(), out, 80_000_000)
+    _ = drive(admin(), kano, lagos, hour: 96)
+    load = shipment_body(cement_co, out, out, price: 120_000_000, kg: 30_000)
+    keyed = admin().with_header("idempotency-key", "k")
+    (first, again) = (keyed.post("/shipments", load), keyed.post("/shipments", load))
+    expect first.status() == 201 and again.status() == 201 and again.body == first.body
+    expect_top_lane(shipments: 1, profit: 40_000_000, price: 80_000_000)
+
+    expect admin().post("/shipments", load).status() == 201
+    expect_top_lane(shipments: 2, profit: 160_000_000, price: 40_000_000)
   })
 }

@@ -73,6 +73,10 @@ pub fn with_fleet(scene: fn()) {
   })
 }
 
+pub fn set_waiting_rate(kobo_per_hour: Int) {
+  expect admin().put("/trucks/1", truck_body("T1", lagos, kobo_per_hour)).status() == 200
+}
+
 // `hour` counts from the start of February 2027, in UTC.
 pub fn at_hour(hour: Int) -> Moment { Moment.from_seconds(1_801_440_000) + 1h * hour }
 

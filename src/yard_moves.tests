@@ -3,8 +3,8 @@ import json
 import keys { KeyChecks }
 import server/scenarios
 import ./scenes {
-  admin, buy_fuel, cement_co, created_id, drive, flour_co, kano, lagos, named, queue, ship,
-  shipment_body, truck_body, with_fleet,
+  admin, buy_fuel, cement_co, created_id, drive, flour_co, kano, lagos, named, queue,
+  set_waiting_rate, ship, shipment_body, with_fleet,
 }
 
 with scenarios
@@ -12,7 +12,7 @@ with Keys, KeyChecks = scenes.server_keys()
 
 fn with_truck(scene: fn()) {
   with_fleet(() => {
-    expect admin().put("/trucks/1", truck_body("T1", lagos, rate: 500_000)).status() == 200
+    set_waiting_rate(500_000)
     scene()
   })
 }
@@ -160,5 +160,24 @@ test "moving a shipment off a leg across town makes that a yard move, however fa
     expect admin().put("/shipments/{id}", shipment_body(flour_co, first, first, 900)).status()
       == 200
     expect trips() == "1/0 20/20 20/20 20/20 2/2?"
+  })
+}
+
+test "a wait to unload on a yard move misses its lane, until the shipment ends on that leg" {
+  with_truck(() => {
+    _ = buy_fuel(admin(), drive(admin(), lagos, kano, hour: 0), 80_000_000)
+    back = drive(admin(), kano, lagos, hour: 96)
+    id = ship(admin(), cement_co, back, back, price: 120_000_000, kg: 30_000)
+    across = drive(admin(), lagos, lagos, hour: 120, km: 10)
+    _ = queue(admin(), across, minutes: 600, customer: cement_co)
+    _ = drive(admin(), lagos, kano, hour: 144)
+    _ = drive(admin(), kano, lagos, hour: 168)
+    expect lane(0, kano, lagos) == [80_000_000, 40_000_000, 0, 40_000_000]
+    expect admin().get("/reports/totals").int_at("unshipped_gate_kobo") == 5_000_000
+
+    to_gate = shipment_body(cement_co, back, across, price: 120_000_000, kg: 30_000)
+    expect admin().put("/shipments/{id}", to_gate).status() == 200
+    expect lane(0, kano, lagos) == [85_000_000, 39_800_995, 5_000_000, 35_000_000]
+    expect admin().get("/reports/totals").int_at("unshipped_gate_kobo") == 0
   })
 }

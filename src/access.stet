@@ -364,5 +364,19 @@ pub fn books() -> Books {
   }
 }
 
-pub fn books_for_reports(_: Manager) -> Books { books() }
-pub fn shipments_for_reports(_: Manager) -> sql.Rows<Shipments> { Shipments.rows().read_only() }
+// Everyone's rows, with their prices, for the reports to read.
+pub data Ledger {
+  legs: sql.Rows<Legs>,
+  shipments: sql.Rows<Shipments>,
+  trips: sql.Rows<Trips>,
+  charges: sql.Rows<Charges>,
+}
+
+pub fn ledger(_: Manager) -> Ledger {
+  Ledger {
+    legs: Legs.rows().read_only(),
+    shipments: Shipments.rows().read_only(),
+    trips: Trips.rows().read_only(),
+    charges: Charges.rows().read_only(),
+  }
+}

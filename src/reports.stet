@@ -2,13 +2,14 @@
 import error
 import format
 import json { Json }
-import sql { Row }
+import sql { Named, Row }
 import time { Date }
 import server/db { Page }
 import server/http
 import server/row
 import server/verbs { Verbs }
-import ./access { Bearer, Manager }
+import ./access { Bearer, Ledger, Manager }
+import ./costing { Charge }
 import ./gains
 import ./inputs { OnlyQuery, Paging }
 
@@ -25,19 +26,42 @@ data Period is http.Query { from: Date? = none, to: Date? = none }
 
 const nigeria_offset: Duration = 1h
 
-fn Period.trips(self, manager: Manager) -> sql.Rows<access.Trips> {
+// Returns the ledger with just this period's trips. Its other rows have to be joined to those.
+fn Period.ledger(self, manager: Manager) -> Ledger {
   if @from is some(from) and @to is some(to) { error.check(from <= to, "`to` is before `from`.") }
 
-  var trips = access.books_for_reports(manager).trips.read_only()
+  var ledger = access.ledger(manager)
   if @from is some(day) {
-    trips = trips.where("ended_at >= {day.start_of_day() - nigeria_offset}")
+    ledger.trips = ledger.trips.where("ended_at >= {day.start_of_day() - nigeria_offset}")
   }
 
   if @to is some(day) {
-    trips = trips.where("ended_at < {day.start_of_day() - nigeria_offset + 24h}")
+    ledger.trips = ledger.trips.where("ended_at < {day.start_of_day() - nigeria_offset + 24h}")
   }
 
-  trips
+  ledger
+}
+
+// ## Adding up charges
+
+// Overhead has no customer. It has no shipment either, and nor does the gate wait of a customer who
+// had none on the trip.
+data PricedCharge is Row {
+  trip_id: Int,
+  charge: Charge,
+  first_leg_id: Int?,
+  last_leg_id: Int?,
+  weight_kg: Int?,
+  price_kobo: Int?,
+}
+
+fn priced_charges(ledger: Ledger) -> sql.Rows<PricedCharge> {
+  """
+    select charge.*, first_leg_id, last_leg_id, weight_kg, price_kobo
+    from {ledger.charges}
+      join {ledger.trips} on trip.id = charge.trip_id
+      left join {ledger.shipments} on shipment.id = charge.shipment_id
+    """
 }
 
 // The empty and gate amounts are parts of the cost.
@@ -51,9 +75,9 @@ data Figures is Json, Row {
   profit_kobo: Int,
 }
 
-// The columns of Figures, for a group of charges that are joined to their shipments.
+// The columns of Figures, for a group of priced charges.
 const figures: Sql = """
-  count(shipment.id) as shipments,
+  count(shipment_id) as shipments,
   coalesce(sum(weight_kg), 0)::bigint as weight_kg,
   coalesce(sum(price_kobo), 0)::bigint as revenue_kobo,
   coalesce(sum(road_kobo + gate_kobo), 0)::bigint as cost_kobo,
@@ -62,27 +86,61 @@ const figures: Sql = """
   coalesce(sum(coalesce(price_kobo, 0) - road_kobo - gate_kobo), 0)::bigint as profit_kobo
   """
 
-// A row's place in a ranking. Pages go by `loss_kobo`, since a rank shifts when other rows change.
-const place: Sql = "rank() over (order by profit_kobo desc) as rank, -profit_kobo as loss_kobo"
+// ## Grouping and ranking
+
+data Ends is Json, Row { from_city_id: Int, from_city: Text, to_city_id: Int, to_city: Text }
+data Lane<Sums> { ends: Ends, sums: Sums }
+Lane<Sums: Row> is Row
+
+// Groups rows by the lane from their `first_leg_id` to their `last_leg_id`, and leaves out any that
+// have no legs. `sums` selects each group's figures.
+fn by_lane<Load: Row + Named, Sums: Row + Named>(
+  ledger: Ledger,
+  loads: sql.Rows<Load>,
+  sums: sql.Fragment<Sums>,
+) -> sql.Rows<Lane<Sums>> {
+  """
+    select lane.*, origin.name as from_city, destination.name as to_city
+    from (
+      select first_leg.from_city_id, last_leg.to_city_id, {sums}
+      from {loads} carried
+        join {ledger.legs} first_leg on first_leg.id = carried.first_leg_id
+        join {ledger.legs} last_leg on last_leg.id = carried.last_leg_id
+      group by first_leg.from_city_id, last_leg.to_city_id
+    ) lane
+      join {access.cities()} origin on origin.id = lane.from_city_id
+      join {access.cities()} destination on destination.id = lane.to_city_id
+    """
+}
+
+// Pages go by `sort_key`, which is the score negated, since a rank shifts when other rows change.
+data Ranked<T> { rank: Int, score: Int, sort_key: Int, item: T }
+
+// A page's `next` is tied to this column's name, so under another, those that clients hold get 400.
+Ranked<T: Row> is Row { sort_key as "loss_kobo" }
+
+// The highest score comes first, and equal ones share a rank.
+fn ranked<T: Row + Named>(rows: sql.Rows<T>, score: sql.Fragment<T>) -> sql.Rows<Ranked<T>> {
+  """
+    select rank() over (order by score desc) as rank, -score as loss_kobo, *
+    from (select *, {score} as score from {rows} item) scored
+    """
+}
+
+fn page_of_lanes<Sums: Row + Owned>(
+  lanes: sql.Rows<Lane<Sums>>,
+  paging: Paging,
+  score: sql.Fragment<Lane<Sums>>,
+) -> Page<Ranked<Lane<Sums>>> {
+  rows = ranked(lanes, score)
+  db.page<Ranked<Lane<Sums>>>(rows, "loss_kobo, from_city_id, to_city_id", paging.page())
+}
 
 // ## Lanes
 
-data LaneRow is Row {
+data LaneProfit is Json {
   rank: Int,
-  loss_kobo: Int,
-  from_city_id: Int,
-  from_city: Text,
-  to_city_id: Int,
-  to_city: Text,
-  figures: Figures,
-}
-
-data Lane is Json {
-  rank: Int,
-  from_city_id: Int,
-  from_city: Text,
-  to_city_id: Int,
-  to_city: Text,
+  ends: format.Flat<Ends>,
   figures: format.Flat<Figures>,
   break_even_kobo_per_shipment: Int,
   break_even_kobo_per_tonne: Int,
@@ -93,46 +151,30 @@ fn rank_lanes(
   _: OnlyQuery<Period, Paging>,
   period: Period,
   paging: Paging,
-) -> Page<Lane> {
-  (books, shipments) = (access.books_for_reports(manager), access.shipments_for_reports(manager))
-  rows: sql.Rows<LaneRow> = """
-    select {place}, lane.*, origin.name as from_city, destination.name as to_city
-    from (
-      select first_leg.from_city_id, last_leg.to_city_id, {figures}
-      from {books.charges}
-        join {period.trips(manager)} on trip.id = charge.trip_id
-        join {shipments} on shipment.id = charge.shipment_id
-        join {books.legs} first_leg on first_leg.id = shipment.first_leg_id
-        join {books.legs} last_leg on last_leg.id = shipment.last_leg_id
-      group by first_leg.from_city_id, last_leg.to_city_id
-    ) lane
-      join {access.cities()} origin on origin.id = lane.from_city_id
-      join {access.cities()} destination on destination.id = lane.to_city_id
-    """
-  page = db.page<LaneRow>(rows, "loss_kobo, from_city_id, to_city_id", paging.page())
-  Page { items: page.items.map(lane => lane.with_break_even()), next: page.next }
+) -> Page<LaneProfit> {
+  ledger = period.ledger(manager)
+  lanes = by_lane<PricedCharge, Figures>(ledger, priced_charges(ledger), "{figures}")
+  page = page_of_lanes(lanes, paging, score: "profit_kobo")
+  Page { items: page.items.map(lane => with_break_even(lane.rank, lane.item)), next: page.next }
 }
 
-fn LaneRow.with_break_even(self) -> Lane {
-  claim result.figures.value == @figures
+fn with_break_even(rank: Int, lane: Lane<Figures>) -> LaneProfit {
+  claim result.figures.value == lane.sums
 
   // The lane doesn't lose money at either price, and would at one kobo less.
   spec each = result.break_even_kobo_per_shipment
-  claim (each - 1) * @figures.shipments < @figures.cost_kobo <= each * @figures.shipments
+  claim (each - 1) * lane.sums.shipments < lane.sums.cost_kobo <= each * lane.sums.shipments
   spec per_tonne = result.break_even_kobo_per_tonne
-  claim (per_tonne - 1) * @figures.weight_kg
-    < @figures.cost_kobo * 1000
-    <= per_tonne * @figures.weight_kg
+  claim (per_tonne - 1) * lane.sums.weight_kg
+    < lane.sums.cost_kobo * 1000
+    <= per_tonne * lane.sums.weight_kg
 
-  Lane {
-    rank: @rank,
-    from_city_id: @from_city_id,
-    from_city: @from_city,
-    to_city_id: @to_city_id,
-    to_city: @to_city,
-    figures: format.Flat(@figures),
-    break_even_kobo_per_shipment: break_even(@figures.cost_kobo, @figures.shipments, per: 1),
-    break_even_kobo_per_tonne: break_even(@figures.cost_kobo, @figures.weight_kg, per: 1000),
+  LaneProfit {
+    rank,
+    ends: format.Flat(lane.ends),
+    figures: format.Flat(lane.sums),
+    break_even_kobo_per_shipment: break_even(lane.sums.cost_kobo, lane.sums.shipments, per: 1),
+    break_even_kobo_per_tonne: break_even(lane.sums.cost_kobo, lane.sums.weight_kg, per: 1000),
   }
 }
 
@@ -148,8 +190,6 @@ fn break_even(cost_kobo: Int, quantity: Int, per: Int) -> Int {
 
 // ## Return loads and round trips
 
-data Ends is Json, Row { from_city_id: Int, from_city: Text, to_city_id: Int, to_city: Text }
-
 data OwnFigures is Json, Row {
   shipments: Size,
   revenue_kobo: Int,
@@ -158,31 +198,19 @@ data OwnFigures is Json, Row {
 }
 
 // The sums for a lane's return loads, or for its main loads.
-data OwnLane is Row { ends: Ends, figures: OwnFigures, with_return: Int }
+data OwnSums is Row { figures: OwnFigures, with_return: Int }
 
-fn own_lanes(manager: Manager, period: Period, is_return: Bool) -> sql.Rows<OwnLane> {
-  (books, shipments) = (access.books_for_reports(manager), access.shipments_for_reports(manager))
-  loads = gains.on_trips(period.trips(manager), books.charges.read_only(), shipments)
-  """
-    select lane.*, origin.name as from_city, destination.name as to_city
-    from (
-      select first_leg.from_city_id, last_leg.to_city_id, count(*) as shipments,
-        count(*) filter (where has_return) as with_return,
-        sum(price_kobo)::bigint as revenue_kobo,
-        sum(own_cost_kobo)::bigint as own_cost_kobo,
-        sum(gain_kobo)::bigint as gain_kobo
-      from {loads} gain
-        join {books.legs} first_leg on first_leg.id = gain.first_leg_id
-        join {books.legs} last_leg on last_leg.id = gain.last_leg_id
-      where is_return = {is_return}
-      group by first_leg.from_city_id, last_leg.to_city_id
-    ) lane
-      join {access.cities()} origin on origin.id = lane.from_city_id
-      join {access.cities()} destination on destination.id = lane.to_city_id
+fn own_lanes(ledger: Ledger, is_return: Bool) -> sql.Rows<Lane<OwnSums>> {
+  loads = gains.on_trips(ledger.trips, ledger.charges, ledger.shipments)
+  sums: sql.Fragment<OwnSums> = """
+    count(*) as shipments,
+    count(*) filter (where has_return) as with_return,
+    sum(price_kobo)::bigint as revenue_kobo,
+    sum(own_cost_kobo)::bigint as own_cost_kobo,
+    sum(gain_kobo)::bigint as gain_kobo
     """
+  by_lane(ledger, loads.where("is_return = {is_return}"), sums)
 }
-
-data ReturnRow is Row { rank: Int, loss_kobo: Int, lane: OwnLane }
 
 data ReturnLane is Json {
   rank: Int,
@@ -197,23 +225,21 @@ fn rank_returns(
   period: Period,
   paging: Paging,
 ) -> Page<ReturnLane> {
-  sums = own_lanes(manager, period, is_return: true)
-  rows: sql.Rows<ReturnRow> =
-    "select {place}, * from (select *, gain_kobo as profit_kobo from {sums} lane) lane"
-  page = db.page<ReturnRow>(rows, "loss_kobo, from_city_id, to_city_id", paging.page())
-  Page { items: page.items.map(lane => lane.with_floor()), next: page.next }
+  lanes = own_lanes(period.ledger(manager), is_return: true)
+  page = page_of_lanes(lanes, paging, score: "gain_kobo")
+  Page { items: page.items.map(lane => with_floor(lane.rank, lane.item)), next: page.next }
 }
 
-fn ReturnRow.with_floor(self) -> ReturnLane {
-  claim result.figures.value == @lane.figures
-  claim is_floor(result.floor_kobo_per_shipment, @lane.figures)
+fn with_floor(rank: Int, lane: Lane<OwnSums>) -> ReturnLane {
+  claim result.figures.value == lane.sums.figures
+  claim is_floor(result.floor_kobo_per_shipment, lane.sums.figures)
 
-  sums = @lane.figures
+  own = lane.sums.figures
   ReturnLane {
-    rank: @rank,
-    ends: format.Flat(@lane.ends),
-    figures: format.Flat(sums),
-    floor_kobo_per_shipment: break_even(sums.own_cost_kobo, sums.shipments, per: 1),
+    rank,
+    ends: format.Flat(lane.ends),
+    figures: format.Flat(own),
+    floor_kobo_per_shipment: break_even(own.own_cost_kobo, own.shipments, per: 1),
   }
 }
 
@@ -221,8 +247,6 @@ fn ReturnRow.with_floor(self) -> ReturnLane {
 spec fn is_floor(price: Int, sums: OwnFigures) -> Bool {
   (price - 1) * sums.shipments < sums.own_cost_kobo <= price * sums.shipments
 }
-
-data RoundTripRow is Row { rank: Int, loss_kobo: Int, lane: OwnLane, profit_kobo: Int }
 
 data RoundTripLane is Json {
   rank: Int,
@@ -240,34 +264,33 @@ fn rank_round_trips(
   period: Period,
   paging: Paging,
 ) -> Page<RoundTripLane> {
-  sums = own_lanes(manager, period, is_return: false)
-  rows: sql.Rows<RoundTripRow> = """
-    select {place}, *
-    from (select *, revenue_kobo - own_cost_kobo + gain_kobo as profit_kobo from {sums} lane) lane
-    """
-  page = db.page<RoundTripRow>(rows, "loss_kobo, from_city_id, to_city_id", paging.page())
-  Page { items: page.items.map(lane => lane.with_prices()), next: page.next }
+  lanes = own_lanes(period.ledger(manager), is_return: false)
+  page = page_of_lanes(lanes, paging, score: "revenue_kobo - own_cost_kobo + gain_kobo")
+  Page {
+    items: page.items.map(lane => with_prices(lane.rank, lane.item, lane.score)),
+    next: page.next,
+  }
 }
 
-fn RoundTripRow.with_prices(self) -> RoundTripLane {
-  claim result.figures.value == @lane.figures
-  claim is_floor(result.floor_kobo_per_shipment, @lane.figures)
+fn with_prices(rank: Int, lane: Lane<OwnSums>, profit_kobo: Int) -> RoundTripLane {
+  claim result.figures.value == lane.sums.figures
+  claim is_floor(result.floor_kobo_per_shipment, lane.sums.figures)
 
   // It's the lowest price of 0 or more at which the round trips don't lose money.
   spec price = result.break_even_kobo_per_shipment
-  claim price >= 0 and profit_at(price, @lane.figures) >= 0
-  claim price == 0 or profit_at(price - 1, @lane.figures) < 0
+  claim price >= 0 and profit_at(price, lane.sums.figures) >= 0
+  claim price == 0 or profit_at(price - 1, lane.sums.figures) < 0
 
-  sums = @lane.figures
-  uncovered_kobo = max(sums.own_cost_kobo - sums.gain_kobo, 0)
+  own = lane.sums.figures
+  uncovered_kobo = max(own.own_cost_kobo - own.gain_kobo, 0)
   RoundTripLane {
-    rank: @rank,
-    ends: format.Flat(@lane.ends),
-    figures: format.Flat(sums),
-    with_return: @lane.with_return,
-    profit_kobo: @profit_kobo,
-    floor_kobo_per_shipment: break_even(sums.own_cost_kobo, sums.shipments, per: 1),
-    break_even_kobo_per_shipment: break_even(uncovered_kobo, sums.shipments, per: 1),
+    rank,
+    ends: format.Flat(lane.ends),
+    figures: format.Flat(own),
+    with_return: lane.sums.with_return,
+    profit_kobo,
+    floor_kobo_per_shipment: break_even(own.own_cost_kobo, own.shipments, per: 1),
+    break_even_kobo_per_shipment: break_even(uncovered_kobo, own.shipments, per: 1),
   }
 }
 
@@ -277,15 +300,8 @@ spec fn profit_at(price: Int, sums: OwnFigures) -> Int {
 
 // ## Customers
 
-data Customer is Row {
-  rank: Int,
-  loss_kobo: Int = 0,
-  customer_id: Int,
-  name: Text,
-  figures: format.Flat<Figures>,
-}
-
-Customer is Json { skip loss_kobo }
+data Customer is Json, Row { customer_id: Int, name: Text, figures: format.Flat<Figures> }
+data CustomerProfit is Json { rank: Int, customer: format.Flat<Customer> }
 
 // This includes waits at the gate of a customer who had no shipment on that trip.
 fn rank_customers(
@@ -293,20 +309,22 @@ fn rank_customers(
   _: OnlyQuery<Period, Paging>,
   period: Period,
   paging: Paging,
-) -> Page<Customer> {
-  (books, shipments) = (access.books_for_reports(manager), access.shipments_for_reports(manager))
-  rows: sql.Rows<Customer> = """
-    select {place}, payer.*, customer.name
-    from (
-      select charge.customer_id, {figures}
-      from {books.charges}
-        join {period.trips(manager)} on trip.id = charge.trip_id
-        left join {shipments} on shipment.id = charge.shipment_id
-      group by charge.customer_id
-    ) payer
+) -> Page<CustomerProfit> {
+  charges = priced_charges(period.ledger(manager))
+  customers: sql.Rows<Customer> = """
+    select payer.*, customer.name
+    from (select customer_id, {figures} from {charges} charge group by customer_id) payer
       join {access.customers()} on customer.id = payer.customer_id
     """
-  db.page<Customer>(rows, "loss_kobo, customer_id", paging.page())
+  rows = ranked(customers, score: "profit_kobo")
+  page = db.page<Ranked<Customer>>(rows, "loss_kobo, customer_id", paging.page())
+  Page {
+    items: page.items.map(payer => CustomerProfit {
+      rank: payer.rank,
+      customer: format.Flat(payer.item),
+    }),
+    next: page.next,
+  }
 }
 
 // ## Totals
@@ -320,13 +338,10 @@ data Totals is Json, Row {
 }
 
 fn show_totals(manager: Manager, _: OnlyQuery<Period>, period: Period) -> Totals {
-  (books, shipments) = (access.books_for_reports(manager), access.shipments_for_reports(manager))
   row.required(db.one<Totals>("""
-    select count(distinct trip.id) as trips, {figures},
-      coalesce(sum(road_kobo) filter (where shipment.id is null), 0)::bigint as overhead_kobo,
-      coalesce(sum(gate_kobo) filter (where shipment.id is null), 0)::bigint as unshipped_gate_kobo
-    from {books.charges}
-      join {period.trips(manager)} on trip.id = charge.trip_id
-      left join {shipments} on shipment.id = charge.shipment_id
+    select count(distinct trip_id) as trips, {figures},
+      coalesce(sum(road_kobo) filter (where shipment_id is null), 0)::bigint as overhead_kobo,
+      coalesce(sum(gate_kobo) filter (where shipment_id is null), 0)::bigint as unshipped_gate_kobo
+    from {priced_charges(period.ledger(manager))} charge
     """))
 }

@@ -23,8 +23,11 @@ fn deliver(to: Int, hour: Int, price: Int, fuel: Int) {
 }
 
 fn lanes(query: Str = "") -> List<Text> {
-  listed = json.decode<List<Lane>>(admin().get("/reports/lanes{query}").json_at("items"))
-  listed.map(lane => "{lane.rank} {lane.from_city}-{lane.to_city} {lane.figures.value.profit_kobo}")
+  listed = json.decode<List<LaneProfit>>(admin().get("/reports/lanes{query}").json_at("items"))
+  listed.map(lane => {
+    ends = lane.ends.value
+    "{lane.rank} {ends.from_city}-{ends.to_city} {lane.figures.value.profit_kobo}"
+  })
 }
 
 test "a lane that pays more can rank lower, once it's charged for coming home empty" {

@@ -1,7 +1,6 @@
 import keys { KeyChecks }
 import tasks
-import server/scenarios { TestClient, wait }
-import server/test_db
+import server/scenarios { TestClient }
 import ./scenes { admin, created_id, issue_token, with_server, with_token }
 
 with scenarios
@@ -36,46 +35,6 @@ test "each account has one token that works, which is its latest" (replaced: [Ac
   })
 }
 
-test "a thief can't keep an account by holding a request open while its token is replaced" {
-  with_server(() => {
-    thief = scenes.add_account("ada", "manager").with_slow_body(2s)
-    (replaced, held) = tasks.all(
-      () => {
-        wait(1s)
-        admin().post("/accounts/2/token", "")
-      },
-      () => thief.post("/accounts/2/token", "    "),
-    )
-
-    expect held.status() == 401
-    expect with_token("ada", replaced.text_at("token")).get("/accounts").status() == 200
-  })
-}
-
-fn saved_accounts() -> List<List<Text?>> {
-  test_db.rows("select account::text from account order by id")
-}
-
-test "a manager changes accounts until their token is replaced, and never after" {
-  path = each("/accounts", "/accounts/2/token", "/accounts/3/token")
-  (sending, replaced_after) = (each(0s, 1s, 2s, 5s), each(500ms, 1500ms, 4500ms))
-  with_server(() => {
-    ada = scenes.add_account("ada", "manager").with_slow_body(sending)
-    _ = scenes.add_account("musa", "driver")
-    (once_replaced, reply) = tasks.all(
-      () => {
-        wait(replaced_after)
-        expect admin().post("/accounts/2/token", "").status() == 201
-        saved_accounts()
-      },
-      () => ada.post(path, account_body(:driver)),
-    )
-
-    expect saved_accounts() == once_replaced
-    expect (reply.status() == 201) == (sending < replaced_after)
-  })
-}
-
 test "an idempotency key is its account's, whichever token it's sent with" {
   with_server(() => {
     body = `{"name":"spare","role":"driver"}`
@@ -87,7 +46,7 @@ test "an idempotency key is its account's, whichever token it's sent with" {
   })
 }
 
-fn account_body(role: Role) -> Text {
+pub fn account_body(role: Role) -> Text {
   json.object().put("name", "spare").put("role", role.name).finish()
 }
 
@@ -124,7 +83,7 @@ test "a manager who is shut out keeps only the drivers' tokens that they issued"
 type AnyAccountId = Int where 1 <= it <= 6
 type Move = add(Role) | take_token(AnyAccountId)
 
-const priced_paths: List<Text> = [
+pub const priced_paths: List<Text> = [
   "/shipments", "/trips/1", "/reports/lanes", "/reports/customers", "/reports/totals",
 ]
 
@@ -170,39 +129,5 @@ test "a manager can't outrun the admin by replacing their own token at the same 
     expect_shut_out(ada)
     if renewed.status() != 401 { expect_shut_out(with_token("ada", renewed.text_at("token"))) }
     expect successor.get("/accounts").status() == 200
-  })
-}
-
-test "a manager can't read profits by holding a request open while their token is replaced" {
-  with_server(() => {
-    ada = scenes.add_account("ada", "manager").with_slow_body(2s)
-    (_, held) = tasks.all(
-      () => {
-        wait(1s)
-        issue_token(admin(), 2)
-      },
-      () => ada.call("GET", "/reports/lanes", "    "),
-    )
-
-    expect held.status() == 401
-  })
-}
-
-test "a manager reads prices and profits until their token is replaced, and never after" {
-  path = each(priced_paths)
-  (sending, replaced_after) = (each(0s, 1s, 2s, 5s), each(500ms, 1500ms, 4500ms))
-  scenes.with_fleet(() => {
-    leg = scenes.drive(admin(), scenes.lagos, scenes.kano, hour: 0)
-    _ = scenes.ship(admin(), scenes.cement_co, leg, leg, price: 1000)
-    ada = scenes.add_account("ada", "manager").with_slow_body(sending)
-    (_, reply) = tasks.all(
-      () => {
-        wait(replaced_after)
-        issue_token(admin(), 2)
-      },
-      () => ada.call("GET", path, "    "),
-    )
-
-    expect (reply.status() == 200) == (sending < replaced_after)
   })
 }

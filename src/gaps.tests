@@ -3,7 +3,7 @@
 import json
 import keys { KeyChecks }
 import tasks
-import server/scenarios { TestClient, anonymous, wait }
+import server/scenarios { TestClient, anonymous }
 import ./access { Gap }
 import ./scenes {
   abuja, add_account, admin, cement_co, created_id, kano, lagos, named, ship, truck_body,
@@ -204,23 +204,6 @@ test "a driver sees no gap beside another's leg, and none in place of one" {
     for query in ["", "?truck_id=1"] {
       expect listed(musa, query) == [before_first] and listed(emeka, query).is_empty()
     }
-  })
-}
-
-test "a dispatcher reads the fleet's gaps until their token is replaced, and never after" {
-  replaced_after = each(1s, 3s)
-  with_fleet(() => {
-    _ = drive(admin(), kano, lagos, day: 3)
-    ada = add_account("ada", "dispatcher").with_slow_body(2s)
-    (_, held) = tasks.all(
-      () => {
-        wait(replaced_after)
-        admin().post("/accounts/2/token", "")
-      },
-      () => ada.call("GET", "/gaps", "    "),
-    )
-
-    expect held.status() == if replaced_after < 2s { 401 } else { 200 }
   })
 }
 

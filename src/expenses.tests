@@ -2,7 +2,7 @@ import keys { KeyChecks }
 import server/scenarios { TestClient }
 import ./scenes {
   add_account, admin, buy_fuel, cement_co, created_id, drive, issue_token, kano, lagos, lane_profit,
-  log_haul, queue, set_waiting_rate, with_fleet,
+  log_haul, pay_toll, queue, set_waiting_rate, with_fleet,
 }
 
 with scenarios
@@ -68,10 +68,6 @@ test "a retry doesn't log a receipt twice, even if a reply is lost" {
     _ = buy_fuel(phone, leg, 500)
     expect admin().get("/legs/{leg}/expenses").int_at("items.size") == 1
   })
-}
-
-fn pay_toll(client: TestClient, leg: Int, kobo: Int) -> Int {
-  created_id(client.post("/legs/{leg}/tolls", json.object().put("kobo", kobo).finish()))
 }
 
 test "a driver sees the office's receipts on their leg, but deletes only their own" {

@@ -4,7 +4,7 @@ import tasks
 import server/scenarios
 import ./scenes {
   abuja, add_account, admin, buy_fuel, cement_co, created_id, drive, flour_co, kano, lagos,
-  leg_body, marked, named, queue, set_waiting_rate, shipment_body, with_fleet,
+  leg_body, marked, pay_toll, queue, register_city, set_waiting_rate, shipment_body, with_fleet,
 }
 
 with scenarios
@@ -89,7 +89,7 @@ test "a return load pays for its detour and its gate, and follows late entries" 
     expect loads() == [(false, 80_000_000, 21_000_000), (true, 9_000_000, 21_000_000)]
     expect round_trips() == ["1 Lagos Kano 1 61000000 59000000"]
 
-    _ = created_id(admin().post("/legs/1/tolls", `{"kobo":2100000}`))
+    _ = pay_toll(admin(), leg: 1, kobo: 2_100_000)
     expect loads() == [(false, 82_000_000, 20_900_000), (true, 9_100_000, 20_900_000)]
     expect round_trips() == ["1 Lagos Kano 1 58900000 61100000"]
 
@@ -152,7 +152,7 @@ test "a dispatcher's mark decides which load is the return load, while there's a
 
 test "a return load's loss is shared among the main loads" {
   with_fleet(() => {
-    ibadan = created_id(admin().post("/cities", named("Ibadan")))
+    ibadan = register_city("Ibadan")
     _ = buy_fuel(admin(), drive(admin(), lagos, ibadan, hour: 0, km: 100), 1000)
     _ = drive(admin(), ibadan, kano, hour: 10, km: 200)
     _ = drive(admin(), kano, lagos, hour: 20, km: 400)
@@ -178,7 +178,7 @@ test "detours that add up to more than the trip share its costs" {
 
 test "a load that gets off before home is a return load only while it's marked" {
   with_fleet(() => {
-    ibadan = created_id(admin().post("/cities", named("Ibadan")))
+    ibadan = register_city("Ibadan")
     _ = buy_fuel(admin(), drive(admin(), lagos, kano, hour: 0), 80_000_000)
     _ = drive(admin(), kano, ibadan, hour: 10, km: 870)
     _ = drive(admin(), ibadan, lagos, hour: 20, km: 130)
@@ -228,7 +228,7 @@ test "both reports are for managers, and refuse dates that are out of order" {
 test "in both reports, lanes that tie share a rank, which paging doesn't change" {
   (name, city) = each(("returns", "from_city_id"), ("round-trips", "to_city_id"))
   with_fleet(() => {
-    jos = created_id(admin().post("/cities", named("Jos")))
+    jos = register_city("Jos")
     for n, (to, price) in [(abuja, 200), (jos, 100), (kano, 200)] {
       for leg in [drive(admin(), lagos, to, 20 * n), drive(admin(), to, lagos, 20 * n + 10)] {
         attach(load(cement_co, leg, leg, price))

@@ -1,37 +1,16 @@
-// The list of missing legs. Unless a test gives its times, a leg runs from 06:00 to 18:00 UTC on a
-// day of December 2026.
+// The list of missing legs.
 import json
 import keys { KeyChecks }
 import tasks
 import server/scenarios { TestClient, anonymous }
 import ./access { Gap }
 import ./scenes {
-  abuja, add_account, admin, cement_co, created_id, kano, lagos, named, ship, truck_body,
-  with_fleet,
+  abuja, add_account, admin, at_hour, cement_co, created_id, drive, kano, lagos, leg_body,
+  register_city, ship, timed_body, truck_body, with_fleet,
 }
 
 with scenarios
 with Keys, KeyChecks = scenes.server_keys()
-
-fn morning(day: Int) -> Text { "2026-12-{day.zero_pad(2)}T06:00:00.000Z" }
-fn evening(day: Int) -> Text { "2026-12-{day.zero_pad(2)}T18:00:00.000Z" }
-
-fn entry(from: Int, to: Int, departed_at: Str, arrived_at: Str, truck: Int = 1) -> Text {
-  json.object()
-    .put("truck_id", truck)
-    .put("from_city_id", from)
-    .put("to_city_id", to)
-    .put("km", 1000)
-    .put("departed_at", departed_at)
-    .put("arrived_at", arrived_at)
-    .finish()
-}
-
-fn drive(client: TestClient, from: Int, to: Int, day: Int, truck: Int = 1) -> Int {
-  created_id(client.post("/legs", entry(from, to, morning(day), evening(day), truck)))
-}
-
-fn add_city(name: Str) -> Int { created_id(admin().post("/cities", named(name))) }
 
 // Returns each gap's cities, and then the legs before and after it.
 fn listed(client: TestClient, query: Str = "") -> List<(Int, Int, Int?, Int)> {
@@ -42,12 +21,12 @@ fn listed(client: TestClient, query: Str = "") -> List<(Int, Int, Int?, Int)> {
 // Logs a leg with just the cities and times that the client's first gap shows.
 fn fill_first_gap(client: TestClient) {
   gaps = client.get("/gaps")
-  body = entry(
+  body = timed_body(
     gaps.int_at("items.0.from_city_id"),
     gaps.int_at("items.0.to_city_id"),
     gaps.text_at("items.0.earliest_departure"),
     gaps.text_at("items.0.latest_arrival"),
-    gaps.int_at("items.0.truck_id"),
+    truck: gaps.int_at("items.0.truck_id"),
   )
   expect client.post("/legs", body).status() == 201
 }
@@ -58,8 +37,8 @@ pub fn expect_forgotten_leg(client: TestClient) {
     .put("truck_id", 1)
     .put("from_city_id", kano)
     .put("to_city_id", abuja)
-    .put("earliest_departure", "2026-12-01T18:00:00.000Z")
-    .put("latest_arrival", "2026-12-05T06:00:00.000Z")
+    .put("earliest_departure", "2027-02-01T12:00:00.000Z")
+    .put("latest_arrival", "2027-02-03T02:00:00.000Z")
     .put("previous_leg_id", 1)
     .put("next_leg_id", 2)
     .finish()
@@ -70,12 +49,12 @@ pub fn expect_forgotten_leg(client: TestClient) {
 test "a driver finds the leg that they forgot, and filling the gap brings the haul back" {
   with_fleet(() => {
     (musa, ada) = (add_account("musa", "driver"), add_account("ada", "dispatcher"))
-    (out, back) = (drive(musa, lagos, kano, day: 1), drive(musa, abuja, lagos, day: 5))
+    (out, back) = (drive(musa, lagos, kano, hour: 10), drive(musa, abuja, lagos, hour: 50))
     _ = ship(ada, cement_co, out, out, price: 120_000_000)
     for client in [musa, ada, admin()] { expect_forgotten_leg(client) }
 
-    kaduna = add_city("Kaduna")
-    onward = drive(musa, kano, kaduna, day: 2)
+    kaduna = register_city("Kaduna")
+    onward = drive(musa, kano, kaduna, hour: 20)
     for client in [musa, ada] {
       expect listed(client) == [(kaduna, abuja, some(onward), back)]
     }
@@ -89,7 +68,7 @@ test "a driver finds the leg that they forgot, and filling the gap brings the ha
     expect musa.delete("/legs/{onward}").status() == 204
     for client in [musa, ada] {
       expect listed(client) == [(kano, kaduna, some(out), onward + 1)]
-      expect client.get("/gaps").text_at("items.0.latest_arrival") == "2026-12-02T18:00:00.000Z"
+      expect client.get("/gaps").text_at("items.0.latest_arrival") == "2027-02-01T22:00:00.000Z"
     }
   })
 }
@@ -97,18 +76,18 @@ test "a driver finds the leg that they forgot, and filling the gap brings the ha
 test "there's a gap before a first leg that begins away from home, but none after a last leg" {
   with_fleet(() => {
     ada = add_account("ada", "dispatcher")
-    only = drive(ada, kano, lagos, day: 3)
+    only = drive(ada, kano, lagos, hour: 30)
     expect listed(ada) == [(lagos, kano, none, only)]
     expect ada.get("/gaps").json_at("items.0.earliest_departure") == "null"
     expect ada.get("/gaps").json_at("items.0.previous_leg_id") == "null"
 
-    expect ada.put("/legs/{only}", entry(lagos, kano, morning(3), evening(3))).status() == 200
+    expect ada.put("/legs/{only}", leg_body(lagos, kano, hour: 30)).status() == 200
     expect listed(ada).is_empty()
     expect ada.get("/trips").json_at("items.0.is_finished") == "false"
 
     // Each truck has its own home.
     expect admin().put("/trucks/2", truck_body("T2", abuja)).status() == 200
-    other = drive(ada, lagos, abuja, day: 4, truck: 2)
+    other = drive(ada, lagos, abuja, hour: 40, truck: 2)
     expect listed(ada) == [(abuja, lagos, none, other)]
   })
 }
@@ -116,24 +95,26 @@ test "there's a gap before a first leg that begins away from home, but none afte
 test "gaps between trips and after a yard move are listed latest first, in any order of entry" {
   is_reversed = each(false, true)
   with_fleet(() => {
-    (ada, ibadan) = (add_account("ada", "dispatcher"), add_city("Ibadan"))
+    (ada, ibadan) = (add_account("ada", "dispatcher"), register_city("Ibadan"))
     var legs = [
-      (lagos, kano, 1),
-      (lagos, abuja, 5),
-      (abuja, lagos, 6),
-      (lagos, lagos, 7),
-      (ibadan, lagos, 9),
+      (lagos, kano, 10),
+      (lagos, abuja, 50),
+      (abuja, lagos, 60),
+      (lagos, lagos, 70),
+      (ibadan, lagos, 90),
     ]
     if is_reversed { legs.reverse() }
-    var on_day = [0; 10]
-    for (from, to, day) in legs { on_day[day] = drive(ada, from, to, day) }
+    var leg_at = [0; 100]
+    for (from, to, hour) in legs { leg_at[hour] = drive(ada, from, to, hour) }
 
-    expect listed(ada)
-      == [(lagos, ibadan, some(on_day[7]), on_day[9]), (kano, lagos, some(on_day[1]), on_day[5])]
+    expect listed(ada) == [
+      (lagos, ibadan, some(leg_at[70]), leg_at[90]),
+      (kano, lagos, some(leg_at[10]), leg_at[50]),
+    ]
     gaps = ada.get("/gaps")
-    for i, (left_on, seen_on) in [(7, 9), (1, 5)] {
-      expect gaps.text_at("items.{i}.earliest_departure") == evening(left_on)
-      expect gaps.text_at("items.{i}.latest_arrival") == morning(seen_on)
+    for i, (left_at, seen_at) in [(72, 90), (12, 50)] {
+      expect gaps.json_at("items.{i}.earliest_departure") == json.encode(at_hour(left_at))
+      expect gaps.json_at("items.{i}.latest_arrival") == json.encode(at_hour(seen_at))
     }
   })
 }
@@ -141,11 +122,11 @@ test "gaps between trips and after a yard move are listed latest first, in any o
 test "a gap is listed even if it leaves no time to drive" {
   with_fleet(() => {
     ada = add_account("ada", "dispatcher")
-    out = drive(ada, lagos, kano, day: 1)
-    back = created_id(ada.post("/legs", entry(abuja, lagos, evening(1), morning(2))))
+    out = drive(ada, lagos, kano, hour: 10)
+    back = drive(ada, abuja, lagos, hour: 12)
     expect listed(ada) == [(kano, abuja, some(out), back)]
     for field in ["earliest_departure", "latest_arrival"] {
-      expect ada.get("/gaps").text_at("items.0.{field}") == "2026-12-01T18:00:00.000Z"
+      expect ada.get("/gaps").text_at("items.0.{field}") == "2027-02-01T12:00:00.000Z"
     }
   })
 }
@@ -159,7 +140,7 @@ test "gaps are paged, and can be narrowed to one truck" {
 
     var gaps = List<(Int, Int, Int?, Int)>()
     for truck in 1..=101 {
-      gaps.push((lagos, kano, none, drive(ada, kano, lagos, 3, truck)))
+      gaps.push((lagos, kano, none, drive(ada, kano, lagos, hour: 30, truck: truck)))
     }
 
     expect listed(ada) == gaps[1..].reversed()
@@ -174,9 +155,10 @@ test "gaps are paged, and can be narrowed to one truck" {
 test "gaps that are microseconds apart are paged in order, and can be filled at their times" {
   with_fleet(() => {
     for truck in [1, 2] {
-      (left_at, seen_at) = ("2026-12-01T18:00:00.000007Z", "2026-12-05T06:00:00.00000{3 - truck}Z")
-      _ = created_id(admin().post("/legs", entry(lagos, kano, morning(1), left_at, truck)))
-      _ = created_id(admin().post("/legs", entry(abuja, lagos, seen_at, evening(5), truck)))
+      (left_at, seen_at) = ("2027-02-01T12:00:00.000007Z", "2027-02-03T02:00:00.00000{3 - truck}Z")
+      out = timed_body(lagos, kano, "{at_hour(10)}", left_at, truck: truck)
+      back = timed_body(abuja, lagos, seen_at, "{at_hour(52)}", truck: truck)
+      for body in [out, back] { _ = created_id(admin().post("/legs", body)) }
     }
 
     next = admin().get("/gaps?limit=1").text_at("next")
@@ -189,16 +171,16 @@ test "gaps that are microseconds apart are paged in order, and can be filled at 
 test "a driver sees no gap beside another's leg, and none in place of one" {
   with_fleet(() => {
     (musa, emeka) = (add_account("musa", "driver"), add_account("emeka", "driver"))
-    first = drive(musa, abuja, kano, day: 1)
-    last = drive(musa, abuja, lagos, day: 5)
+    first = drive(musa, abuja, kano, hour: 10)
+    last = drive(musa, abuja, lagos, hour: 50)
     before_first: (Int, Int, Int?, Int) = (lagos, abuja, none, first)
     expect listed(musa) == [(kano, abuja, some(first), last), before_first]
     expect listed(emeka).is_empty()
 
-    between = drive(emeka, kano, abuja, day: 3)
+    between = drive(emeka, kano, abuja, hour: 30)
     expect listed(musa) == [before_first] and listed(admin()) == [before_first]
 
-    expect emeka.put("/legs/{between}", entry(lagos, kano, morning(3), evening(3))).status() == 200
+    expect emeka.put("/legs/{between}", leg_body(lagos, kano, hour: 30)).status() == 200
     expect listed(admin())
       == [(kano, abuja, some(between), last), (kano, lagos, some(first), between), before_first]
     for query in ["", "?truck_id=1"] {
@@ -210,13 +192,13 @@ test "a driver sees no gap beside another's leg, and none in place of one" {
 test "while two people fill parts of a gap at once, the list shows what's left of it" {
   with_fleet(() => {
     (musa, ada) = (add_account("musa", "driver"), add_account("ada", "dispatcher"))
-    (out, back) = (drive(musa, lagos, kano, day: 1), drive(musa, abuja, lagos, day: 5))
-    kaduna = add_city("Kaduna")
+    (out, back) = (drive(musa, lagos, kano, hour: 10), drive(musa, abuja, lagos, hour: 50))
+    kaduna = register_city("Kaduna")
     (first, second, seen) = simulate(
       only: [],
       () => tasks.all(
-        () => drive(musa, kano, kaduna, day: 2),
-        () => drive(ada, kaduna, abuja, day: 3),
+        () => drive(musa, kano, kaduna, hour: 20),
+        () => drive(ada, kaduna, abuja, hour: 30),
         () => listed(admin()),
       ),
     )

@@ -1,7 +1,8 @@
 import keys { KeyChecks }
 import server/scenarios { wait }
 import ./scenes {
-  add_account, admin, at_hour, created_id, drive, kano, lagos, leg_body, log_haul, with_fleet,
+  add_account, admin, at_hour, created_id, drive, kano, lagos, leg_body, log_haul, timed_body,
+  with_fleet,
 }
 
 with scenarios
@@ -41,19 +42,8 @@ test "a leg has to be one that could have been driven" {
   })
 }
 
-pub fn timed_body(departed_at: Str, arrived_at: Str, km: Int = 1) -> Text {
-  json.object()
-    .put("truck_id", 1)
-    .put("from_city_id", lagos)
-    .put("to_city_id", kano)
-    .put("km", km)
-    .put("departed_at", departed_at)
-    .put("arrived_at", arrived_at)
-    .finish()
-}
-
 fn log_times(departed_at: Str, arrived_at: Str) -> Int {
-  admin().post("/legs", timed_body(departed_at, arrived_at)).status()
+  admin().post("/legs", timed_body(lagos, kano, departed_at, arrived_at)).status()
 }
 
 test "a leg's times are taken up to their limits, in any zone and however fine" {
@@ -74,7 +64,7 @@ test "a leg's times are taken up to their limits, in any zone and however fine" 
 test "a leg with a mistyped year is refused, as is any of over 60 days" {
   with_fleet(() => {
     expect log_times("2025-12-01T06:00:00+01:00", "2026-12-02T18:00:00+01:00") == 400
-    too_long = timed_body("2026-01-01T06:00:00+01:00", "2026-03-02T05:00:01Z")
+    too_long = timed_body(lagos, kano, "2026-01-01T06:00:00+01:00", "2026-03-02T05:00:01Z")
     expect admin().post("/legs", too_long).status() == 400
     expect log_times("2026-01-01T06:00:00+01:00", "2026-03-02T05:00:00Z") == 201
 
@@ -90,7 +80,7 @@ test "an entry or a correction is saved just when the leg lasts up to 60 days" {
     // Either time may be the mistyped one, even if that puts it before 1970 or in the future.
     right = at_hour(-24 * 100)
     for (departed_at, arrived_at) in [(right - length, right), (right, right + length)] {
-      body = timed_body("{departed_at}", "{arrived_at}")
+      body = timed_body(lagos, kano, "{departed_at}", "{arrived_at}")
       id = drive(admin(), lagos, kano, hour: -24 * 100)
       corrected = admin().put("/legs/{id}", body)
       expect admin().delete("/legs/{id}").status() == 204

@@ -2,7 +2,7 @@ import keys { KeyChecks }
 import server/scenarios { Reply }
 import ./scenes {
   abuja, add_account, admin, buy_fuel, cement_co, created_id, drive, flour_co, kano, lagos,
-  log_haul, named, queue, set_waiting_rate, ship, shipment_body, with_fleet,
+  log_haul, named, queue, register_city, set_waiting_rate, ship, shipment_body, with_fleet,
 }
 
 with scenarios
@@ -103,7 +103,7 @@ test "whichever row changes between two pages, each of the others is listed once
   with_fleet(() => {
     // Shipment n is a trip of its own, for customer n to city n + 1.
     prices = [200, 400, 100, 200]
-    for city in ["Jos", "Aba"] { _ = created_id(admin().post("/cities", named(city))) }
+    for city in ["Jos", "Aba"] { _ = register_city(city) }
     for name in ["Rice Co", "Salt Co"] { _ = created_id(admin().post("/customers", named(name))) }
     for i, price in prices {
       out = drive(admin(), lagos, i + 2, hour: 10 * i)

@@ -42,6 +42,8 @@ pub fn issue_token(by: TestClient, id: Int) -> TestClient {
 
 pub fn named(name: Str) -> Text { json.object().put("name", name).finish() }
 
+pub fn register_city(name: Str) -> Int { created_id(admin().post("/cities", named(name))) }
+
 // By default, a truck's waiting costs 100 kobo a minute.
 pub fn truck_body(plate: Str, home_city_id: Int, rate: Int = 6000) -> Text {
   json.object()
@@ -60,7 +62,7 @@ pub const flour_co = 2
 
 pub fn with_fleet(scene: fn()) {
   with_server(() => {
-    for city in ["Lagos", "Kano", "Abuja"] { _ = created_id(admin().post("/cities", named(city))) }
+    for city in ["Lagos", "Kano", "Abuja"] { _ = register_city(city) }
     for name in ["Cement Co", "Flour Co"] {
       _ = created_id(admin().post("/customers", named(name)))
     }
@@ -88,14 +90,25 @@ pub fn leg_body(
   truck: Int = 1,
   hours: Int = 2,
 ) -> Text {
-  departed_at = at_hour(hour)
+  timed_body(from, to, "{at_hour(hour)}", "{at_hour(hour + hours)}", km, truck)
+}
+
+// A leg whose times are sent just as they're written, in any zone and however fine.
+pub fn timed_body(
+  from: Int,
+  to: Int,
+  departed_at: Str,
+  arrived_at: Str,
+  km: Int = 1000,
+  truck: Int = 1,
+) -> Text {
   json.object()
     .put("truck_id", truck)
     .put("from_city_id", from)
     .put("to_city_id", to)
     .put("km", km)
     .put("departed_at", departed_at)
-    .put("arrived_at", departed_at + 1h * hours)
+    .put("arrived_at", arrived_at)
     .finish()
 }
 
@@ -110,8 +123,14 @@ pub fn drive(
   created_id(client.post("/legs", leg_body(from, to, hour, km, truck)))
 }
 
+pub fn receipt(kobo: Int) -> Text { json.object().put("kobo", kobo).finish() }
+
 pub fn buy_fuel(client: TestClient, leg: Int, kobo: Int) -> Int {
-  created_id(client.post("/legs/{leg}/fuel", json.object().put("kobo", kobo).finish()))
+  created_id(client.post("/legs/{leg}/fuel", receipt(kobo)))
+}
+
+pub fn pay_toll(client: TestClient, leg: Int, kobo: Int) -> Int {
+  created_id(client.post("/legs/{leg}/tolls", receipt(kobo)))
 }
 
 pub fn queue(client: TestClient, leg: Int, minutes: Int, customer: Int? = none) -> Int {
@@ -153,3 +172,14 @@ pub fn log_haul(driver: TestClient) -> (Int, Int) {
 }
 
 pub fn lane_profit() -> Int { admin().get("/reports/lanes").int_at("items.0.profit_kobo") }
+
+// Each trip's km and empty km, oldest first, with a question mark if it's unfinished.
+pub fn trips(query: Str = "") -> Text {
+  listed = json.parse(admin().get("/trips{query}").body)
+  shown = listed.at("items").items().map(trip => {
+    mark = if trip.at("is_finished").bool() { "" } else { "?" }
+    "{trip.at("km").int()}/{trip.at("empty_km").int()}{mark}"
+  })
+
+  shown.reversed().join(" ")
+}

@@ -3,17 +3,11 @@ import server/scenarios
 import server/test_db
 import ./scenes {
   abuja, add_account, admin, buy_fuel, cement_co, drive, flour_co, kano, lagos, leg_body, queue,
-  ship, shipment_body, with_fleet,
+  ship, shipment_body, trips, with_fleet,
 }
 
 with scenarios
 with Keys, KeyChecks = scenes.server_keys()
-
-// Each trip's km, oldest first, with a question mark if it's unfinished.
-fn listed(query: Str = "") -> Text {
-  trips = json.decode<List<Trip>>(admin().get("/trips{query}").json_at("items"))
-  trips.reversed().map(trip => "{trip.km}{if trip.is_finished { "" } else { "?" }}").join(" ")
-}
 
 test "a trip is finished once its missing leg is logged, and keeps its id" {
   with_fleet(() => {
@@ -21,12 +15,12 @@ test "a trip is finished once its missing leg is logged, and keeps its id" {
     out = drive(musa, lagos, abuja, hour: 0, km: 1)
     _ = buy_fuel(musa, drive(musa, kano, lagos, hour: 20, km: 4), 500)
     _ = drive(musa, lagos, kano, hour: 30, km: 8)
-    expect listed() == "5? 8?"
+    expect trips() == "5/5? 8/8?"
 
     _ = drive(musa, abuja, kano, hour: 10, km: 2)
-    expect listed() == "7 8?"
-      and listed("?is_finished=false") == "8?"
-      and listed("?truck_id=2") == ""
+    expect trips() == "7/7 8/8?"
+      and trips("?is_finished=false") == "8/8?"
+      and trips("?truck_id=2") == ""
     trips = admin().get("/trips?is_finished=true")
     expect trips.int_at("items.0.id") == out and trips.int_at("items.0.cost_kobo") == 500
     expect musa.get("/trips").status() == 403
@@ -39,11 +33,11 @@ test "correcting or deleting a leg regroups the trips around it" {
     back = drive(admin(), kano, lagos, hour: 10, km: 2)
     out = drive(admin(), lagos, kano, hour: 20, km: 4)
     _ = drive(admin(), kano, lagos, hour: 30, km: 8)
-    expect listed() == "3 12"
+    expect trips() == "3/3 12/12"
     expect admin().put("/legs/{back}", leg_body(kano, abuja, hour: 10, km: 2)).status() == 200
-    expect listed() == "3? 12"
+    expect trips() == "3/3? 12/12"
     expect admin().delete("/legs/{out}").status() == 204
-    expect listed() == "11?"
+    expect trips() == "11/11?"
   })
 }
 
@@ -53,9 +47,9 @@ test "a shipment that passes through home joins two trips, until it's corrected"
     back = drive(admin(), kano, lagos, hour: 10, km: 2)
     out = drive(admin(), lagos, abuja, hour: 20, km: 4)
     id = ship(admin(), cement_co, back, out, price: 900)
-    expect listed() == "7?"
+    expect trips() == "7/1?"
     expect admin().put("/shipments/{id}", shipment_body(cement_co, back, back, 900)).status() == 200
-    expect listed() == "3 4?"
+    expect trips() == "3/1 4/4?"
   })
 }
 

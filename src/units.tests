@@ -2,7 +2,7 @@
 import keys { KeyChecks }
 import server/scenarios
 import ./scenes {
-  admin, cement_co, drive, kano, lagos, leg_body, shipment_body, truck_body, with_fleet,
+  admin, cement_co, drive, kano, lagos, leg_body, receipt, shipment_body, truck_body, with_fleet,
 }
 
 with scenarios
@@ -18,8 +18,8 @@ test "each amount is taken up to its limits, and refused past them" {
     leg = drive(admin(), lagos, kano, hour: 0)
     billion_naira = 100_000_000_000
     expect_range("/legs", 1, 10_000, km => leg_body(kano, kano, hour: -10 * (km + 1), km: km))
-    expect_range("/legs/{leg}/fuel", 0, billion_naira, kobo => "\{\"kobo\":{kobo}}")
-    expect_range("/legs/{leg}/tolls", 0, billion_naira, kobo => "\{\"kobo\":{kobo}}")
+    expect_range("/legs/{leg}/fuel", 0, billion_naira, receipt)
+    expect_range("/legs/{leg}/tolls", 0, billion_naira, receipt)
     expect_range("/legs/{leg}/waits", 1, 60 * 24 * 60, minutes => "\{\"minutes\":{minutes}}")
     expect_range("/shipments", 0, billion_naira, price => shipment_body(cement_co, leg, leg, price))
     expect_range("/shipments", 1, 200_000, kg => shipment_body(cement_co, leg, leg, 1, kg))

@@ -11,14 +11,14 @@ import ./database
 import ./directory { Listing, spellings }
 import ./gains { expect_plain_return }
 import ./gaps { expect_forgotten_leg }
-import ./legs { timed_body }
 import ./main
 import ./settling
 import ./scenes {
-  admin, cement_co, created_id, drive, kano, lagos, lane_profit, leg_body, named, ship,
-  shipment_body, truck_body, with_token,
+  add_account, admin, buy_fuel, cement_co, created_id, drive, issue_token, kano, lagos, lane_profit,
+  leg_body, named, pay_toll, receipt, ship, shipment_body, timed_body, trips, truck_body,
+  with_fleet, with_token,
 }
-import ./yard_moves { expect_haul_is_charged, trips }
+import ./yard_moves { expect_haul_is_charged }
 
 with scenarios
 with Keys, KeyChecks = scenes.server_keys()
@@ -153,8 +153,6 @@ test "several copies may upgrade at once" {
   })
 }
 
-fn post_toll(leg: Int) -> Int { admin().post("/legs/{leg}/tolls", `{"kobo":1}`).status() }
-
 test "an old trip that its yard moves take past the limits can be corrected, but can't grow" {
   // This is one trip of 1,001 legs and 2,002 tolls.
   with_old_log("select add_old_log(1, 1, 999, 2)", () => {
@@ -163,9 +161,9 @@ test "an old trip that its yard moves take past the limits can be corrected, but
     expect trips() == "1001/1001"
     expect admin().get("/reports/totals").int_at("overhead_kobo") == 2002
 
-    expect post_toll(leg: 1) == 409
+    expect admin().post("/legs/1/tolls", receipt(1)).status() == 409
     expect admin().delete("/expenses/1").status() == 204
-    expect post_toll(leg: 1) == 201
+    _ = pay_toll(admin(), leg: 1, kobo: 1)
 
     sooner = leg_body(lagos, lagos, hour: -20_000)
     expect admin().post("/legs", sooner).text_at("code") == "trip_too_large"
@@ -296,7 +294,7 @@ test "whatever fails while old keys are mended, the next start mends the rest" {
 
 test "the database refuses a taken key from any program" {
   listing = each(Listing.all)
-  scenes.with_fleet(() => {
+  with_fleet(() => {
     _ = created_id(listing.send("Onne"))
     expect add_old(listing, "ONNE") fails error.Error { status: 409, .. }
   })
@@ -389,13 +387,13 @@ test "an old leg of over 60 days takes expenses, and a correction has to shorten
   with_old_log(old_long_leg, () => {
     start([])
     wait_until_serving()
-    _ = scenes.buy_fuel(admin(), 1, 80_000_000)
+    _ = buy_fuel(admin(), 1, 80_000_000)
     expect lane_profit() == 40_000_000
 
     arrived_at = "2026-12-02T18:00:00+01:00"
-    further = timed_body("2025-12-01T06:00:00+01:00", arrived_at, km: 1100)
+    further = timed_body(lagos, kano, "2025-12-01T06:00:00+01:00", arrived_at, km: 1100)
     expect admin().put("/legs/1", further).status() == 400
-    shorter = timed_body("2026-12-01T06:00:00+01:00", arrived_at, km: 1000)
+    shorter = timed_body(lagos, kano, "2026-12-01T06:00:00+01:00", arrived_at, km: 1000)
     expect admin().put("/legs/1", shorter).status() == 200
     expect lane_profit() == 40_000_000
   })
@@ -471,12 +469,12 @@ const old_gap: Sql = """
   insert into city (name, name_key) values ('Abuja', 'abuja');
   insert into account (name, role) values ('musa', 'driver');
   insert into leg (truck_id, logged_by, from_city_id, to_city_id, km, departed_at, arrived_at, trip_id)
-  values (1, 2, 1, 2, 1000, '2026-12-01 06:00Z', '2026-12-01 18:00Z', 1),
-    (1, 2, 3, 1, 1000, '2026-12-05 06:00Z', '2026-12-05 18:00Z', 1);
+  values (1, 2, 1, 2, 1000, '2027-02-01 10:00Z', '2027-02-01 12:00Z', 1),
+    (1, 2, 3, 1, 1000, '2027-02-03 02:00Z', '2027-02-03 04:00Z', 1);
   insert into shipment (customer_id, first_leg_id, last_leg_id, weight_kg, price_kobo)
   values (1, 1, 1, 30000, 120000000);
   insert into trip (id, truck_id, started_at, ended_at, is_finished, km, empty_km, cost_kobo)
-  values (1, 1, '2026-12-01 06:00Z', '2026-12-05 18:00Z', false, 2000, 1000, 0);
+  values (1, 1, '2027-02-01 10:00Z', '2027-02-03 04:00Z', false, 2000, 1000, 0);
   end $$
   """
 
@@ -488,7 +486,7 @@ test "a gap between legs that an earlier version saved is listed" {
     start([])
     wait_until_serving()
     expect_forgotten_leg(with_token("musa", admin().post("/accounts/2/token", "").text_at("token")))
-    expect_forgotten_leg(scenes.add_account("ada", "dispatcher"))
+    expect_forgotten_leg(add_account("ada", "dispatcher"))
   })
 }
 
@@ -519,10 +517,10 @@ test "an old expense counts as entered by whoever logged its leg" {
     wait_until_serving()
     expect lane_profit() == 40_000_000
 
-    (musa, bola) = (scenes.issue_token(admin(), 2), scenes.add_account("bola", "manager"))
-    toll = created_id(bola.post("/legs/1/tolls", `{"kobo":1000000}`))
+    (musa, bola) = (issue_token(admin(), 2), add_account("bola", "manager"))
+    toll = pay_toll(bola, leg: 1, kobo: 1_000_000)
     expect musa.delete("/expenses/{toll}").status() == 403
-    expect scenes.add_account("emeka", "driver").delete("/expenses/1").status() == 404
+    expect add_account("emeka", "driver").delete("/expenses/1").status() == 404
     expect musa.delete("/expenses/1").status() == 204
     expect lane_profit() == 119_000_000
   })

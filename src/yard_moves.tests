@@ -1,10 +1,9 @@
 // An empty drive within the home city goes with the trip that follows it.
-import json
 import keys { KeyChecks }
 import server/scenarios
 import ./scenes {
-  admin, buy_fuel, cement_co, created_id, drive, flour_co, kano, lagos, named, queue,
-  set_waiting_rate, ship, shipment_body, with_fleet,
+  admin, buy_fuel, cement_co, drive, flour_co, kano, lagos, pay_toll, queue, register_city,
+  set_waiting_rate, ship, shipment_body, trips, with_fleet,
 }
 
 with scenarios
@@ -15,17 +14,6 @@ fn with_truck(scene: fn()) {
     set_waiting_rate(500_000)
     scene()
   })
-}
-
-// Each trip's km and empty km, oldest first, with a question mark if it's unfinished.
-pub fn trips() -> Text {
-  listed = json.parse(admin().get("/trips").body)
-  shown = listed.at("items").items().map(trip => {
-    mark = if trip.at("is_finished").bool() { "" } else { "?" }
-    "{trip.at("km").int()}/{trip.at("empty_km").int()}{mark}"
-  })
-
-  shown.reversed().join(" ")
 }
 
 fn reports() -> List<Text> {
@@ -103,7 +91,7 @@ test "a yard move after a trip waits for the next, which may be a load across to
     before = reports()
 
     to_yard = drive(admin(), lagos, lagos, hour: 30, km: 10)
-    _ = created_id(admin().post("/legs/{to_yard}/tolls", `{"kobo":50000}`))
+    _ = pay_toll(admin(), to_yard, 50_000)
     expect trips() == "2025/1025 10/10?" and reports() == before
 
     across = drive(admin(), lagos, lagos, hour: 40, km: 30)
@@ -121,7 +109,7 @@ test "a yard move after a trip waits for the next, which may be a load across to
 
 test "yard moves before a trip that carries nothing are its overhead" {
   with_truck(() => {
-    ibadan = created_id(admin().post("/cities", named("Ibadan")))
+    ibadan = register_city("Ibadan")
     for hour in [0, 10] {
       _ = buy_fuel(admin(), drive(admin(), lagos, lagos, hour, km: 5), 100_000)
     }

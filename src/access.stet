@@ -218,14 +218,6 @@ pub fn legs(driver: Driver) -> sql.Writable<Legs, sql.Everyone> {
   Legs.rows().restrict_to("logged_by = {account_id(driver)}")
 }
 
-// A change to these trucks' legs, expenses or shipments calls this before its first write, so that
-// such changes take turns. Otherwise each could wait for a row of the other's, and they'd deadlock.
-pub fn lock_logs(edit tx: Tx, truck_ids: [Int]) {
-  tx.execute(
-    "select id from {Trucks.rows()} where id in ({truck_ids}) order by id for no key update"
-  )
-}
-
 // Whether anyone has logged a leg of this truck's that overlaps these times. A truck's legs never
 // overlap each other, so only the latest that departed in time has to be read.
 pub fn is_driving(edit tx: Tx, truck_id: Int, from: Moment, until: Moment, except: Int?) -> Bool {
@@ -345,6 +337,7 @@ StaleStretches is tables.Shared { name = "stale_stretch" }
 
 // Everyone's rows, whoever is calling. package.stet lets only settling.stet have these.
 pub data Books {
+  trucks: sql.Writable<Trucks, sql.Everyone>,  // Only writable rows can be locked.
   legs: sql.Writable<Legs, sql.Everyone>,
   expenses: sql.Rows<Expenses>,
   cargo: sql.Rows<Cargo>,
@@ -355,6 +348,7 @@ pub data Books {
 
 pub fn books() -> Books {
   Books {
+    trucks: Trucks.rows(),
     legs: Legs.rows(),
     expenses: Expenses.rows().read_only(),
     cargo: cargo(),

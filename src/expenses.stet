@@ -10,6 +10,7 @@ import ./access { Bearer, Driver }
 import ./directory { Truck }
 import ./inputs { OnlyQuery, Paging }
 import ./legs { Leg }
+import ./settling
 import ./units { Kobo, KoboPerHour, Minutes }
 
 pub fn add_routes(edit router: http.Router<Bearer>) {
@@ -84,15 +85,13 @@ fn add(
   minutes: Minutes? = none,
   customer_id: Int? = none,
 ) -> Created<Expense> {
-  access.lock_logs(edit tx, [leg.truck_id])
-  expense = row.required(tx.execute_one<Expense>("""
+  expense = settling.change_log(edit tx, leg.stretch(), locked => locked.execute_one<Expense>("""
     insert into {access.expenses_to_edit(driver)}
       (leg_id, entered_by, kind, kobo, minutes, customer_id)
     values ({leg.id}, {access.account_id(driver)}, {kind}, {kobo}, {minutes}, {customer_id})
     returning *
     """))
-  leg.settle(edit tx)
-  Created(expense)
+  Created(row.required(expense))
 }
 
 fn delete_expense(driver: Driver, edit tx: Tx, id: Int) {
@@ -106,7 +105,5 @@ fn delete_expense(driver: Driver, edit tx: Tx, id: Int) {
   }
 
   leg = row.required(tx.find<Leg>(access.legs(driver), expense.leg_id))
-  access.lock_logs(edit tx, [leg.truck_id])
-  tx.delete(deletable, expense)
-  leg.settle(edit tx)
+  settling.change_log(edit tx, leg.stretch(), locked => locked.delete(deletable, expense))
 }

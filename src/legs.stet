@@ -32,8 +32,8 @@ pub data Leg is Json, Row {
   arrived_at: Moment,
 }
 
-pub fn Leg.settle(self, edit tx: Tx) {
-  settling.around(edit tx, Stretch { truck_id: @truck_id, from: @departed_at, until: @arrived_at })
+pub fn Leg.stretch(self) -> Stretch {
+  Stretch { truck_id: @truck_id, from: @departed_at, until: @arrived_at }
 }
 
 data Filter is http.Query { truck_id: Int? = none }
@@ -88,29 +88,37 @@ fn Entry.check(self, edit tx: Tx) {
   directory.check_city(edit tx, "to_city_id", @to_city_id)
 }
 
-// `is_driving` can't see a leg that was saved after this transaction began, but the constraint can.
-fn is_overlap(e: error.Error) -> Bool { e.cause is :duplicate("one_leg_at_a_time") }
-
-fn log_leg(driver: Driver, edit tx: Tx, entry: Entry) -> Created<Leg> {
-  entry.check(edit tx)
-  overlap = error.conflict("The truck has another leg at that time.", code: "overlap")
-  if access.is_driving(edit tx, entry.truck_id, entry.departed_at, entry.arrived_at, except: none) {
+// Runs `write`, which saves a leg in this stretch and returns it. Fails with `overlap` instead if
+// any leg but `except` is there.
+fn save_if_free(
+  edit tx: Tx,
+  stretch: Stretch,
+  overlap: error.Error,
+  except: Int? = none,
+  write: fn(edit Tx) -> Leg? fails error.Error,
+) -> Leg {
+  if access.is_driving(edit tx, stretch.truck_id, stretch.from, stretch.until, except) {
     fail overlap
   }
 
-  access.lock_logs(edit tx, [entry.truck_id])
-  leg = row.required(tx.execute_one<Leg>("""
+  // `is_driving` can't see a leg that was saved since this transaction began, but the constraint
+  // can.
+  settling.change_log(edit tx, stretch, locked => row.required(write(edit locked)) catch e {
+    fail if e.cause is :duplicate("one_leg_at_a_time") { overlap } else { e }
+  })
+}
+
+fn log_leg(driver: Driver, edit tx: Tx, entry: Entry) -> Created<Leg> {
+  entry.check(edit tx)
+  stretch = Stretch { truck_id: entry.truck_id, from: entry.departed_at, until: entry.arrived_at }
+  overlap = error.conflict("The truck has another leg at that time.", code: "overlap")
+  Created(save_if_free(edit tx, stretch, overlap, locked => locked.execute_one<Leg>("""
     insert into {access.legs(driver)}
       (truck_id, logged_by, from_city_id, to_city_id, km, departed_at, arrived_at)
     values ({entry.truck_id}, {access.account_id(driver)}, {entry.from_city_id}, {entry.to_city_id},
       {entry.km}, {entry.departed_at}, {entry.arrived_at})
     returning *
-    """)) catch e {
-    fail if is_overlap(e) { overlap } else { e }
-  }
-
-  leg.settle(edit tx)
-  Created(leg)
+    """)))
 }
 
 // A leg keeps its truck and its place in that truck's log, since shipments depend on both.
@@ -125,22 +133,15 @@ fn correct_leg(driver: Driver, edit tx: Tx, id: Int, entry: Entry) -> Leg {
   }
 
   (from, until) = (min(was.departed_at, entry.departed_at), max(was.arrived_at, entry.arrived_at))
+  stretch = Stretch { truck_id: was.truck_id, from, until }
   overlap =
     error.conflict("That would overlap or pass another of the truck's legs.", code: "overlap")
-  if access.is_driving(edit tx, was.truck_id, from, until, except: id) { fail overlap }
-
-  access.lock_logs(edit tx, [was.truck_id])
-  leg = row.required(tx.execute_one<Leg>("""
+  save_if_free(edit tx, stretch, overlap, except: id, locked => locked.execute_one<Leg>("""
     update {access.legs(driver)}
     set from_city_id = {entry.from_city_id}, to_city_id = {entry.to_city_id}, km = {entry.km},
       departed_at = {entry.departed_at}, arrived_at = {entry.arrived_at}
     where id = {id} returning *
-    """)) catch e {
-    fail if is_overlap(e) { overlap } else { e }
-  }
-
-  settling.around(edit tx, Stretch { truck_id: was.truck_id, from, until })
-  leg
+    """))
 }
 
 fn delete_leg(driver: Driver, edit tx: Tx, id: Int) {
@@ -152,7 +153,5 @@ fn delete_leg(driver: Driver, edit tx: Tx, id: Int) {
     )
   }
 
-  access.lock_logs(edit tx, [leg.truck_id])
-  tx.delete(access.legs(driver), leg)
-  leg.settle(edit tx)
+  settling.change_log(edit tx, leg.stretch(), locked => locked.delete(access.legs(driver), leg))
 }

@@ -1,6 +1,8 @@
-// Keeps trips and their charges in step with the log. Every route that changes a leg, an expense or
-// a shipment calls `around` or `around_move` in the same transaction, which works the nearby trips
-// out from scratch.
+// Keeps trips and their charges in step with the log. Every write to a leg, an expense or a
+// shipment goes through `change_log` or `move_shipment`, which do two things for it in its
+// transaction:
+// - Before it, they lock its truck's log, so that changes to that log take turns.
+// - After it, they settle the nearby trips, by working those out from scratch.
 import error
 import sql { Row }
 import server/db { Tx }
@@ -32,15 +34,26 @@ Stretch is Row {
   until as "ended_at"
 }
 
-// Call this after changing what the truck did in this stretch.
-pub fn around(edit tx: Tx, changed: Stretch) {
-  books = access.books()
-  regroup(edit tx, books, affected_window(edit tx, books, changed))
+// Runs `write`, which changes what the truck did in this stretch, and returns its result. It has to
+// be the handler's first write.
+pub fn change_log<R: Owned>(
+  edit tx: Tx,
+  changed: Stretch,
+  write: fn(edit Tx) -> R fails error.Error,
+) -> R {
+  lock_logs(edit tx, [changed.truck_id])
+  written = write(edit tx)
+  settle(edit tx, changed)
+  written
 }
 
-// Call this after moving a shipment. Settling the log without it first wouldn't do, since its legs
-// might then pass for yard moves, and make a trip too large.
-pub fn around_move(edit tx: Tx, was: Stretch, now: Stretch) {
+// Like `change_log`, for a write that moves a shipment from one stretch to another. Settling the
+// log without it first wouldn't do, since its legs might then pass for yard moves, and make a trip
+// too large.
+pub fn move_shipment(edit tx: Tx, was: Stretch, now: Stretch, write: fn(edit Tx)) {
+  lock_logs(edit tx, [was.truck_id, now.truck_id])
+  write(edit tx)
+
   books = access.books()
   (left, joined) = (affected_window(edit tx, books, was), affected_window(edit tx, books, now))
   if left.truck_id == joined.truck_id and left.from < joined.until and joined.from < left.until {
@@ -50,6 +63,17 @@ pub fn around_move(edit tx: Tx, was: Stretch, now: Stretch) {
     regroup(edit tx, books, left)
     regroup(edit tx, books, joined)
   }
+}
+
+// Without this, two changes could each wait for a row of the other's, and deadlock.
+fn lock_logs(edit tx: Tx, truck_ids: [Int]) {
+  trucks = access.books().trucks
+  tx.execute("select id from {trucks} where id in ({truck_ids}) order by id for no key update")
+}
+
+fn settle(edit tx: Tx, changed: Stretch) {
+  books = access.books()
+  regroup(edit tx, books, affected_window(edit tx, books, changed))
 }
 
 // Settles the stretches that a migration has listed because the rules changed. Each leaves the list
@@ -64,12 +88,12 @@ fn settle_next_stale(edit tx: Tx) -> Bool {
   next = tx.execute_one<Stretch>(
     "delete from {stale} where id = (select min(id) from {stale}) returning *"
   )
-  around(edit tx, next else return false)
+  settle(edit tx, next else return false)
   true
 }
 
 fn regroup(edit tx: Tx, books: Books, window: Stretch) {
-  truck = row.required(tx.find<Truck>(access.trucks(), window.truck_id))
+  truck = row.required(tx.find<Truck>(books.trucks, window.truck_id))
   (log, rows) = read_log(edit tx, books, truck, window)
 
   // Their charges go with them.

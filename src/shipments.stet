@@ -37,6 +37,10 @@ pub Shipment is Json { writes_null = true }
 fn Shipment.ride(self, dispatcher: Dispatcher, edit tx: Tx) -> Stretch {
   first = row.required(tx.find<Leg>(access.legs(dispatcher.as_driver), @first_leg_id))
   last = row.required(tx.find<Leg>(access.legs(dispatcher.as_driver), @last_leg_id))
+  ride_on(first, last)
+}
+
+fn ride_on(first: Leg, last: Leg) -> Stretch {
   Stretch { truck_id: first.truck_id, from: first.departed_at, until: last.arrived_at }
 }
 
@@ -63,14 +67,14 @@ data Entry is Json {
   detour_km: DetourKm? = none,
 }
 
-// Returns the id of the truck that carried it.
-fn Entry.check(self, dispatcher: Dispatcher, edit tx: Tx) -> Int {
+// Returns the stretch that the shipment rides on, or fails with 400 if the entry makes no sense.
+fn Entry.checked_ride(self, dispatcher: Dispatcher, edit tx: Tx) -> Stretch {
   directory.check_customer(edit tx, @customer_id)
   first = find_leg(dispatcher, edit tx, "first_leg_id", @first_leg_id)
   last = find_leg(dispatcher, edit tx, "last_leg_id", @last_leg_id)
   error.check(first.truck_id == last.truck_id, "A shipment's legs have to be one truck's.")
   error.check(first.departed_at <= last.departed_at, "The last leg was driven before the first.")
-  first.truck_id
+  ride_on(first, last)
 }
 
 fn find_leg(dispatcher: Dispatcher, edit tx: Tx, field: Str, id: Int) -> Leg {
@@ -82,23 +86,21 @@ fn find_leg(dispatcher: Dispatcher, edit tx: Tx, field: Str, id: Int) -> Leg {
 }
 
 fn attach_shipment(dispatcher: Dispatcher, edit tx: Tx, entry: Entry) -> Created<Shipment> {
-  truck_id = entry.check(dispatcher, edit tx)
-  access.lock_logs(edit tx, [truck_id])
-  shipment = row.required(tx.execute_one<Shipment>("""
+  ride = entry.checked_ride(dispatcher, edit tx)
+  shipment = settling.change_log(edit tx, ride, locked => locked.execute_one<Shipment>("""
     insert into {access.shipments(dispatcher)}
       (customer_id, first_leg_id, last_leg_id, weight_kg, price_kobo, is_return, detour_km)
     values ({entry.customer_id}, {entry.first_leg_id}, {entry.last_leg_id}, {entry.weight_kg},
       {entry.price_kobo}, {entry.is_return}, {entry.detour_km else 0})
     returning *
     """))
-  settling.around(edit tx, shipment.ride(dispatcher, edit tx))
-  Created(shipment)
+  Created(row.required(shipment))
 }
 
 // The shipment may move to any other trip.
 fn correct_shipment(dispatcher: Dispatcher, edit tx: Tx, id: Int, entry: Entry) -> Shipment {
   was = error.found(tx.find<Shipment>(access.shipments(dispatcher), id))
-  truck_id = entry.check(dispatcher, edit tx)
+  ride = entry.checked_ride(dispatcher, edit tx)
   Entry { customer_id, first_leg_id, last_leg_id, weight_kg, price_kobo, is_return, detour_km } =
     entry
   shipment = Shipment {
@@ -113,16 +115,17 @@ fn correct_shipment(dispatcher: Dispatcher, edit tx: Tx, id: Int, entry: Entry) 
   }
 
   old_ride = was.ride(dispatcher, edit tx)
-  access.lock_logs(edit tx, [old_ride.truck_id, truck_id])
-  tx.save(access.shipments(dispatcher), was, shipment)
-  settling.around_move(edit tx, old_ride, shipment.ride(dispatcher, edit tx))
+  settling.move_shipment(edit tx, old_ride, ride, locked => {
+    locked.save(access.shipments(dispatcher), was, shipment)
+  })
+
   shipment
 }
 
 fn delete_shipment(dispatcher: Dispatcher, edit tx: Tx, id: Int) {
   shipment = error.found(tx.find<Shipment>(access.shipments(dispatcher), id))
   ride = shipment.ride(dispatcher, edit tx)
-  access.lock_logs(edit tx, [ride.truck_id])
-  tx.delete(access.shipments(dispatcher), shipment)
-  settling.around(edit tx, ride)
+  settling.change_log(edit tx, ride, locked => {
+    locked.delete(access.shipments(dispatcher), shipment)
+  })
 }

@@ -1,6 +1,7 @@
 import keys { KeyChecks }
 import tasks
 import server/scenarios { Reply }
+import server/test_db
 import ./scenes {
   admin, buy_fuel, created_id, drive, kano, lagos, lane_profit, log_haul, named, truck_body,
   with_fleet, with_server,
@@ -136,6 +137,28 @@ pub fn Listing.send(self, name: Str, id: Int? = none) -> Reply {
   if id is some(n) { admin().put("{@path}/{n}", body) } else { admin().post(@path, body) }
 }
 
+// Saves a record straight to the database, under the key that the first version gave it, and
+// returns its id. That's none if the first version's unique key refused it.
+pub fn Listing.insert(self, name: Str) -> Int? {
+  key = unicode.name_key(name)
+  with db.Pool = db.new_pool(), db.Db = test_db.of_scene() {
+    match self {
+      :cities => db.execute_one<Int>("""
+        insert into city (name, name_key) values ({name}, {key}) on conflict do nothing returning id
+        """)
+      :customers => db.execute_one<Int>("""
+        insert into customer (name, name_key) values ({name}, {key})
+        on conflict do nothing returning id
+        """)
+      :trucks => db.execute_one<Int>("""
+        insert into truck (plate, plate_key, home_city_id, waiting_kobo_per_hour)
+        values ({name}, {key.replace("-", "").replace(" ", "")}, 1, 0)
+        on conflict do nothing returning id
+        """)
+    }
+  }
+}
+
 // Each row is one name, or one plate, in five spellings.
 pub const spellings: [[Str; 5]; 2] = [
   [
@@ -192,5 +215,13 @@ test "an invisible character that's outside category Cf makes a different name" 
     for name in ["Onne", "Onne\u{fe0f}", "Onne\u{34f}"] {
       expect listing.send(name).status() == 201
     }
+  })
+}
+
+test "the database refuses a taken key from any program" {
+  listing = each(Listing.all)
+  with_fleet(() => {
+    _ = created_id(listing.send("Onne"))
+    expect listing.insert("ONNE") fails error.Error { status: 409, .. }
   })
 }

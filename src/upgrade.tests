@@ -1,9 +1,8 @@
-// Starts the server on rows from the first version, in which each yard move was a finished trip.
-import error
+// Starts the server on a database that an earlier version left. Each test names that version, and
+// gives rows as it saved them.
 import keys { KeyChecks }
 import sql
 import tasks
-import unicode
 import server/db { Schema }
 import server/scenarios { checkpoint, program_is_running, start, wait_for }
 import server/test_db
@@ -15,16 +14,21 @@ import ./main
 import ./settling
 import ./scenes {
   add_account, admin, buy_fuel, cement_co, created_id, drive, issue_token, kano, lagos, lane_profit,
-  leg_body, named, pay_toll, receipt, ship, shipment_body, timed_body, trips, truck_body,
-  with_fleet, with_token,
+  leg_body, named, pay_toll, receipt, ship, shipment_body, timed_body, trips, with_token,
 }
 import ./yard_moves { expect_haul_is_charged }
 
 with scenarios
 with Keys, KeyChecks = scenes.server_keys()
 
-const old_steps = 16
+// How many of the steps in database.stet each version ran. The comment names the last of them.
+table Version            | steps: Size {
+  first                  | 16  // home_is_fixed_once_driven
+  before_return_loads    | 30  // truck_changes_to_a_free_plate
+  before_expense_authors | 32  // add_own_shares
+}
 
+// Every test starts with these.
 const old_fleet: Sql = """
   insert into city (name, name_key) values ('Lagos', 'lagos'), ('Kano', 'kano');
   insert into customer (name, name_key) values ('Cement Co', 'cement co');
@@ -53,19 +57,26 @@ const add_old_log: Sql = """
   """
 
 // The scene has to start the server.
-fn with_old_log(log: Sql, scene: fn()) {
-  steps = database.Migrations.steps[..old_steps]
-  test_db.run(
-    main.main,
-    steps,
-    autostart: false,
-    inserts: [old_fleet, add_old_log, log],
-    scene: scene,
-  )
+fn with_old_database(version: Version, rows: [Sql], scene: fn()) {
+  steps = database.Migrations.steps[..version.steps]
+  inserts = [old_fleet, add_old_log] + rows
+  test_db.run(main.main, steps, autostart: false, inserts: inserts, scene: scene)
+}
+
+// The scene begins once the server has upgraded the database.
+fn with_upgraded(version: Version, rows: [Sql], scene: fn()) {
+  with_old_database(version, rows, () => {
+    start_serving()
+    scene()
+  })
 }
 
 fn is_serving() -> Bool { admin().get("/healthz").end is :status(200) }
-fn wait_until_serving() { wait_for(1m, is_serving) }
+
+fn start_serving() {
+  start([])
+  wait_for(1m, is_serving)
+}
 
 // A server that loses its database as it starts exits. If that's just as `simulate` returns,
 // `simulate` doesn't start it again.
@@ -75,10 +86,18 @@ fn start_through_faults() {
   wait_for(1m, () => is_serving() or not program_is_running())
   if not program_is_running() {
     expect since.exit_codes() == [1] and since.was_logged("postgres can't be used")
-    start([])
-    wait_until_serving()
+    start_serving()
   }
 }
+
+// Runs the new migrations, but not the work that main does after them.
+fn migrate() {
+  var opened = test_db.of_scene()
+  opened.migrate<database.Migrations>()
+}
+
+// ## Yard moves
+// The first version saved each as a finished trip.
 
 // A yard move, a haul to Kano and back, and another yard move.
 const old_haul: Sql = """
@@ -104,16 +123,14 @@ const old_haul: Sql = """
   """
 
 test "an old log gives the new figures, with nothing entered again" {
-  with_old_log(old_haul, () => {
-    start([])
-    wait_until_serving()
+  with_upgraded(:first, [old_haul], () => {
     expect trips() == "2025/1025 10/10?"
     expect_haul_is_charged()
   })
 }
 
 test "whatever fails during the upgrade, the next start finishes it" {
-  with_old_log(old_haul, () => {
+  with_old_database(:first, [old_haul], () => {
     start_through_faults()
     expect trips() == "2025/1025 10/10?"
     expect_haul_is_charged()
@@ -132,18 +149,13 @@ fn expect_long_logs_are_regrouped() {
 }
 
 test "a long log is regrouped from end to end" {
-  with_old_log(long_logs, () => {
-    start([])
-    wait_until_serving()
-    expect_long_logs_are_regrouped()
-  })
+  with_upgraded(:first, [long_logs], () => { expect_long_logs_are_regrouped() })
 }
 
 test "several copies may upgrade at once" {
-  with_old_log(long_logs, () => {
-    for listing in Listing.all { expect add_old(listing, "On\u{200b}ne") is not none }
-    var opened = test_db.of_scene()
-    opened.migrate<database.Migrations>()
+  with_old_database(:first, [long_logs], () => {
+    for listing in Listing.all { expect listing.insert("On\u{200b}ne") is not none }
+    migrate()
     _ = tasks.map_index(3, _ => with db.Pool = db.new_pool(), db.Db = test_db.of_scene() {
       directory.refresh_keys()
       settling.catch_up()
@@ -155,9 +167,7 @@ test "several copies may upgrade at once" {
 
 test "an old trip that its yard moves take past the limits can be corrected, but can't grow" {
   // This is one trip of 1,001 legs and 2,002 tolls.
-  with_old_log("select add_old_log(1, 1, 999, 2)", () => {
-    start([])
-    wait_until_serving()
+  with_upgraded(:first, ["select add_old_log(1, 1, 999, 2)"], () => {
     expect trips() == "1001/1001"
     expect admin().get("/reports/totals").int_at("overhead_kobo") == 2002
 
@@ -176,14 +186,15 @@ test "an old trip that its yard moves take past the limits can be corrected, but
 // This is the widest window that a change can have. An old log is the quick way to get its legs.
 test "a shipment can move between two of the longest trips, when their neighbors are as long" {
   set_time_limit(2m)
-  with_old_log("select add_old_log(1, 5, 998, 0)", () => {
-    start([])
-    wait_until_serving()
+  with_upgraded(:first, ["select add_old_log(1, 5, 998, 0)"], () => {
     id = ship(admin(), cement_co, 1001, 2000, price: 1)
     expect admin().put("/shipments/{id}", shipment_body(cement_co, 3001, 4000, 1)).status() == 200
     expect trips() == "1000/1000 1000/1000 1000/1000 1000/0 1000/1000"
   })
 }
+
+// ## Tokens
+// The first version could issue the admin a stored one.
 
 const old_tokens: Sql = """
   insert into account (name, role, token_hash) values ('ada', 'manager', sha256('token for ada'));
@@ -191,49 +202,27 @@ const old_tokens: Sql = """
   """
 
 test "a token that was issued to the admin ends, and other accounts keep theirs" {
-  with_old_log(old_tokens, () => {
-    start([])
-    wait_until_serving()
+  with_upgraded(:first, [old_tokens], () => {
     expect with_token("ada", "token for ada").get("/accounts").status() == 200
     expect with_token("spare", "token for the admin").get("/accounts").status() == 401
   })
 }
 
-// Saves a record under the key that the first version gave it, and returns its id. That's none if
-// the first version would have refused it.
-fn add_old(listing: Listing, name: Str) -> Int? {
-  key = unicode.name_key(name)
-  with db.Pool = db.new_pool(), db.Db = test_db.of_scene() {
-    match listing {
-      :cities => db.execute_one<Int>("""
-        insert into city (name, name_key) values ({name}, {key}) on conflict do nothing returning id
-        """)
-      :customers => db.execute_one<Int>("""
-        insert into customer (name, name_key) values ({name}, {key})
-        on conflict do nothing returning id
-        """)
-      :trucks => db.execute_one<Int>("""
-        insert into truck (plate, plate_key, home_city_id, waiting_kobo_per_hour)
-        values ({name}, {key.replace("-", "").replace(" ", "")}, 1, 0)
-        on conflict do nothing returning id
-        """)
-    }
-  }
-}
+// ## Names and plates
+// The first version told apart some spellings that now match.
 
-fn add_old_truck(plate: Str) { expect add_old(:trucks, plate) is not none }
+fn add_old_truck(plate: Str) { expect Listing.trucks.insert(plate) is not none }
 
-fn register(plate: Str) -> Int { admin().post("/trucks", truck_body(plate, lagos)).status() }
+fn register(plate: Str) -> Int { Listing.trucks.send(plate).status() }
 
 test "an old truck can't be registered again, whichever ignored character its plate has" {
-  with_old_log("select 1", () => {
+  with_old_database(:first, [], () => {
     ignored = directory.ignored_in_plates()
     for n, c in ignored { add_old_truck("P{c}{n}") }
 
     // These trucks were registered twice, and both records are kept.
     for plate in ["T\u{a0}1", "Q\u{a0}1", "Q\u{2011}1"] { add_old_truck(plate) }
-    start([])
-    wait_until_serving()
+    start_serving()
     for n, c in ignored {
       expect register("P{n}") == 409 and register("P{c}{n}") == 409
     }
@@ -266,9 +255,7 @@ const old_city_twice: Sql = """
 
 test "an old city that was registered twice keeps both lanes, and its name until both are renamed" {
   (first, second) = each((3, 4), (4, 3))
-  with_old_log(old_city_twice, () => {
-    start([])
-    wait_until_serving()
+  with_upgraded(:first, [old_city_twice], () => {
     lanes = admin().get("/reports/lanes")
     for n, name in ["Port Harcourt", "Port  Harcourt"] {
       expect lanes.text_at("items.{n}.to_city") == name and lanes.int_at("items.{n}.rank") == 1
@@ -283,20 +270,11 @@ test "an old city that was registered twice keeps both lanes, and its name until
 }
 
 test "whatever fails while old keys are mended, the next start mends the rest" {
-  with_old_log("select 1", () => {
-    for listing in Listing.all { expect add_old(listing, "On\u{200b}ne") is not none }
-    var opened = test_db.of_scene()
-    opened.migrate<database.Migrations>()
+  with_old_database(:first, [], () => {
+    for listing in Listing.all { expect listing.insert("On\u{200b}ne") is not none }
+    migrate()
     start_through_faults()
     for listing in Listing.all { expect listing.send("Onne").status() == 409 }
-  })
-}
-
-test "the database refuses a taken key from any program" {
-  listing = each(Listing.all)
-  with_fleet(() => {
-    _ = created_id(listing.send("Onne"))
-    expect add_old(listing, "ONNE") fails error.Error { status: 409, .. }
   })
 }
 
@@ -316,15 +294,14 @@ test "a name is taken just while another record has it, whatever the old version
   saved: [Spelling; 4],
   requests: [Request; 12],
 ) {
-  with_old_log("select 1", () => {
+  with_old_database(:first, [], () => {
     var records = List<Record>()
     for spelling in saved {
-      id = add_old(listing, spelling.name()) else continue
+      id = listing.insert(spelling.name()) else continue
       records.push(Record { id, name: spelling.name(), family: spelling.family })
     }
 
-    start([])
-    wait_until_serving()
+    start_serving()
     for n, request in requests {
       match request {
         :add(new) => {
@@ -368,6 +345,9 @@ fn try_renaming(
   if not is_refused { records[at] = Record { id, name, family } }
 }
 
+// ## Long legs
+// The first version had no limit on how long a leg lasts.
+
 // A loaded leg to Kano whose year is mistyped, and the empty leg home.
 const old_long_leg: Sql = """
   do $$ begin
@@ -384,9 +364,7 @@ const old_long_leg: Sql = """
   """
 
 test "an old leg of over 60 days takes expenses, and a correction has to shorten it" {
-  with_old_log(old_long_leg, () => {
-    start([])
-    wait_until_serving()
+  with_upgraded(:first, [old_long_leg], () => {
     _ = buy_fuel(admin(), 1, 80_000_000)
     expect lane_profit() == 40_000_000
 
@@ -400,15 +378,15 @@ test "an old leg of over 60 days takes expenses, and a correction has to shorten
 }
 
 test "an old leg of over 60 days takes shipments, and can be deleted" {
-  with_old_log(old_long_leg, () => {
-    start([])
-    wait_until_serving()
+  with_upgraded(:first, [old_long_leg], () => {
     added = ship(admin(), cement_co, 1, 1, price: 5)
     expect lane_profit() == 120_000_005
     for id in [1, added] { expect admin().delete("/shipments/{id}").status() == 204 }
     expect admin().delete("/legs/1").status() == 204
   })
 }
+
+// ## Return loads
 
 // Cement to Kano, and a load home, as every version before return loads saved them.
 const old_return: Sql = """
@@ -426,11 +404,8 @@ const old_return: Sql = """
   end $$
   """
 
-const steps_before_return_loads = 30
-
 test "a trip from before return loads gets their figures, whatever fails during the upgrade" {
-  steps = database.Migrations.steps[..steps_before_return_loads]
-  test_db.run(main.main, steps, autostart: false, inserts: [old_fleet, old_return], scene: () => {
+  with_old_database(:before_return_loads, [old_return], () => {
     start_through_faults()
     expect_plain_return()
     shipments = admin().get("/shipments")
@@ -452,9 +427,7 @@ const long_loaded_logs: Sql = """
   """
 
 test "each load of a long log gets its own share, even if its trip also gains a yard move" {
-  with_old_log(long_loaded_logs, () => {
-    start([])
-    wait_until_serving()
+  with_upgraded(:first, [long_loaded_logs], () => {
     shares = test_db.rows("""
       select concat_ws(' ', count(*), is_return::text, 'pay', own_road_kobo) from charge
       group by is_return, own_road_kobo order by is_return
@@ -462,6 +435,8 @@ test "each load of a long log gets its own share, even if its trip also gains a 
     expect shares == [[some("215 false pay 3")], [some("215 true pay 0")]]
   })
 }
+
+// ## Gaps
 
 // A driver's haul to Kano and their drive home from Abuja, with nothing logged in between.
 const old_gap: Sql = """
@@ -478,17 +453,14 @@ const old_gap: Sql = """
   end $$
   """
 
-const steps_before_gaps = 32
-
 test "a gap between legs that an earlier version saved is listed" {
-  steps = database.Migrations.steps[..each(old_steps, steps_before_gaps)]
-  test_db.run(main.main, steps, autostart: false, inserts: [old_fleet, old_gap], scene: () => {
-    start([])
-    wait_until_serving()
-    expect_forgotten_leg(with_token("musa", admin().post("/accounts/2/token", "").text_at("token")))
+  with_upgraded(each(Version.first, :before_expense_authors), [old_gap], () => {
+    expect_forgotten_leg(issue_token(admin(), 2))
     expect_forgotten_leg(add_account("ada", "dispatcher"))
   })
 }
+
+// ## Who entered an expense
 
 // A driver's haul, with fuel that a manager entered. Nothing records who that was.
 const old_receipt: Sql = """
@@ -508,13 +480,8 @@ const old_receipt: Sql = """
   end $$
   """
 
-const steps_before_expense_authors = 32
-
 test "an old expense counts as entered by whoever logged its leg" {
-  steps = database.Migrations.steps[..steps_before_expense_authors]
-  test_db.run(main.main, steps, autostart: false, inserts: [old_fleet, old_receipt], scene: () => {
-    start([])
-    wait_until_serving()
+  with_upgraded(:before_expense_authors, [old_receipt], () => {
     expect lane_profit() == 40_000_000
 
     (musa, bola) = (issue_token(admin(), 2), add_account("bola", "manager"))

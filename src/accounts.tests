@@ -1,10 +1,22 @@
 import keys { KeyChecks }
 import tasks
-import server/scenarios { TestClient }
-import ./scenes { admin, created_id, issue_token, with_server, with_token }
+import server/scenarios { TestClient, anonymous }
+import ./scenes { admin, created_id, issue_token, named, with_server, with_token }
 
 with scenarios
 with Keys, KeyChecks = scenes.server_keys()
+
+test "only managers hand out tokens, and a new token ends the last one" {
+  with_server(() => {
+    ada = scenes.add_account("ada", "dispatcher")
+    expect anonymous().post("/cities", named("Lagos")).status() == 401
+    expect ada.post("/cities", named("Lagos")).status() == 201
+    expect admin().get("/accounts").text_at("items.1.role") == "dispatcher"
+    expect ada.post("/accounts/2/token", "").status() == 403
+    expect admin().post("/accounts/2/token", "").status() == 201
+    expect ada.post("/cities", named("Kano")).status() == 401
+  })
+}
 
 test "the admin gets no second token, since that wouldn't end the first" {
   with_server(() => {

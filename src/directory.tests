@@ -3,12 +3,86 @@ import tasks
 import server/scenarios { Reply }
 import server/test_db
 import ./scenes {
-  admin, buy_fuel, created_id, drive, kano, lagos, lane_profit, log_haul, named, truck_body,
-  with_fleet, with_server,
+  add_account, admin, buy_fuel, created_id, drive, kano, lagos, lane_profit, log_haul, named,
+  truck_body, with_fleet, with_server,
 }
 
 with scenarios
 with Keys, KeyChecks = scenes.server_keys()
+
+// ## Registering and correcting
+
+test "a city or a customer is registered once, however it's spelled" {
+  with_server(() => {
+    musa = add_account("musa", "driver")
+    for path in ["/cities", "/customers"] {
+      expect admin().post(path, named(" Lagos ")).text_at("name") == "Lagos"
+      expect admin().post(path, named("LAGOS")).text_at("code") == "name_taken"
+      expect admin().post(path, named("  ")).status() == 400
+      expect musa.post(path, named("Kano")).status() == 403
+      expect musa.get(path).int_at("items.size") == 1
+    }
+  })
+}
+
+test "a manager registers each truck once, and sets its waiting rate" {
+  with_server(() => {
+    ada = add_account("ada", "dispatcher")
+    home = created_id(ada.post("/cities", named("Lagos")))
+    expect ada.post("/trucks", truck_body("KJA-123-XA", home)).status() == 403
+    expect admin().post("/trucks", truck_body("KJA-123-XA", 99)).text_at("field") == "home_city_id"
+    id = created_id(admin().post("/trucks", truck_body("KJA-123-XA", home)))
+    expect admin().post("/trucks", truck_body("kja 123xa", home)).text_at("code") == "plate_taken"
+
+    // An unregistered home is refused ahead of a taken plate.
+    both = admin().post("/trucks", truck_body("KJA-123-XA", 99))
+    expect both.status() == 400 and both.text_at("field") == "home_city_id"
+
+    rate = truck_body("KJA-123-XA", home, rate: 9000)
+    expect ada.put("/trucks/{id}", rate).status() == 403
+    expect admin().put("/trucks/{id}", rate).status() == 200
+    expect ada.get("/trucks").int_at("items.0.waiting_kobo_per_hour") == 9000
+  })
+}
+
+test "a misspelled name can be corrected, but not to one that's taken" {
+  with_fleet(() => {
+    for (path, taken) in [("/cities", "kano"), ("/customers", "FLOUR CO")] {
+      expect admin().put("{path}/1", named("Eko")).text_at("name") == "Eko"
+      expect admin().post(path, named("eko")).status() == 409
+      expect admin().put("{path}/1", named(taken)).status() == 409
+    }
+  })
+}
+
+test "a truck's home can be corrected until it has a leg" {
+  with_fleet(() => {
+    expect admin().put("/trucks/1", truck_body("T1", kano)).int_at("home_city_id") == kano
+    _ = drive(admin(), kano, lagos, hour: 0)
+    expect admin().put("/trucks/1", truck_body("T1", lagos)).status() == 409
+    expect admin().put("/trucks/1", truck_body("T2", kano)).status() == 409
+  })
+}
+
+test "a truck moves to another base as a new record, and the old one keeps its trips" {
+  with_fleet(() => {
+    _ = buy_fuel(admin(), log_haul(admin()).0, 80_000_000)
+    expect admin().put("/trucks/1", truck_body("T1", kano)).status() == 409
+    expect admin().put("/trucks/1", truck_body("T1 old", lagos)).status() == 200
+    moved = created_id(admin().post("/trucks", truck_body("T1", kano)))
+    _ = drive(admin(), kano, lagos, hour: 192, truck: moved)
+    _ = drive(admin(), lagos, kano, hour: 216, truck: moved)
+    for truck in [1, moved] {
+      listed = admin().get("/trips?truck_id={truck}")
+      expect listed.int_at("items.size") == 1 and listed.json_at("items.0.is_finished") == "true"
+    }
+
+    expect admin().get("/reports/lanes").int_at("items.0.shipments") == 1
+    expect lane_profit() == 40_000_000
+  })
+}
+
+// ## Which spellings match
 
 test "a plate that's pasted with a no-break space or a typeset hyphen is the same truck" {
   with_fleet(() => {
@@ -102,24 +176,6 @@ test "a plate that's pasted with an invisible character is the same truck" {
       expect admin().post("/trucks", truck_body(plate, lagos)).status() == status
       expect admin().put("/trucks/1", truck_body(plate, lagos)).status() == status
     }
-  })
-}
-
-test "a truck moves to another base as a new record, and the old one keeps its trips" {
-  with_fleet(() => {
-    _ = buy_fuel(admin(), log_haul(admin()).0, 80_000_000)
-    expect admin().put("/trucks/1", truck_body("T1", kano)).status() == 409
-    expect admin().put("/trucks/1", truck_body("T1 old", lagos)).status() == 200
-    moved = created_id(admin().post("/trucks", truck_body("T1", kano)))
-    _ = drive(admin(), kano, lagos, hour: 192, truck: moved)
-    _ = drive(admin(), lagos, kano, hour: 216, truck: moved)
-    for truck in [1, moved] {
-      listed = admin().get("/trips?truck_id={truck}")
-      expect listed.int_at("items.size") == 1 and listed.json_at("items.0.is_finished") == "true"
-    }
-
-    expect admin().get("/reports/lanes").int_at("items.0.shipments") == 1
-    expect lane_profit() == 40_000_000
   })
 }
 

@@ -1,4 +1,5 @@
-// The cases of the ticket on return loads.
+// Worked examples of loads' own costs and gains, as a trip's statement and the returns and
+// round-trip reports show them.
 import keys { KeyChecks }
 import tasks
 import server/scenarios

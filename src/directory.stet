@@ -7,7 +7,7 @@ import unicode
 import server/db { Page, Tx }
 import server/http { Created, SignedIn }
 import server/row
-import server/row_ids { Id }
+import server/row_ids { Id, Table }
 import server/verbs { Verbs }
 import ./access { Bearer, Cities, Customers, Directory, Dispatcher, Manager, Trucks }
 import ./inputs { Name, OnlyQuery, Paging }
@@ -27,7 +27,8 @@ pub fn add_routes(edit router: http.Router<Bearer>) {
 
 // ## Names and plates
 // Two are the same if they have the same key. The database refuses with 409 to give a record a name
-// or a plate whose key another has.
+// or a plate whose key another has, and a correction relies on that. But that refusal has no code,
+// so a new record's key is looked up first, to answer with `name_taken` or `plate_taken`.
 
 fn name_key(name: Str) -> Text {
   // These go first, since one could hide an outer space, or part a letter from its accent.
@@ -47,65 +48,92 @@ type VisibleName = Name
 type Plate = Name
   where not plate_key(it).is_empty(), "must have more than spaces, dashes and invisible characters"
 
-data Named is Json { name: VisibleName }
-
 data Keyed is Row { id: Int, name: Text, key: Text }
 
 // Mends any key that another version worked out differently. A migration can't, since Postgres has
 // its own version of Unicode. This can be stopped, or run while other copies rename records.
 pub fn refresh_keys() {
   Directory { cities, customers, trucks } = access.directory()
-  for city in db.all<Keyed>("select id, name, name_key as key from {cities}") {
-    key = name_key(city.name)
-    if key == city.key { continue }
-    _ = db.execute(
-      "update {cities} set name_key = {key} where id = {city.id} and name = {city.name}"
-    )
+  refresh_name_keys(cities)
+  refresh_name_keys(customers)
+  refresh_plate_keys(trucks)
+}
+
+fn refresh_name_keys(list: sql.Writable<any sql.Named, sql.Everyone>) {
+  saved = db.all<Keyed>("select id, name, name_key as key from {list}")
+  for Keyed { id, name, key } in rekeyed(saved, name_key) {
+    _ = db.execute("update {list} set name_key = {key} where id = {id} and name = {name}")
+  }
+}
+
+fn refresh_plate_keys(trucks: sql.Writable<Trucks, sql.Everyone>) {
+  saved = db.all<Keyed>("select id, plate as name, plate_key as key from {trucks}")
+  for Keyed { id, name, key } in rekeyed(saved, plate_key) {
+    _ = db.execute("update {trucks} set plate_key = {key} where id = {id} and plate = {name}")
+  }
+}
+
+// Returns the records whose key is out of date, each with its new one.
+fn rekeyed(saved: [Keyed], key_of: fn(Str) -> Text) -> List<Keyed> {
+  saved.filter_map(record => {
+    key = key_of(record.name)
+    if key == record.key { none } else { some(Keyed { ..record, key }) }
+  })
+}
+
+// ## What cities and customers share
+// Each is just a name, in the table T.
+
+data Registered<T: Table> { id: Id<T>, name: Text }
+Registered<T: Table of Int> is Json
+Registered<T: Table of Int> is Row
+
+data NameEntry is Json { name: VisibleName }
+
+// `taken` words the refusal of a name that's already there.
+fn register<T: sql.Named + Table of Int>(
+  edit tx: Tx,
+  list: sql.Writable<T, sql.Everyone>,
+  name: VisibleName,
+  taken: error.Sentence,
+) -> Created<Registered<T>> {
+  key = name_key(name)
+  if tx.one<Int>("select id from {list} where name_key = {key} limit 1") is not none {
+    fail error.conflict(taken, code: "name_taken")
   }
 
-  for customer in db.all<Keyed>("select id, name, name_key as key from {customers}") {
-    key = name_key(customer.name)
-    if key == customer.key { continue }
-    _ = db.execute(
-      "update {customers} set name_key = {key} where id = {customer.id} and name = {customer.name}"
-    )
-  }
+  Created(row.required(tx.execute_one<Registered<T>>("""
+    insert into {list} (name, name_key) values ({unicode.trim(name)}, {key}) returning *
+    """)))
+}
 
-  for truck in db.all<Keyed>("select id, plate as name, plate_key as key from {trucks}") {
-    key = plate_key(truck.name)
-    if key == truck.key { continue }
-    _ = db.execute(
-      "update {trucks} set plate_key = {key} where id = {truck.id} and plate = {truck.name}"
-    )
-  }
+fn rename<T: sql.Named + Table of Int>(
+  edit tx: Tx,
+  list: sql.Writable<T, sql.Everyone>,
+  id: Int,
+  name: VisibleName,
+) -> Registered<T> {
+  error.found(tx.execute_one<Registered<T>>("""
+    update {list} set name = {unicode.trim(name)}, name_key = {name_key(name)}
+    where id = {id} returning *
+    """))
 }
 
 // ## Cities
 
-data City is Json, Row { id: Id<Cities>, name: Text }
+type City = Registered<Cities>
 
 fn list_cities(_: SignedIn<Bearer>, _: OnlyQuery<Paging>, paging: Paging) -> Page<City> {
   db.page<City>(access.cities(), "id", paging.page())
 }
 
-fn add_city(dispatcher: Dispatcher, edit tx: Tx, new: Named) -> Created<City> {
-  key = name_key(new.name)
-  if tx.one<Int>("select id from {access.cities()} where name_key = {key} limit 1") is not none {
-    fail error.conflict("That city is already registered.", code: "name_taken")
-  }
-
-  Created(row.required(tx.execute_one<City>("""
-    insert into {access.cities_to_edit(dispatcher)} (name, name_key)
-    values ({unicode.trim(new.name)}, {key}) returning *
-    """)))
+fn add_city(dispatcher: Dispatcher, edit tx: Tx, new: NameEntry) -> Created<City> {
+  cities = access.cities_to_edit(dispatcher)
+  register(edit tx, cities, new.name, taken: "That city is already registered.")
 }
 
-fn rename_city(dispatcher: Dispatcher, edit tx: Tx, id: Int, new: Named) -> City {
-  error.found(tx.execute_one<City>("""
-    update {access.cities_to_edit(dispatcher)}
-    set name = {unicode.trim(new.name)}, name_key = {name_key(new.name)}
-    where id = {id} returning *
-    """))
+fn rename_city(dispatcher: Dispatcher, edit tx: Tx, id: Int, new: NameEntry) -> City {
+  rename(edit tx, access.cities_to_edit(dispatcher), id, new.name)
 }
 
 // Fails with 400 unless `id`, which was sent as `field`, is a city's.
@@ -115,30 +143,19 @@ pub fn check_city(edit tx: Tx, field: Str, id: Int) {
 
 // ## Customers
 
-data Customer is Json, Row { id: Id<Customers>, name: Text }
+type Customer = Registered<Customers>
 
 fn list_customers(_: SignedIn<Bearer>, _: OnlyQuery<Paging>, paging: Paging) -> Page<Customer> {
   db.page<Customer>(access.customers(), "id", paging.page())
 }
 
-fn add_customer(dispatcher: Dispatcher, edit tx: Tx, new: Named) -> Created<Customer> {
-  key = name_key(new.name)
-  if tx.one<Int>("select id from {access.customers()} where name_key = {key} limit 1") is not none {
-    fail error.conflict("That name is already registered.", code: "name_taken")
-  }
-
-  Created(row.required(tx.execute_one<Customer>("""
-    insert into {access.customers_to_edit(dispatcher)} (name, name_key)
-    values ({unicode.trim(new.name)}, {key}) returning *
-    """)))
+fn add_customer(dispatcher: Dispatcher, edit tx: Tx, new: NameEntry) -> Created<Customer> {
+  customers = access.customers_to_edit(dispatcher)
+  register(edit tx, customers, new.name, taken: "That name is already registered.")
 }
 
-fn rename_customer(dispatcher: Dispatcher, edit tx: Tx, id: Int, new: Named) -> Customer {
-  error.found(tx.execute_one<Customer>("""
-    update {access.customers_to_edit(dispatcher)}
-    set name = {unicode.trim(new.name)}, name_key = {name_key(new.name)}
-    where id = {id} returning *
-    """))
+fn rename_customer(dispatcher: Dispatcher, edit tx: Tx, id: Int, new: NameEntry) -> Customer {
+  rename(edit tx, access.customers_to_edit(dispatcher), id, new.name)
 }
 
 pub fn check_customer(edit tx: Tx, id: Int) {

@@ -9,4 +9,5 @@ limits src/main.stet
   only src/access may use server/tables
   only src/settling may use src/access.books
   only src/directory may use src/access.directory
+  only src/gaps may use src/access.all_legs
   nobody may use db.unchecked

@@ -218,6 +218,9 @@ pub fn legs(driver: Driver) -> sql.Writable<Legs, sql.Everyone> {
   Legs.rows().restrict_to("logged_by = {account_id(driver)}")
 }
 
+// Everyone's, whoever is calling. package.stet lets only gaps.stet have these.
+pub fn all_legs() -> sql.Rows<Legs> { Legs.rows().read_only() }
+
 // Whether anyone has logged a leg of this truck's that overlaps these times. A truck's legs never
 // overlap each other, so only the latest that departed in time has to be read.
 pub fn is_driving(edit tx: Tx, truck_id: Int, from: Moment, until: Moment, except: Int?) -> Bool {
@@ -227,40 +230,6 @@ pub fn is_driving(edit tx: Tx, truck_id: Int, from: Moment, until: Moment, excep
     order by departed_at desc limit 1
     """)
   latest is some(arrived_at) and arrived_at > from
-}
-
-// A drive that's missing from a truck's log. Before its first leg, there's no previous one.
-pub data Gap is Row {
-  truck_id: Int,
-  from_city_id: Int,
-  to_city_id: Int,
-  earliest_departure: Moment?,
-  latest_arrival: Moment,
-  previous_leg_id: Int?,
-  next_leg_id: Int,
-}
-
-pub Gap is Json { writes_null = true }
-
-// Gaps are found in the whole log, or another driver's leg would seem to be missing. The caller has
-// only those whose legs are all within their reach, since even that there is a gap tells where the
-// legs beside it went.
-pub fn gaps(driver: Driver) -> sql.Rows<Gap> {
-  in_reach = legs(driver)
-  """
-    select next.truck_id, coalesce(previous.to_city_id, home_city_id) as from_city_id,
-      next.from_city_id as to_city_id, previous.arrived_at as earliest_departure,
-      next.departed_at as latest_arrival, previous.id as previous_leg_id, next.id as next_leg_id
-    from {in_reach} next
-      join {trucks()} on truck.id = next.truck_id
-      left join lateral (
-        select id, to_city_id, arrived_at from {Legs.rows()}
-        where leg.truck_id = next.truck_id and leg.departed_at < next.departed_at
-        order by leg.departed_at desc limit 1
-      ) previous on true
-    where next.from_city_id <> coalesce(previous.to_city_id, home_city_id)
-      and (previous.id is null or exists (select 1 from {in_reach} where leg.id = previous.id))
-    """
 }
 
 pub type Expenses {}

@@ -1,9 +1,6 @@
-// The list of missing legs.
-import json
 import keys { KeyChecks }
 import tasks
 import server/scenarios { TestClient, anonymous }
-import ./access { Gap }
 import ./scenes {
   abuja, add_account, admin, at_hour, cement_co, created_id, drive, kano, lagos, leg_body,
   register_city, ship, timed_body, truck_body, with_fleet,

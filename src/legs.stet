@@ -7,7 +7,7 @@ import server/db { Page, Tx }
 import server/http { Created }
 import server/row
 import server/verbs { Verbs }
-import ./access { Bearer, Driver, Gap }
+import ./access { Bearer, Driver }
 import ./directory
 import ./inputs { OnlyQuery, Paging }
 import ./settling { Stretch }
@@ -18,7 +18,6 @@ pub fn add_routes(edit router: http.Router<Bearer>) {
   router.change("POST /legs", log_leg)
   router.change("PUT /legs/:id", correct_leg)
   router.change("DELETE /legs/:id", delete_leg)
-  router.read("GET /gaps", list_gaps)
 }
 
 pub data Leg is Json, Row {
@@ -47,17 +46,6 @@ fn list_legs(
   var rows = access.legs(driver).read_only()
   if filter.truck_id is some(truck_id) { rows = rows.where("truck_id = {truck_id}") }
   db.page<Leg>(rows, "departed_at desc, id desc", paging.page())
-}
-
-fn list_gaps(
-  driver: Driver,
-  _: OnlyQuery<Filter, Paging>,
-  filter: Filter,
-  paging: Paging,
-) -> Page<Gap> {
-  var rows = access.gaps(driver)
-  if filter.truck_id is some(truck_id) { rows = rows.where("truck_id = {truck_id}") }
-  db.page<Gap>(rows, "latest_arrival desc, next_leg_id desc", paging.page())
 }
 
 data Entry is Json {

@@ -14,6 +14,7 @@ import ./accounts
 import ./database
 import ./directory
 import ./expenses
+import ./gaps
 import ./legs
 import ./reports
 import ./settling
@@ -26,6 +27,7 @@ fn add_routes(edit router: http.Router<Bearer>, opened: db.Database) {
   accounts.add_routes(edit router)
   directory.add_routes(edit router)
   legs.add_routes(edit router)
+  gaps.add_routes(edit router)
   expenses.add_routes(edit router)
   shipments.add_routes(edit router)
   trips.add_routes(edit router)

@@ -10,4 +10,5 @@ limits src/main.stet
   only src/settling may use src/access.books
   only src/directory may use src/access.directory
   only src/gaps may use src/access.all_legs
+  only src/tokens may use src/access.token_owner, src/access.own_account
   nobody may use db.unchecked

@@ -1,17 +1,16 @@
-// Who is calling, and which rows they may reach. A statement takes each table from one of these
+// Which rows each kind of caller may reach. A statement takes each table from one of these
 // functions, whose parameter says which role it's for.
 
 import error
 import json { Json }
-import keys
 import sql { Row }
-import server/auth
 import server/db { Tx }
 import server/http { SignedIn, Staff }
 import server/row
 import server/row_ids
 import server/tables
 import server/verbs
+import ./tokens { Bearer }
 import ./units { DetourKm, Kg }
 
 // ## Callers
@@ -21,12 +20,6 @@ import ./units { DetourKm, Kg }
 pub type Role = driver | dispatcher | manager
 pub Role is Json
 pub Role is Row
-
-// An account, and the token that its request came with. The admin's has no hash, as it isn't
-// stored.
-pub type Bearer { account_id: Int, token_hash: [u8; 32]? }
-
-fn Bearer.name(self) -> Text { "{@account_id}" }
 
 // A handler takes one of these. A plain SignedIn admits the same roles as a Driver, but its token
 // isn't tested again, so it reaches nobody's log.
@@ -38,7 +31,7 @@ pub Driver is verbs.Caller<Bearer> {
   checks = ["current token"]
 
   fn admit(take by: SignedIn<Bearer>, _: (), edit tx: Tx) -> Driver {
-    check_token(by, edit tx)
+    tokens.check_current(by, edit tx)
     Driver { caller: by }
   }
 }
@@ -48,7 +41,7 @@ pub Dispatcher is verbs.Caller<Bearer> {
   role = Int(Role.dispatcher)
 
   fn admit(take by: SignedIn<Bearer>, _: (), edit tx: Tx) -> Dispatcher {
-    check_token(by, edit tx)
+    tokens.check_current(by, edit tx)
     Dispatcher { as_driver: Driver { caller: by } }
   }
 }
@@ -57,65 +50,9 @@ pub Manager is verbs.Caller<Bearer> {
   checks = ["current token"]
 
   fn admit(take by: Staff<Bearer>, _: (), edit tx: Tx) -> Manager {
-    check_token(http.caller_of_staff(by), edit tx)
+    tokens.check_current(http.caller_of_staff(by), edit tx)
     Manager { caller: by }
   }
-}
-
-// A request is signed in before its body arrives, which the caller can delay until their token has
-// been replaced. So it's tested again, or they could still read prices or issue themselves another.
-fn check_token(user: SignedIn<Bearer>, edit tx: Tx) {
-  hash = user.id.token_hash else return
-  own = Accounts.readable(user.owner())
-  if tx.one<Int>("select id from {own} where token_hash = {hash}") is none { fail token_replaced() }
-}
-
-fn token_replaced() -> error.Error { error.new(401, "That token has been replaced.") }
-
-// The usual order of refusals, but for one. If a body takes over 3 s, the library tests the token
-// again itself, and answers one that's been replaced with 503, which tells its caller to retry.
-pub data Refusals {}
-
-pub Refusals is http.Order<Bearer> {
-  fn answer(
-    self,
-    edit arrived: http.Arrived<Bearer>,
-    steps: http.OrderSteps<Bearer>,
-  ) -> http.Response {
-    arrived.require_path()
-    route = arrived.require_route()
-    bearer = arrived.caller()
-    arrived.run(steps, route) catch e {
-      is_replaced = e.cause is :not_started
-        and bearer?.token_hash is some(hash)
-        and find_bearer(hash) is :unknown
-      fail if is_replaced { token_replaced() } else { e }
-    }
-  }
-}
-
-// The first migration adds this account, which is a manager's.
-pub const admin_id = 1
-
-data TokenOwner is Row { id: Int, role: Role }
-
-// The admin's token is a setting. Every other is stored, as its hash.
-pub fn sign_in(request: http.SignInRequest, admin_token: keys.Key) -> auth.SignIn<Bearer> {
-  proof = auth.verify_key("ADMIN_TOKEN", request.bearer(), admin_token) catch e {
-    return auth.key_unavailable(e)
-  }
-
-  if proof is not none {
-    admin = Bearer { account_id: admin_id, token_hash: none }
-    return auth.by_proof_lookup_with_id(proof, _ => :found(admin, Int(Role.manager)), Bearer.name)
-  }
-
-  auth.by_hash_with_id(request.bearer(), find_bearer, Bearer.name)
-}
-
-fn find_bearer(take hash: [u8; 32]) -> auth.LookupResult<Bearer> {
-  owner = Accounts.whole().find_by_token<TokenOwner>("token_hash", hash) else return :unknown
-  :found(Bearer { account_id: owner.id, token_hash: hash }, Int(owner.role))
 }
 
 pub fn account_id(driver: Driver) -> Int { driver.caller.id.account_id }
@@ -128,6 +65,18 @@ Accounts is tables.OfMember {
   name = "account"
   member_column = "id"
 }
+
+// The first migration adds this account, which is a manager's.
+pub const admin_id = 1
+
+pub data TokenOwner is Row { id: Int, role: Role }
+
+// For a request that has no caller yet. package.stet lets only tokens.stet ask.
+pub fn token_owner(hash: [u8; 32]) -> TokenOwner? {
+  Accounts.whole().find_by_token<TokenOwner>("token_hash", hash)
+}
+
+pub fn own_account(user: SignedIn<Bearer>) -> sql.Rows<Accounts> { Accounts.readable(user.owner()) }
 
 pub fn accounts(manager: Manager) -> sql.Rows<Accounts> {
   Accounts.whole().for_staff(manager.caller).read_only()

@@ -7,8 +7,9 @@ import server/db { Page, Tx }
 import server/http { Created }
 import server/row
 import server/verbs { Verbs }
-import ./access { Bearer, Manager, Role }
+import ./access { Manager, Role }
 import ./inputs { Name, OnlyQuery, Paging }
+import ./tokens { Bearer }
 
 pub fn add_routes(edit router: http.Router<Bearer>) {
   router.read("GET /accounts", list_accounts)

@@ -9,8 +9,9 @@ import server/http { Created, SignedIn }
 import server/row
 import server/row_ids { Id, Table }
 import server/verbs { Verbs }
-import ./access { Bearer, Cities, Customers, Directory, Dispatcher, Manager, Trucks }
+import ./access { Cities, Customers, Directory, Dispatcher, Manager, Trucks }
 import ./inputs { Name, OnlyQuery, Paging }
+import ./tokens { Bearer }
 import ./units { KoboPerHour }
 
 pub fn add_routes(edit router: http.Router<Bearer>) {

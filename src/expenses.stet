@@ -6,11 +6,12 @@ import server/db { Page, Tx }
 import server/http { Created }
 import server/row
 import server/verbs { Verbs }
-import ./access { Bearer, Driver }
+import ./access { Driver }
 import ./directory { Truck }
 import ./inputs { OnlyQuery, Paging }
 import ./legs { Leg }
 import ./settling
+import ./tokens { Bearer }
 import ./units { Kobo, KoboPerHour, Minutes }
 
 pub fn add_routes(edit router: http.Router<Bearer>) {

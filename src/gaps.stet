@@ -4,8 +4,9 @@ import sql { Row }
 import server/db { Page }
 import server/http
 import server/verbs { Verbs }
-import ./access { Bearer, Driver }
+import ./access { Driver }
 import ./inputs { OnlyQuery, Paging }
+import ./tokens { Bearer }
 
 pub fn add_routes(edit router: http.Router<Bearer>) { router.read("GET /gaps", list_gaps) }
 

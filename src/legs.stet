@@ -7,10 +7,11 @@ import server/db { Page, Tx }
 import server/http { Created }
 import server/row
 import server/verbs { Verbs }
-import ./access { Bearer, Driver }
+import ./access { Driver }
 import ./directory
 import ./inputs { OnlyQuery, Paging }
 import ./settling { Stretch }
+import ./tokens { Bearer }
 import ./units { Km }
 
 pub fn add_routes(edit router: http.Router<Bearer>) {

@@ -9,7 +9,7 @@ import tasks
 import server/config
 import server/db { Db }
 import server/http
-import ./access { Bearer, Role }
+import ./access { Role }
 import ./accounts
 import ./database
 import ./directory
@@ -19,6 +19,7 @@ import ./legs
 import ./reports
 import ./settling
 import ./shipments
+import ./tokens { Bearer }
 import ./trips
 
 fn add_routes(edit router: http.Router<Bearer>, opened: db.Database) {
@@ -83,10 +84,10 @@ pub fn main() {
         host,
         port,
         http_config,
-        request => access.sign_in(request, admin_token),
+        request => tokens.sign_in(request, admin_token),
         http.json_errors,
         router => add_routes(edit router, opened),
-        order: access.Refusals {},
+        order: tokens.Refusals {},
       )
     }
   })

@@ -8,10 +8,11 @@ import server/db { Page }
 import server/http
 import server/row
 import server/verbs { Verbs }
-import ./access { Bearer, Ledger, Manager }
+import ./access { Ledger, Manager }
 import ./costing { Charge }
 import ./gains
 import ./inputs { OnlyQuery, Paging }
+import ./tokens { Bearer }
 
 pub fn add_routes(edit router: http.Router<Bearer>) {
   router.read("GET /reports/lanes", rank_lanes)

@@ -7,11 +7,12 @@ import server/db { Page, Tx }
 import server/http { Created }
 import server/row
 import server/verbs { Verbs }
-import ./access { Bearer, Dispatcher }
+import ./access { Dispatcher }
 import ./directory
 import ./inputs { OnlyQuery, Paging }
 import ./legs { Leg }
 import ./settling { Stretch }
+import ./tokens { Bearer }
 import ./units { DetourKm, Kg, Kobo }
 
 pub fn add_routes(edit router: http.Router<Bearer>) {

@@ -5,13 +5,14 @@ import sql { Row }
 import server/db { Page, Tx }
 import server/http
 import server/verbs { Verbs }
-import ./access { Bearer, Dispatcher }
+import ./access { Dispatcher }
 import ./costing { Charge }
 import ./expenses { Expense }
 import ./gains { Gain }
 import ./inputs { OnlyQuery, Paging }
 import ./legs { Leg }
 import ./shipments { Shipment }
+import ./tokens { Bearer }
 
 pub fn add_routes(edit router: http.Router<Bearer>) {
   router.read("GET /trips", list_trips)

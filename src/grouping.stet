@@ -116,7 +116,7 @@ pub fn is_finished(home: Int, legs: [Leg], rides: [Span]) -> Bool {
 }
 
 // ## Terms for the claims
-// These are worded from NOTES.md, and mustn't call the code that they check.
+// These are worded from README.md, and mustn't call the code that they check.
 
 // A trip ends when the truck reaches home, or is next seen leaving it, unless that leg is a yard
 // move or a shipment stays aboard. This is false of the last leg, which nothing follows.

@@ -106,7 +106,7 @@ proof fn rounding_down_never_adds(kobo: Int, parts: [Int], whole: Int) {
 }
 
 // ## Terms for the claims
-// These are worded from NOTES.md, and mustn't call the code that they check.
+// These are worded from README.md, and mustn't call the code that they check.
 
 spec fn is_return_load(trip: Trip, load: Load) -> Bool {
   is_marked_or_homeward(trip, load)
